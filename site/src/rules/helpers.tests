@@ -1,0 +1,51 @@
+import ./mat { Square }
+import ./prints { Facing, Print }
+import ./story { Clue, Clues, Story }
+import ./visitors { Visitor }
+
+// The square that has a name such as "C2".
+pub fn at(name: Str) -> Square { mat.squares_where(square => mat.name_of(square) == name)[0] }
+
+pub fn names(squares: [Square]) -> Text { squares.map(square => mat.name_of(square)).join(" ") }
+
+pub fn print_at(visitor: Visitor, pivot: Str, facing: Facing) -> Print {
+  Print { visitor, pivot: at(pivot), facing }
+}
+
+// They arrive in the order Goose, Postie, Horse, Aunt, Wizard, Yeti, and tread here:
+//
+//        A   B    C   D   E   F   G
+//    1   P   P    .   .   .   Y   Y
+//    2   P   GP   G   GA  .   Y   Y
+//    3   P   .    GH  HA  H   .   Y
+//    4   P   P    H   .   HW  .   .
+//    5   .   .    .   A   W   W   W
+pub fn sample_story() -> Story {
+  Story {
+    prints: [
+      print_at(:postie, "A2", :door),
+      print_at(:aunt, "D3", :door),
+      print_at(:yeti, "G2", :door),
+      print_at(:goose, "C2", :door),
+      print_at(:horse, "D3", :door),
+      print_at(:wizard, "F5", :left),
+    ],
+    times: [2, 4, 6, 1, 3, 5],
+  }
+}
+
+pub fn sample_clues() -> Clues { clues_from("1P000Y1 1PG20.1 10HA101 P1H0W00 000A1W1") }
+
+// In a drawing, a digit is a count, a visitor's initial is their mud, and a dot is silent. Any
+// squares after its end are silent too.
+pub fn clues_from(drawing: Str) -> Clues {
+  var clues: Clues = [Clue.silent; mat.square_count]
+  for square, mark in drawing.replace(" ", "").bytes {
+    if mark.to_digit(10) is some(times) { clues[square] = :trodden(times) }
+    for visitor in Visitor.all {
+      if visitor.initial[0] == mark { clues[square] = :mud(visitor) }
+    }
+  }
+
+  clues
+}

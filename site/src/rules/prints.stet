@@ -1,0 +1,87 @@
+// A print is one visitor's whole sole, somewhere on the mat and facing one of four ways.
+import ./mat { Square, column_of, row_of }
+import ./visitors { Offset, Visitor }
+
+// These are in clockwise order.
+pub table Facing | phrase: Str {
+  door           | "the door"
+  right          | "right"
+  street         | "the street"
+  left           | "left"
+}
+
+pub fn Facing.turned(self) -> Facing { Facing.all[(Int(self) + 1) % 4] }
+
+fn Facing.rotate(self, part: Offset) -> Offset {
+  match self {
+    :door => part
+    :right => Offset { right: -part.down, down: part.right }
+    :street => Offset { right: -part.right, down: -part.down }
+    :left => Offset { right: part.down, down: -part.right }
+  }
+}
+
+// No part of a print can hang over the mat's edge.
+pub data Print { visitor: Visitor, pivot: Square, facing: Facing }
+  where fits(visitor, pivot, facing)
+
+fn fits(visitor: Visitor, pivot: Square, facing: Facing) -> Bool {
+  visitor.sole().all(part => landing(part, pivot, facing) is not none)
+}
+
+fn landing(part: Offset, pivot: Square, facing: Facing) -> Square? {
+  turned = facing.rotate(part)
+  mat.square_at(column_of(pivot) + turned.right, row_of(pivot) + turned.down)
+}
+
+pub fn Print.covers(self, square: Square) -> Bool {
+  @visitor.sole().any(part => landing(part, @pivot, @facing) == square)
+}
+
+pub fn Print.squares(self) -> List<Square> { mat.squares_where(square => @covers(square)) }
+
+// Every part of the sole marks a square of the mat, and no two parts mark the same one.
+pub proof fn is_complete(print: Print, part: Offset, other: Offset) {
+  require print.visitor.sole().has(part)
+
+  spec place = landing(part, print.pivot, print.facing)
+  claim place is some(square) and print.covers(square)
+  claim other == part or landing(other, print.pivot, print.facing) != place
+}
+
+// Every print that this visitor could leave.
+pub fn all_prints(visitor: Visitor) -> List<Print> {
+  claim every print: Print { result.has(print) == (print.visitor == visitor) }
+
+  Facing.all.flat_map(facing => prints_facing(visitor, facing))
+}
+
+fn prints_facing(visitor: Visitor, facing: Facing) -> List<Print> {
+  claim every print: Print {
+    result.has(print) == (print.visitor == visitor and print.facing == facing)
+  }
+
+  var found = List<Print>()
+  for pivot in 0..mat.square_count {
+    invariant every print: Print {
+      found.has(print)
+        == (print.visitor == visitor and print.facing == facing and print.pivot < pivot)
+    }
+
+    if fits(visitor, pivot, facing) { found.push(Print { visitor, pivot, facing }) }
+  }
+
+  found
+}
+
+// The print whose pivot is as close to `target` as the mat's edges allow.
+pub fn print_near(visitor: Visitor, target: Square, facing: Facing) -> Print {
+  claim result.visitor == visitor and result.facing == facing
+
+  prints_facing(visitor, facing).min_by(print => distance(print.pivot, target))
+    else panic("every sole fits somewhere")
+}
+
+fn distance(from: Square, to: Square) -> Int {
+  (column_of(from) - column_of(to)).abs() + (row_of(from) - row_of(to)).abs()
+}
