@@ -1,0 +1,46 @@
+// The ways in which the mat can object to an account of who trod where. The solver rules prints out
+// by these, and the player hears the same ones as complaints.
+import ./knowledge { Knowledge }
+import ./mat { Square, square_count }
+import ./order { Link }
+import ./story { Clue, Clues, Story }
+import ./visitors { Visitor }
+
+// Whether the clue is false, however the unknowns turn out.
+pub fn is_broken(clue: Clue, square: Square, known: Knowledge) -> Bool {
+  claim every story: Story {
+    if known.is_true_of(story) and story.bears_out(clue, square) { not result }
+  }
+
+  match clue {
+    :trodden(times) => not (known.fewest_on(square) <= times <= known.most_on(square))
+    :mud(last) => known.trod(last, square) == :no
+    :silent => false
+  }
+}
+
+pub fn first_broken(clues: Clues, known: Knowledge) -> Square? {
+  claim every story: Story {
+    if known.is_true_of(story) and story.explains(clues) { result is none }
+  }
+
+  for square in 0..square_count {
+    if is_broken(clues[square], square, known) { return square }
+  }
+
+  none
+}
+
+// A chain of overlaps by which someone would have come before themselves.
+pub fn paradox(clues: Clues, known: Knowledge) -> List<Link>? {
+  claim every story: Story {
+    if known.is_true_of(story) and story.explains(clues) { result is none }
+  }
+
+  links = order.find_links(clues, known)
+  for visitor in Visitor.all {
+    if order.chain(links, visitor, visitor) is some(ring) { return ring }
+  }
+
+  none
+}
