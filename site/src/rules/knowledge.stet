@@ -63,6 +63,16 @@ pub fn assuming(prints: [Print]) -> Knowledge {
   known
 }
 
+pub fn Knowledge.supposing(self, print: Print) -> Knowledge {
+  claim every story: Story {
+    if @is_true_of(story) and story.print_of(print.visitor) == print { result.is_true_of(story) }
+  }
+
+  var known = self
+  known.treads[Int(print.visitor)] = treads_of(print)
+  known
+}
+
 pub fn Knowledge.trod(self, visitor: Visitor, square: Square) -> Trod {
   claim every story: Story {
     if @is_true_of(story) {
