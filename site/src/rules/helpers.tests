@@ -1,5 +1,6 @@
 import ./mat { Square }
 import ./prints { Facing, Print }
+import ./puzzle { Puzzle }
 import ./story { Clue, Clues, Story }
 import ./visitors { Visitor }
 
@@ -48,4 +49,9 @@ pub fn clues_from(drawing: Str) -> Clues {
   }
 
   clues
+}
+
+pub fn sample_puzzle() -> Puzzle {
+  puzzle.checked(sample_story(), sample_clues(), :one_by_one)
+    else panic("the sample isn't a puzzle")
 }
