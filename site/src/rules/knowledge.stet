@@ -23,9 +23,14 @@ pub fn treads_of(print: Print) -> Treads {
     result[square] == if print.covers(square) { Trod.yes } else { Trod.no }
   }
 
-  var treads = unknown
-  for square in 0..square_count {
-    treads[square] = if print.covers(square) { :yes } else { :no }
+  covered = print.squares()
+  var treads = [Trod.no; square_count]
+  for done, square in covered {
+    invariant every other: Square {
+      treads[other] == if covered[..done].has(other) { Trod.yes } else { Trod.no }
+    }
+
+    treads[square] = :yes
   }
 
   treads

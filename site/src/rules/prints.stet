@@ -38,7 +38,11 @@ pub fn Print.covers(self, square: Square) -> Bool {
   @visitor.sole().any(part => landing(part, @pivot, @facing) == square)
 }
 
-pub fn Print.squares(self) -> List<Square> { mat.squares_where(square => @covers(square)) }
+pub fn Print.squares(self) -> List<Square> {
+  claim every square: Square { result.has(square) == @covers(square) }
+
+  @visitor.sole().filter_map(part => landing(part, @pivot, @facing)).sorted()
+}
 
 // Every part of the sole marks a square of the mat, and no two parts mark the same one.
 pub proof fn is_complete(print: Print, part: Offset, other: Offset) {

@@ -1,0 +1,96 @@
+import ./helpers { clues_from }
+
+// Saved games and shared links name a case, so its puzzle mustn't change.
+test "each weather's first case stays as it is" {
+  expect generate(Case { weather: :drizzle }).clues
+    == clues_from("HP10.00 0PWG000 HPW211Y 011.111 001.0A0")
+  expect generate(Case { weather: :shower }).clues
+    == clues_from("..W.11. ..00PHG 01.Y11H .00.Y.0 00.A111")
+  expect generate(Case { weather: :downpour }).clues
+    == clues_from(".0..1.. .1.12Y1 1200H1H ..0.00. WP0.1.0")
+}
+
+// The rest of this file checks puzzles by brute force, without the solver or the rules of order.
+
+fn all_orders(visitors: [Visitor]) -> List<List<Visitor>> {
+  if visitors.is_empty() { return [[]] }
+  visitors.flat_map(
+    first => all_orders(visitors.filter(it => it != first)).map(rest => [first] + rest)
+  )
+}
+
+// Has the visitors walk in one after another, each painting over the last.
+fn paint(layout: [Print], arrivals: [Visitor]) -> List<Visitor?> {
+  var colors: List<Visitor?> = List.filled(square_count, none)
+  for visitor in arrivals {
+    for square in layout[Int(visitor)].squares() { colors[square] = visitor }
+  }
+
+  colors
+}
+
+fn fitting_orders(layout: [Print], clues: Clues) -> List<List<Visitor>> {
+  all_orders(Visitor.all).filter(arrivals => {
+    colors = paint(layout, arrivals)
+    every square, clue in clues {
+      if clue is :mud(last) { colors[square] == last }
+    }
+  })
+}
+
+// Every way to finish this layout that gives the right counts, and puts each visitor on their mud.
+fn fitting_layouts(layout: [Print], counts: [Int], clues: Clues) -> List<List<Print>> {
+  visitor = Visitor.all.get(layout.size) else {
+    adds_up = every square, clue in clues {
+      if clue is :trodden(times) { counts[square] == times }
+    }
+
+    return if adds_up { [layout.list()] } else { [] }
+  }
+
+  var found = List<List<Print>>()
+  muddied = mat.squares_where(square => clues[square] == :mud(visitor))
+  for print in all_prints(visitor) {
+    squares = print.squares()
+    if not muddied.all(square => squares.has(square)) { continue }
+    if squares.any(square => clues[square] == :trodden(counts[square])) { continue }
+    var raised = counts.list()
+    for square in squares { raised[square] += 1 }
+    found.append(fitting_layouts(layout + [print], raised, clues))
+  }
+
+  found
+}
+
+test "brute force finds one layout, one picture, and just the pairs that are called ordered" {
+  set_time_limit(120s)
+  case = Case {
+    weather: each(Weather.drizzle, Weather.shower, Weather.downpour),
+    number: each(1, 2, 3, 4, 999),
+  }
+
+  made = generate(case)
+  layouts = fitting_layouts([], [0; square_count], made.clues)
+  expect layouts.filter(layout => not fitting_orders(layout, made.clues).is_empty())
+    == [made.truth.prints.list()]
+
+  orders = fitting_orders(made.truth.prints, made.clues)
+  expect Set.of(orders.map(arrivals => paint(made.truth.prints, arrivals))).size == 1
+
+  pairs = made.ordered_pairs().map(pair => (pair.earlier, pair.later))
+  for first in Visitor.all {
+    for last in Visitor.all {
+      is_always_first =
+        orders.all(arrivals => (arrivals.find(first) else 0) < (arrivals.find(last) else 0))
+      expect pairs.has((first, last)) == is_always_first
+    }
+  }
+}
+
+test "each case is as hard as its weather says, and asks about a chain" {
+  weather = each(Weather.drizzle, Weather.shower, Weather.downpour)
+  made = generate(Case { weather, number: each(5..=10) })
+  expect Wits.all.first_where(wits => solver.leads_to(made.truth, made.clues, wits)) == weather.wits
+  expect made.clues.count(clue => clue != :silent) >= weather.clue_count
+  expect made.questions().any(question => question.chain.size > 1)
+}
