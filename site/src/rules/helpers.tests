@@ -1,6 +1,7 @@
 import ./mat { Square }
 import ./prints { Facing, Print }
 import ./puzzle { Puzzle }
+import ./sheet { Sheet }
 import ./story { Clue, Clues, Story }
 import ./visitors { Visitor }
 
@@ -54,4 +55,11 @@ pub fn clues_from(drawing: Str) -> Clues {
 pub fn sample_puzzle() -> Puzzle {
   puzzle.checked(sample_story(), sample_clues(), :one_by_one)
     else panic("the sample isn't a puzzle")
+}
+
+pub fn sheet_of(prints: [Print]) -> Sheet {
+  var sheet = Sheet()
+  for print in prints { sheet.place(print) }
+
+  sheet
 }

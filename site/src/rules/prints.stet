@@ -1,4 +1,5 @@
 // A print is one visitor's whole sole, somewhere on the mat and facing one of four ways.
+import json { Json }
 import ./mat { Square, column_of, row_of }
 import ./visitors { Offset, Visitor }
 
@@ -9,6 +10,8 @@ pub table Facing | phrase: Str {
   street         | "the street"
   left           | "left"
 }
+
+Facing is Json
 
 pub fn Facing.turned(self) -> Facing { Facing.all[(Int(self) + 1) % 4] }
 
@@ -24,6 +27,8 @@ fn Facing.rotate(self, part: Offset) -> Offset {
 // No part of a print can hang over the mat's edge.
 pub data Print { visitor: Visitor, pivot: Square, facing: Facing }
   where fits(visitor, pivot, facing)
+
+Print is Json
 
 fn fits(visitor: Visitor, pivot: Square, facing: Facing) -> Bool {
   visitor.sole().all(part => landing(part, pivot, facing) is not none)

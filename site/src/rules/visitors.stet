@@ -1,4 +1,5 @@
 // The six visitors, and the shapes of their soles.
+import json { Json }
 
 pub table Visitor | title: Str | initial: Str | footwear: Str   | mud: Str {
   postie          | "Postie"   | "P"          | "work boot"     | "red clay"
@@ -8,6 +9,8 @@ pub table Visitor | title: Str | initial: Str | footwear: Str   | mud: Str {
   horse           | "Horse"    | "H"          | "horseshoe"     | "brown peat"
   wizard          | "Wizard"   | "W"          | "curly slipper" | "purple bog ooze"
 }
+
+Visitor is Json
 
 pub const visitor_count = 6
 
