@@ -1,0 +1,65 @@
+// How far a player has got with one case: first the prints, then the questions, then the reviews.
+import json { Json }
+import ./order { Link }
+import ./puzzle { Puzzle, Question, is_settled }
+import ./sheet { Sheet }
+import ./visitors { Visitor }
+
+pub type Progress {
+  pub readonly sheet: Sheet = Sheet(),
+  pub readonly answered: Size = 0,
+  // The positions of the questions that got a wrong answer first.
+  pub readonly missed: Set<Int> = Set(),
+}
+
+pub Progress is Json
+
+pub fn Progress.new() -> Progress { Progress {} }
+
+pub type Stage = placing | asking(Question) | solved
+
+// The stage isn't saved, so it can't disagree with what's on the mat.
+pub fn Progress.stage(self, puzzle: Puzzle) -> Stage {
+  spec is_all_placed = every visitor: Visitor {
+    @sheet.print_of(visitor) == puzzle.truth.print_of(visitor)
+  }
+
+  claim (result is :placing) == not is_all_placed
+  claim (result is :solved) == (is_all_placed and @answered >= puzzle.questions().size)
+  claim if result is :asking(question) { is_settled(question, puzzle.clues) }
+
+  if Visitor.all.any(visitor => @sheet.print_of(visitor) != puzzle.truth.print_of(visitor)) {
+    return :placing
+  }
+
+  if puzzle.questions().get(@answered) is some(question) { :asking(question) } else { :solved }
+}
+
+// Once all six prints are right, they stay where they are.
+pub fn Progress.revise(edit self, sheet: Sheet, puzzle: Puzzle) {
+  if @stage(puzzle) is :placing { @sheet = sheet }
+}
+
+// Says that this visitor came first, of the two who are being asked about.
+pub fn Progress.answer(edit self, first: Visitor, puzzle: Puzzle) {
+  spec is_right = (old self).stage(puzzle) is :asking(asked) and first == asked.earlier
+  claim @answered == old @answered + if is_right { 1 } else { 0 }
+
+  :asking(question) = @stage(puzzle) else return
+  if first == question.earlier {
+    @answered += 1
+  } else if first == question.later {
+    @missed.add(@answered)
+  }
+}
+
+pub fn Progress.has_just_missed(self) -> Bool { @missed.has(@answered) }
+
+pub fn Progress.answers(self, puzzle: Puzzle) -> List<Question> {
+  puzzle.questions().first_items(@answered).list()
+}
+
+// The overlaps that the player has put in order so far.
+pub fn Progress.links(self, puzzle: Puzzle) -> List<Link> {
+  @answers(puzzle).flat_map(question => question.chain)
+}
