@@ -58,7 +58,59 @@ main {
   gap: 12px;
 }
 
+.panel {
+  display: grid;
+  gap: 12px;
+  padding: 16px;
+  background: var(--paper);
+  border: 1px solid var(--paper-edge);
+  border-radius: 16px;
+  box-shadow: 0 6px 16px -8px #2b1d1466;
+}
+
+.panel > header {
+  display: flex;
+  align-items: baseline;
+  justify-content: space-between;
+  gap: 12px;
+}
+
+.panel h2 { margin: 0; font-size: 1.2rem }
+.panel p { margin: 0 }
+
+.portrait {
+  width: 100%;
+  max-width: 96px;
+  height: auto;
+}
+
+/* A visitor's card. Its view sets --mud. */
+.guest {
+  position: relative;
+  display: grid;
+  justify-items: center;
+  justify-content: stretch;
+  gap: 0;
+  padding: 8px 4px;
+  line-height: 1.3;
+  background: #f6ecd6;
+  border: 2px solid transparent;
+  border-radius: 12px;
+  user-select: none;
+}
+
+.guest strong { margin-top: 4px }
+.guest small { color: var(--faded-ink) }
+.guest:hover { border-color: color-mix(in srgb, var(--mud) 45%, transparent) }
+
+.guest[aria-pressed="true"] {
+  background: white;
+  border-color: var(--mud);
+  box-shadow: 0 3px 10px -3px var(--mud);
+}
+
 @media (max-width: 900px) {
+  .panel { padding: 12px 10px }
   main {
     grid-template-columns: minmax(0, 640px);
     padding: 10px 8px 24px;

@@ -1,0 +1,16 @@
+import browser
+import ../draw/soles
+import ../rules/prints { Facing }
+import ../rules/visitors { Visitor }
+
+pub view Portrait(visitor: Visitor, facing: Facing = :door) {
+  <canvas
+    key={visitor}
+    class="portrait"
+    width="240"
+    height="240"
+    aria-hidden="true"
+    style.rotate="{90 * Int(facing)}deg"
+    on.mount={soles.draw_portrait(element, visitor)}
+  ></canvas>
+}

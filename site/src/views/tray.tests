@@ -1,0 +1,38 @@
+import test_tabs { BrowserTab, css, open_tab }
+
+with test_tabs
+
+// Reads the dots of a sole that's this many squares wide and long, which is centered in four.
+fn dots(tab: BrowserTab, title: Str, wide: Int, long: Int) -> Text {
+  portrait = css(".guest[aria-label={title}] canvas")
+  side = tab.bounding_box(portrait).width / 4.0
+  var found = ""
+  for row in 0..long {
+    for column in 0..wide {
+      (x, y) = (F64(2 * column + 5 - wide) / 2.0, F64(2 * row + 5 - long) / 2.0)
+      found.add(if tab.color_at(portrait, x * side, y * side).r == 255 { "#" } else { "." })
+    }
+
+    found.add(" ")
+  }
+
+  found.trim()
+}
+
+test "each card shows the squares of its own sole" {
+  tab = open_tab("/")
+  expect dots(tab, "Postie", 2, 4) == "## ## #. ##"
+  expect dots(tab, "Aunt", 1, 4) == "# # . #"
+  expect dots(tab, "Yeti", 2, 3) == "## ## .#"
+  expect dots(tab, "Goose", 3, 2) == "### .#."
+  expect dots(tab, "Horse", 3, 2) == "### #.#"
+  expect dots(tab, "Wizard", 2, 3) == "## #. #."
+}
+
+test "Turn turns only the chosen sole" {
+  tab = open_tab("/")
+  tab.click("Goose")
+  tab.click("Turn")
+  expect tab.count(css(".portrait[style*='90deg']")) == 1
+  expect tab.count(css("[aria-label=Goose] .portrait[style*='90deg']")) == 1
+}
