@@ -77,6 +77,7 @@ main {
 
 .panel h2 { margin: 0; font-size: 1.2rem }
 .panel p { margin: 0 }
+.tally { color: var(--faded-ink); white-space: nowrap }
 
 .portrait {
   width: 100%;

@@ -6,7 +6,7 @@
 //    3  H P W 2 1 1 Y     3  H   HP  GW    GW  W   Y   Y
 //    4  0 1 1 . 1 1 1     4      P   P     G   Y   Y   Y
 //    5  0 0 1 . 0 A 0     5          A     A       A
-import test_tabs { BrowserTab, css }
+import test_tabs { BrowserTab, css, wait }
 
 pub fn mat() -> Text { css("#mat") }
 
@@ -18,11 +18,13 @@ pub fn place_of(tab: BrowserTab, square: Str, right: F64 = 0.0, down: F64 = 0.0)
   (x * scale, y * scale)
 }
 
-// Reads a pixel as a visitor's initial, "!" for the red of a complaint, "#" for a tag, or else ".".
+// Reads a pixel as a visitor's initial, "!" for the red of a complaint, "#" for a tag, "." for
+// the bare mat or a 0 that's printed on it, or else "?".
 pub fn color_on(tab: BrowserTab, square: Str, right: F64, down: F64) -> Text {
   (x, y) = place_of(tab, square, right: right, down: down)
   color = tab.color_at(mat(), x, y)
-  if color.a < 255 { return "." }
+  if color.a == 0 { return "." }
+  if color.a < 255 { return "?" }
   match "{color.r.hex(2)}{color.g.hex(2)}{color.b.hex(2)}" {
     "c9552b" => "P"
     "d9569b" => "A"
@@ -32,19 +34,71 @@ pub fn color_on(tab: BrowserTab, square: Str, right: F64, down: F64) -> Text {
     "7450bd" => "W"
     "d81e1e" => "!"
     "fff6e2" => "#"
-    else => "."
+    "7a5628" => "."
+    else => "?"
   }
+}
+
+fn each_square(look: fn(Str) -> Text) -> Text {
+  columns = ["A", "B", "C", "D", "E", "F", "G"]
+  List.filled_by(5, row => columns.map(column => look("{column}{row + 1}")).join("")).join(" ")
 }
 
 // Reads the same pixel of each square, a row at a time.
 pub fn colors(tab: BrowserTab, right: F64, down: F64) -> Text {
-  List
-    .filled_by(5, row => {
-      ["A", "B", "C", "D", "E", "F", "G"]
-        .map(column => color_on(tab, "{column}{row + 1}", right, down))
-        .join("")
-    })
-    .join(" ")
+  each_square(square => color_on(tab, square, right, down))
 }
 
-pub fn clue_colors(tab: BrowserTab) -> Text { colors(tab, 0.0, 15.0) }
+pub fn clue_colors(tab: BrowserTab) -> Text { colors(tab, -14.0, 4.0) }
+
+// The mud just beside each square's clue.
+pub fn mud_colors(tab: BrowserTab) -> Text {
+  wait(1s)
+  each_square(square => mud_on(tab, square))
+}
+
+// One pixel may fall on a line of the tread, so this tries a few.
+fn mud_on(tab: BrowserTab, square: Str) -> Text {
+  for (right, down) in [(-30.0, 0.0), (0.0, 31.0), (0.0, -31.0), (29.0, 10.0), (-22.0, 23.0)] {
+    color = color_on(tab, square, right, down)
+    if color is not "?" | "#" { return color }
+  }
+
+  "?"
+}
+
+pub const bare_mat = "....... ....... ....... ....... ......."
+
+pub fn point(tab: BrowserTab, square: Str) {
+  (x, y) = place_of(tab, square)
+  tab.point_at(mat(), x, y)
+}
+
+// Presses the first of these squares, moves through the rest, and lets go.
+pub fn drag(tab: BrowserTab, squares: Str) {
+  for step, square in squares.split(' ').list() {
+    point(tab, square)
+    if step == 0 { tab.pointer_down() }
+  }
+
+  tab.pointer_up()
+}
+
+pub fn tap(tab: BrowserTab, square: Str) { drag(tab, square) }
+
+pub fn place(tab: BrowserTab, title: Str, square: Str, turns: Int = 0) {
+  tab.click(title)
+  for _ in 0..turns { tab.click("Turn") }
+  tap(tab, square)
+}
+
+pub fn place_all(tab: BrowserTab) {
+  place(tab, "Postie", "B2")
+  place(tab, "Aunt", "D5", turns: 3)
+  place(tab, "Yeti", "F4", turns: 1)
+  place(tab, "Goose", "D3", turns: 1)
+  place(tab, "Horse", "B2", turns: 1)
+  place(tab, "Wizard", "D3", turns: 3)
+}
+
+pub fn tally(tab: BrowserTab) -> Text { tab.texts(css(".tally")).join("") }

@@ -1,19 +1,61 @@
 // Draws everything that lies on the mat.
 import browser
+import ../rules/mat { Square }
+import ../rules/order { Link }
+import ../rules/prints { Print }
 import ../rules/story { Clues }
 import ../rules/verdicts { Verdict }
 import ./badges
 import ./face { Mood }
-import ./geometry { center_of }
-import ./pens { Pen, draw_at }
+import ./geometry { center_of, side }
+import ./pens { Pen, draw_at, stroke }
+import ./soles
+import ./trail
 
-pub data Scene { clues: Clues, verdicts: List<Verdict>, mood: Mood }
+pub data Scene {
+  clues: Clues,
+  verdicts: List<Verdict>,
+  prints: List<Print>,
+  links: List<Link> = [],
+  // These prints are outlined, so that their whole shapes show through the others.
+  outlined: List<Print> = [],
+  // A faint print shows where a press would put the chosen sole.
+  preview: Print? = none,
+  cursor: Square? = none,
+  mood: Mood,
+}
 
 pub fn draw(pen: Pen, scene: Scene) {
   pen.clear_rect(0, 0, geometry.width, geometry.height)
-  for square, clue in scene.clues {
-    draw_at(pen, center_of(square), () => badges.draw(pen, clue, scene.verdicts[square]))
+  trail.draw(pen, scene.prints, scene.links)
+  for print in scene.outlined { draw_outline(pen, print) }
+  if scene.preview is some(print) { draw_preview(pen, print) }
+  for square in 0..mat.square_count {
+    draw_at(pen, center_of(square), () => draw_square(pen, scene, square))
   }
 
-  face.draw(pen, scene.mood, none)
+  face.draw(pen, scene.mood, scene.cursor.map(square => center_of(square)))
+}
+
+fn draw_square(pen: Pen, scene: Scene, square: Square) {
+  if scene.cursor == square { draw_frame(pen, side - 2.0, pens.ink, 3.0) }
+  if scene.verdicts[square] == :upset { draw_frame(pen, side - 9.0, pens.alarm, 5.0) }
+  badges.draw(pen, scene.clues[square], scene.verdicts[square])
+}
+
+fn draw_frame(pen: Pen, size: F64, color: Str, width: F64) {
+  pens.tile(pen, size, 9.0)
+  stroke(pen, color, width)
+}
+
+fn draw_outline(pen: Pen, print: Print) {
+  soles.draw_as(pen, print, () => soles.draw_outline(pen, print.visitor, "white", 3.5))
+}
+
+fn draw_preview(pen: Pen, print: Print) {
+  pen.save()
+  pen.global_alpha = 0.55
+  trail.draw_print(pen, print)
+  draw_outline(pen, print)
+  pen.restore()
 }

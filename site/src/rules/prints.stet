@@ -91,6 +91,24 @@ pub fn print_near(visitor: Visitor, target: Square, facing: Facing) -> Print {
     else panic("every sole fits somewhere")
 }
 
+// Slides the print as far as `to` is from `from`, or until it meets an edge.
+pub fn Print.dragged(self, from: Square, to: Square) -> Print {
+  column = column_of(@pivot) + column_of(to) - column_of(from)
+  row = row_of(@pivot) + row_of(to) - row_of(from)
+  print_near(@visitor, mat.nearest_square(column, row), @facing)
+}
+
+// Makes a quarter turn about a square. If an edge is in the way, the print still stays on that
+// square where it can, so that another tap there turns it again.
+pub fn Print.turned_about(self, pin: Square) -> Print {
+  column = column_of(pin) - (row_of(@pivot) - row_of(pin))
+  row = row_of(pin) + (column_of(@pivot) - column_of(pin))
+  target = mat.nearest_square(column, row)
+  prints_facing(@visitor, @facing.turned())
+      .min_by(print => (not print.covers(pin), distance(print.pivot, target)))
+    else panic("every sole fits somewhere")
+}
+
 fn distance(from: Square, to: Square) -> Int {
   (column_of(from) - column_of(to)).abs() + (row_of(from) - row_of(to)).abs()
 }

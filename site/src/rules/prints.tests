@@ -31,3 +31,8 @@ test "a print that would hang over the edge is moved in" {
 test "a print that fits stays where it's put" (visitor: Visitor, target: Square, facing: Facing) {
   expect (print_near(visitor, target, facing).pivot == target) == fits(visitor, target, facing)
 }
+
+test "a print turns about the square that's tapped" {
+  expect names(print_at(:wizard, "D2", :door).turned_about(at("D3")).squares()) == "D3 E3 F3 F4"
+  expect names(print_at(:aunt, "A2", :door).turned_about(at("A1")).squares()) == "A1 C1 D1"
+}

@@ -2,6 +2,10 @@
 import ../rules/cases { Case }
 import ../rules/generator
 import ../rules/progress { Progress }
+import ../rules/sheet { Sheet }
 
 pub live puzzle = generator.generate(Case {})
 pub var progress = Progress()
+pub live stage = @progress.stage(@puzzle)
+
+pub fn revise(sheet: Sheet) { @progress.revise(sheet, @puzzle) }

@@ -1,14 +1,110 @@
-// What the player is holding.
-import ../rules/prints { Facing }
+// What the player is holding, and what they're in the middle of doing with it. A gesture changes
+// the game only when it ends, so one that's interrupted leaves nothing behind.
+import ../rules/mat { Square }
+import ../rules/prints { Facing, Print, print_near }
+import ../rules/sheet { Sheet }
 import ../rules/visitors { Visitor, visitor_count }
+import ./game
+
+// The print is as it lay when it was gripped. If `is_tap` lasts until it's let go, it turns.
+data Carry { print: Print, grip: Square, is_tap: Bool = false }
+
+type Gesture = idle | carrying(Carry)
 
 pub var chosen = Visitor.postie
+
+// The square that the pointer is on.
+pub var cursor: Square? = none
+
+var gesture = Gesture.idle
 
 // The way that each sole faces while it's off the mat.
 var spare_facings = [Facing.door; visitor_count]
 
-pub fn facing_of(visitor: Visitor) -> Facing { @spare_facings[Int(visitor)] }
+// The sheet as it would be if the gesture ended now.
+pub live draft = with_gesture(game.progress.sheet)
 
-pub fn choose(visitor: Visitor) { @chosen = visitor }
+pub live preview = find_preview()
 
-pub fn turn() { @spare_facings[Int(@chosen)] = facing_of(@chosen).turned() }
+fn with_gesture(take sheet: Sheet) -> Sheet {
+  match @gesture {
+    :idle => {}
+    :carrying(carry) => if @cursor is some(square) {
+      sheet.place(carry.print.dragged(carry.grip, square))
+    } else {
+      sheet.lift(carry.print.visitor)
+    }
+  }
+
+  sheet
+}
+
+fn find_preview() -> Print? {
+  if @draft.print_of(@chosen) is not none { return none }
+  print_at(try @cursor)
+}
+
+fn print_at(square: Square) -> Print { print_near(@chosen, square, facing_of(@chosen)) }
+
+pub fn facing_of(visitor: Visitor) -> Facing {
+  @draft.print_of(visitor)?.facing else @spare_facings[Int(visitor)]
+}
+
+pub fn choose(visitor: Visitor) {
+  cancel()
+  @chosen = visitor
+}
+
+pub fn point_at(square: Square?) {
+  if square != @cursor and edit @gesture is :carrying(carry) { carry.is_tap = false }
+  @cursor = square
+}
+
+// Starts to place the chosen sole, or if that's on the mat already, grips the print that's here.
+pub fn press() {
+  square = @cursor else return
+  if game.stage is not :placing { return }
+  if @preview is some(print) {
+    @gesture = :carrying(Carry { print, grip: print.pivot })
+    return
+  }
+
+  treaders = @draft.treaders(square)
+  is_tap = treaders.has(@chosen)
+  if not is_tap { @chosen = treaders.last() else return }
+  print = @draft.print_of(@chosen) else return
+  @gesture = :carrying(Carry { print, grip: square, is_tap })
+}
+
+pub fn release() {
+  if @gesture is :idle { return }
+  if @gesture is :carrying(carry) and carry.is_tap { turn() }
+  game.revise(@draft)
+  cancel()
+}
+
+pub fn cancel() { @gesture = :idle }
+
+pub fn turn() {
+  if edit @gesture is :carrying(carry) {
+    carry.print = carry.print.turned_about(carry.grip)
+    carry.is_tap = false
+  } else if @draft.print_of(@chosen) is some(print) {
+    turned = print.turned_about(print.pivot)
+    change_sheet(sheet => sheet.place(turned))
+  } else {
+    @spare_facings[Int(@chosen)] = facing_of(@chosen).turned()
+  }
+}
+
+pub fn lift() {
+  @spare_facings[Int(@chosen)] = facing_of(@chosen)
+  change_sheet(sheet => sheet.lift(@chosen))
+}
+
+fn change_sheet(make_change: fn(edit Sheet)) {
+  cancel()
+  var sheet = copy game.progress.sheet
+  make_change(edit sheet)
+  game.revise(sheet)
+}

@@ -2,7 +2,16 @@
 import ../draw/picture { Scene }
 import ../rules/verdicts { judge }
 import ./game
+import ./hand
 
-live verdicts = judge(game.progress.sheet, game.puzzle.clues)
+live verdicts = judge(hand.draft, game.puzzle.clues)
 
-pub live current = Scene { clues: game.puzzle.clues, verdicts: @verdicts, mood: :haughty }
+pub live current = Scene {
+  clues: game.puzzle.clues,
+  verdicts: @verdicts,
+  prints: hand.draft.placed(),
+  outlined: hand.draft.placed().filter(print => print.visitor == hand.chosen),
+  preview: hand.preview,
+  cursor: hand.cursor,
+  mood: :haughty,
+}

@@ -10,3 +10,9 @@ canvas {
   height: auto;
   border-radius: inherit;
 }
+
+#mat {
+  cursor: pointer;
+  touch-action: none;
+  -webkit-tap-highlight-color: transparent;
+}

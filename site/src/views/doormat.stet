@@ -1,9 +1,36 @@
 import browser
 import ../draw/coir
-import ../draw/geometry { density, height, width }
+import ../draw/geometry { Point, density, height, width }
 import ../draw/pens
 import ../draw/picture
+import ../state/hand
 import ../state/scene
+
+// The pointer that's pressing the mat. Any other, such as a second finger, is ignored meanwhile.
+var presser: Int? = none
+
+fn is_another(event: PointerEvent) -> Bool { @presser is some(id) and id != event.id }
+
+fn follow(event: PointerEvent) {
+  if is_another(event) { return }
+  scale = width / event.width
+  hand.point_at(geometry.square_under(Point { x: event.x * scale, y: event.y * scale }))
+}
+
+fn press(event: PointerEvent) {
+  if is_another(event) { return }
+  follow(event)
+  if event.button == 2 { hand.turn() }
+  if event.button != 0 { return }
+  @presser = event.id
+  hand.press()
+}
+
+fn release(event: PointerEvent, is_canceled: Bool = false) {
+  if @presser != event.id { return }
+  @presser = none
+  if is_canceled { hand.cancel() } else { hand.release() }
+}
 
 pub view Doormat() {
   <div class="doormat">
@@ -19,6 +46,12 @@ pub view Doormat() {
       height={height * density}
       aria-label="The doormat"
       on.mount={await keep_drawn(element)}
+      on.pointerdown={press(event)}
+      on.pointermove={follow(event)}
+      on.pointerup={release(event)}
+      on.pointercancel={release(event, is_canceled: true)}
+      on.pointerleave={if @presser is none { hand.point_at(none) }}
+      on.contextmenu={event.prevent_default()}
     ></canvas>
   </div>
 }

@@ -4,6 +4,21 @@
   gap: 8px;
 }
 
+.placed :global(.portrait) { opacity: 0.35 }
+
+.placed::after {
+  content: "on the mat";
+  position: absolute;
+  top: 28%;
+  padding: 1px 7px;
+  font-size: 0.75rem;
+  font-weight: bold;
+  color: white;
+  background: color-mix(in srgb, var(--mud) 75%, black);
+  border-radius: 4px;
+  rotate: -8deg;
+}
+
 .tools {
   display: flex;
   gap: 8px;
@@ -20,4 +35,5 @@
 
   .guest { padding: 4px 2px; font-size: 0.75rem }
   .guest small { display: none }
+  .placed::after { content: "down"; padding: 0 4px }
 }

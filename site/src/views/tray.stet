@@ -7,12 +7,17 @@ import ./portrait { Portrait }
 
 pub view Tray() {
   <section class="panel">
-    <header><h2>"Who stood where?"</h2></header>
+    <header>
+      <h2>"Who stood where?"</h2><span class="tally">"{hand.draft.placed().size} of 6 placed"</span>
+    </header>
     <div class="soles" role="group" aria-label="Visitors">
       for visitor in Visitor.all { <Sole visitor={visitor}/> }
     </div>
     <div class="tools">
       <button on.click={hand.turn()}><Icon name={icons.rotate_cw}/>"Turn"</button>
+      <button disabled={hand.draft.print_of(hand.chosen) is none} on.click={hand.lift()}>
+        <Icon name={icons.arrow_up_from_line}/>"Lift"
+      </button>
     </div>
   </section>
 }
@@ -20,6 +25,7 @@ pub view Tray() {
 view Sole(visitor: Visitor) {
   <button
     class="plain guest"
+    class.placed={hand.draft.print_of(visitor) is not none}
     aria-label={visitor.title}
     aria-pressed={hand.chosen == visitor}
     style.--mud={mud.color_of(visitor)}

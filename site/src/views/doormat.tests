@@ -1,0 +1,68 @@
+import test_tabs { open_blank_tab, open_tab }
+import ../playing {
+  bare_mat, color_on, colors, drag, mat, mud_colors, place, place_of, point, tally, tap,
+}
+
+with test_tabs
+
+test "a sole is stamped, dragged by any of its squares, and dragged off the mat" {
+  tab = open_tab("/")
+  place(tab, "Yeti", "C2")
+  expect mud_colors(tab) == ".YY.... .YY.... ..Y.... ....... ......."
+  expect tally(tab) == "1 of 6 placed"
+  drag(tab, "B1 E3")
+  expect mud_colors(tab) == "....... ....... ....YY. ....YY. .....Y."
+  point(tab, "F5")
+  tab.pointer_down()
+  tab.point_at(mat(), 20.0, 200.0)
+  tab.pointer_up()
+  expect mud_colors(tab) == bare_mat and tally(tab) == "0 of 6 placed"
+}
+
+test "a print that's put at the edge stays whole" {
+  tab = open_tab("/")
+  place(tab, "Yeti", "A5")
+  expect mud_colors(tab) == "....... ....... YY..... YY..... .Y....."
+}
+
+test "a tap chooses a print, another turns it, and Lift takes it off" {
+  tab = open_tab("/")
+  place(tab, "Aunt", "D2")
+  place(tab, "Yeti", "G4")
+  tap(tab, "D1")
+  expect mud_colors(tab) == "...A... ...A... .....YY ...A.YY ......Y"
+  tap(tab, "D2")
+  tap(tab, "D2")
+  expect mud_colors(tab) == "....... ...A... .....YY ...A.YY ...A..Y"
+  tab.click("Lift")
+  expect mud_colors(tab) == "....... ....... .....YY .....YY ......Y"
+}
+
+test "upset squares are framed in red" {
+  tab = open_tab("/")
+  place(tab, "Goose", "F1")
+  expect colors(tab, 0.0, -45.5).replace("?", ".") == ".....!! ...!.!. ....... ....... ......."
+}
+
+test "an overlap is striped with both muds until its order is known" {
+  tab = open_tab("/")
+  place(tab, "Postie", "E2")
+  place(tab, "Yeti", "F2")
+  _ = mud_colors(tab)
+  expect color_on(tab, "E2", -26.0, -5.0) + color_on(tab, "E2", -8.0, -36.0) == "YP"
+}
+
+test "a second finger is ignored, and a canceled touch puts the print back" {
+  tab = open_blank_tab()
+  tab.add_touch_screen()
+  tab.visit("/")
+  place(tab, "Yeti", "C2")
+  (start, end, stray) = (place_of(tab, "C2"), place_of(tab, "F2"), place_of(tab, "A5"))
+  tab.finger_down(mat(), start.0, start.1)
+  tab.finger_move(mat(), end.0, end.1)
+  tab.finger_down(mat(), stray.0, stray.1, finger: 2)
+  tab.finger_up(finger: 2)
+  expect mud_colors(tab) == "....YY. ....YY. .....Y. ....... ......."
+  tab.cancel_touch()
+  expect mud_colors(tab) == ".YY.... .YY.... ..Y.... ....... ......."
+}
