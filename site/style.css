@@ -58,6 +58,45 @@ main {
   gap: 12px;
 }
 
+/* The bubble has room for its longest remark, so that the mat never moves under the pointer. */
+.speech {
+  --edge: var(--paper-edge);
+  position: relative;
+  z-index: 1;
+  display: grid;
+  place-items: center;
+  min-height: calc(2lh + 20px);
+  margin: 0;
+  padding: 8px 20px;
+  font: italic 1rem / 1.35 var(--font-heading);
+  text-align: center;
+  text-wrap: balance;
+  background: var(--paper);
+  border: 2px solid var(--edge);
+  border-radius: 18px;
+}
+
+.speech::after {
+  content: "";
+  position: absolute;
+  bottom: -10px;
+  width: 16px;
+  height: 16px;
+  background: inherit;
+  border: solid var(--edge);
+  border-width: 0 2px 2px 0;
+  rotate: 45deg;
+}
+
+.mood-cross { --edge: #d81e1e; background: #fff1ea }
+.mood-pleased { --edge: #1f7a45; background: #f3fbef }
+
+.readout {
+  margin: 0;
+  color: var(--faded-ink);
+  text-align: center;
+}
+
 .panel {
   display: grid;
   gap: 12px;
@@ -75,7 +114,7 @@ main {
   gap: 12px;
 }
 
-.panel h2 { margin: 0; font-size: 1.2rem }
+.panel h2 { margin: 0; font: bold 1.15rem var(--font-heading) }
 .panel p { margin: 0 }
 .tally { color: var(--faded-ink); white-space: nowrap }
 
@@ -111,6 +150,8 @@ main {
 }
 
 @media (max-width: 900px) {
+  .speech { min-height: calc(3lh + 16px); padding: 6px 10px; font-size: 0.85rem }
+  .readout { min-height: 2lh; font-size: 0.8rem; line-height: 1.3 }
   .panel { padding: 12px 10px }
   main {
     grid-template-columns: minmax(0, 640px);

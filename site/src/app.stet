@@ -1,3 +1,4 @@
+import ./state/voice
 import ./views/doormat { Doormat }
 import ./views/tray { Tray }
 
@@ -5,7 +6,16 @@ view Page() {
   <div class="porch light">
     <header class="door"><h1>"The Doormat Remembers"</h1></header>
     <main>
-      <section class="step"><Doormat/></section>
+      <section class="step">
+        <p class="speech mood-{voice.remark.mood.name}" role="status">{voice.remark.text}</p>
+        <Doormat/>
+        <p class="readout" aria-live="polite">
+          {
+            voice.readout
+              else "A number counts the prints on its square. A color shows who stepped there last."
+          }
+        </p>
+      </section>
       <Tray/>
     </main>
   </div>

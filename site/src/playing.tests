@@ -102,3 +102,7 @@ pub fn place_all(tab: BrowserTab) {
 }
 
 pub fn tally(tab: BrowserTab) -> Text { tab.texts(css(".tally")).join("") }
+
+pub fn speech(tab: BrowserTab) -> Text { tab.texts(css(".speech")).join("") }
+
+pub fn readout(tab: BrowserTab) -> Text { tab.texts(css(".readout")).join("") }

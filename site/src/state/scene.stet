@@ -3,6 +3,7 @@ import ../draw/picture { Scene }
 import ../rules/verdicts { judge }
 import ./game
 import ./hand
+import ./voice
 
 live verdicts = judge(hand.draft, game.puzzle.clues)
 
@@ -13,5 +14,5 @@ pub live current = Scene {
   outlined: hand.draft.placed().filter(print => print.visitor == hand.chosen),
   preview: hand.preview,
   cursor: hand.cursor,
-  mood: :haughty,
+  mood: voice.remark.mood,
 }

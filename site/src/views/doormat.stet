@@ -50,7 +50,7 @@ pub view Doormat() {
       on.pointermove={follow(event)}
       on.pointerup={release(event)}
       on.pointercancel={release(event, is_canceled: true)}
-      on.pointerleave={if @presser is none { hand.point_at(none) }}
+      on.pointerleave={if @presser is none and not event.touch { hand.point_at(none) }}
       on.contextmenu={event.prevent_default()}
     ></canvas>
   </div>

@@ -1,0 +1,22 @@
+// What the mat is saying, and the face that it says it with.
+import ../draw/face { Mood }
+import ../words/complaints
+import ./game
+import ./hand
+
+pub data Remark { text: Text, mood: Mood }
+
+pub live remark = while_placing()
+
+// The words for the square under the cursor.
+pub live readout =
+  hand.cursor.map(square => complaints.describe(square, game.puzzle.clues[square], hand.draft))
+
+fn while_placing() -> Remark {
+  sheet = game.progress.sheet
+  if complaints.complaint(sheet, game.puzzle.clues) is some(text) {
+    return Remark { text, mood: :cross }
+  }
+
+  Remark { text: complaints.small_talk(sheet.placed().size), mood: :haughty }
+}

@@ -1,0 +1,56 @@
+// What the mat says while the prints are being placed.
+import ../rules/mat { Square, name_of }
+import ../rules/objections
+import ../rules/sheet { Sheet }
+import ../rules/story { Clue, Clues }
+import ./phrases { times }
+
+// The mat's first objection to these prints, if it has one.
+pub fn complaint(sheet: Sheet, clues: Clues) -> Text? {
+  known = sheet.known()
+  if objections.first_broken(clues, known) is some(square) {
+    return grievance(clues[square], name_of(square), known.fewest_on(square))
+  }
+
+  ring = try objections.paradox(clues, known)
+  "Impossible! {phrases.evidence(ring)}. Somebody had to be first."
+}
+
+fn grievance(clue: Clue, place: Str, prints_there: Int) -> Text? {
+  match clue {
+    :trodden(0) => "Get off {place}! Nobody trod there. It is spotless, and I am very proud of it."
+    :trodden(count) if prints_there > count => "{place} was trodden on {times(count)}, not {times(prints_there)}. Do not make it worse than it was."
+    :trodden(count) =>
+      "{place} was trodden on {times(count)}, and you have too few visitors left to account for it."
+    :mud(last) => "That is the {last.title}’s {last.mud} on {place}, and it did not fly there."
+    :silent => none
+  }
+}
+
+// What the mat says when it has no complaint. It doesn't follow that the prints are right.
+pub table small_talk(placed: Int) -> Str {
+  0    => "Six visitors, and not one of them wiped. Choose a sole, and show me where it landed."
+  1    => "Ugh, I can feel it all over again. No objections so far."
+  2    => "Two. I was woven for better things, you know."
+  3    => "Halfway. I do not say that you are right, only that I cannot object."
+  4    => "Four. The bath mat never has to put up with this."
+  else => "One more. If it will not fit, one of the others is lying."
+}
+
+// Puts a square's clue into words, with what the player has put there.
+pub fn describe(square: Square, clue: Clue, sheet: Sheet) -> Text {
+  var text = "{name_of(square)}: {report(clue)}"
+  treaders = sheet.treaders(square)
+  if not treaders.is_empty() { text.add(" You have {phrases.titles(treaders)} here.") }
+  text
+}
+
+fn report(clue: Clue) -> Text {
+  match clue {
+    :trodden(0) => "“Never trodden on, thank goodness.”"
+    :trodden(1) => "“Trodden on once, which was plenty.”"
+    :trodden(count) => "“Trodden on {times(count)}. The indignity!”"
+    :mud(last) => "“The {last.title} was here last. Look at this {last.mud}!”"
+    :silent => "“I would rather not discuss it.”"
+  }
+}
