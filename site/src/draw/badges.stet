@@ -55,3 +55,18 @@ fn draw_seal(pen: Pen, color: Str, sign: Str) {
     stroke_path(pen, sign, "white", 2.4)
   })
 }
+
+// Each visitor's pencil mark has its own place in a square, laid out as their cards are.
+pub fn draw_mark(pen: Pen, visitor: Visitor) {
+  place = Point {
+    x: F64(Int(visitor) % 3 - 1) * 32.0,
+    y: if Int(visitor) < 3 { -36.0 } else { 36.0 },
+  }
+
+  draw_at(pen, place, () => {
+    pens.tile(pen, 22.0, 6.0)
+    stroke(pen, cream, 2.5)
+    fill(pen, mud.color_of(visitor))
+    write(pen, visitor.initial, 0.0, 0.0, 17, "white")
+  })
+}

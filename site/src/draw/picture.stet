@@ -5,6 +5,7 @@ import ../rules/order { Link }
 import ../rules/prints { Print }
 import ../rules/story { Clues }
 import ../rules/verdicts { Verdict }
+import ../rules/visitors { Visitor }
 import ./badges
 import ./face { Mood }
 import ./geometry { center_of, side }
@@ -16,6 +17,8 @@ pub data Scene {
   clues: Clues,
   verdicts: List<Verdict>,
   prints: List<Print>,
+  // The pencil marks on each square.
+  marks: List<List<Visitor>> = List.filled(mat.square_count, []),
   links: List<Link> = [],
   // These prints are outlined, so that their whole shapes show through the others.
   outlined: List<Print> = [],
@@ -41,6 +44,7 @@ fn draw_square(pen: Pen, scene: Scene, square: Square) {
   if scene.cursor == square { draw_frame(pen, side - 2.0, pens.ink, 3.0) }
   if scene.verdicts[square] == :upset { draw_frame(pen, side - 9.0, pens.alarm, 5.0) }
   badges.draw(pen, scene.clues[square], scene.verdicts[square])
+  for visitor in scene.marks[square] { badges.draw_mark(pen, visitor) }
 }
 
 fn draw_frame(pen: Pen, size: F64, color: Str, width: F64) {

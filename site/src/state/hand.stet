@@ -2,14 +2,21 @@
 // the game only when it ends, so one that's interrupted leaves nothing behind.
 import ../rules/mat { Square }
 import ../rules/prints { Facing, Print, print_near }
-import ../rules/sheet { Sheet }
+import ../rules/sheet { Mark, Sheet }
 import ../rules/visitors { Visitor, visitor_count }
 import ./game
 
 // The print is as it lay when it was gripped. If `is_tap` lasts until it's let go, it turns.
 data Carry { print: Print, grip: Square, is_tap: Bool = false }
 
-type Gesture = idle | carrying(Carry)
+// A stroke of the pencil marks all its squares, or if it began on a mark, rubs them all out.
+data Stroke { squares: Set<Square>, is_marking: Bool }
+
+type Gesture = idle | carrying(Carry) | penciling(Stroke)
+
+pub type Tool = stamp | pencil
+
+pub var tool = Tool.stamp
 
 pub var chosen = Visitor.postie
 
@@ -29,6 +36,9 @@ pub live preview = find_preview()
 fn with_gesture(take sheet: Sheet) -> Sheet {
   match @gesture {
     :idle => {}
+    :penciling(stroke) => for square in stroke.squares {
+      sheet.set_mark(Mark { square, visitor: @chosen }, stroke.is_marking)
+    }
     :carrying(carry) => if @cursor is some(square) {
       sheet.place(carry.print.dragged(carry.grip, square))
     } else {
@@ -40,7 +50,7 @@ fn with_gesture(take sheet: Sheet) -> Sheet {
 }
 
 fn find_preview() -> Print? {
-  if @draft.print_of(@chosen) is not none { return none }
+  if @tool == :pencil or @draft.print_of(@chosen) is not none { return none }
   print_at(try @cursor)
 }
 
@@ -55,15 +65,31 @@ pub fn choose(visitor: Visitor) {
   @chosen = visitor
 }
 
+pub fn pick_up(new_tool: Tool) {
+  cancel()
+  @tool = new_tool
+}
+
 pub fn point_at(square: Square?) {
+  if square is some(reached) and edit @gesture is :penciling(stroke) { stroke.squares.add(reached) }
   if square != @cursor and edit @gesture is :carrying(carry) { carry.is_tap = false }
   @cursor = square
 }
 
-// Starts to place the chosen sole, or if that's on the mat already, grips the print that's here.
 pub fn press() {
   square = @cursor else return
   if game.stage is not :placing { return }
+  match @tool {
+    :stamp => start_carrying(square)
+    :pencil => @gesture = :penciling(Stroke {
+      squares: Set.of([square]),
+      is_marking: not @draft.marks_on(square).has(@chosen),
+    })
+  }
+}
+
+// Starts to place the chosen sole, or if that's on the mat already, grips the print that's here.
+fn start_carrying(square: Square) {
   if @preview is some(print) {
     @gesture = :carrying(Carry { print, grip: print.pivot })
     return
@@ -101,6 +127,8 @@ pub fn lift() {
   @spare_facings[Int(@chosen)] = facing_of(@chosen)
   change_sheet(sheet => sheet.lift(@chosen))
 }
+
+pub fn erase_marks() { change_sheet(sheet => sheet.erase_marks()) }
 
 fn change_sheet(make_change: fn(edit Sheet)) {
   cancel()

@@ -24,7 +24,13 @@
   gap: 8px;
 }
 
+.tools button { padding-inline: 8px }
 .tools > button { flex: 1 }
+
+.advice {
+  min-height: 2lh;
+  color: var(--faded-ink);
+}
 
 /* On a phone, the soles make one row, so that they fit on the screen with the mat. */
 @media (max-width: 900px) {

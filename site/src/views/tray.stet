@@ -13,13 +13,44 @@ pub view Tray() {
     <div class="soles" role="group" aria-label="Visitors">
       for visitor in Visitor.all { <Sole visitor={visitor}/> }
     </div>
-    <div class="tools">
-      <button on.click={hand.turn()}><Icon name={icons.rotate_cw}/>"Turn"</button>
-      <button disabled={hand.draft.print_of(hand.chosen) is none} on.click={hand.lift()}>
-        <Icon name={icons.arrow_up_from_line}/>"Lift"
+    <Tools/>
+    <p class="advice">{advice(hand.tool, hand.chosen.title, @is_chosen_placed)}</p>
+  </section>
+}
+
+live is_chosen_placed = hand.draft.print_of(hand.chosen) is not none
+
+fn advice(tool: hand.Tool, title: Str, is_placed: Bool) -> Text {
+  match tool {
+    :pencil => "Press or sweep over the squares where the {title} may have trodden. Press a mark to rub it out."
+    :stamp if is_placed =>
+      "Drag the {title}’s print to move it, or tap it to turn it. Then choose another sole."
+    :stamp =>
+      "Press the mat to stamp the {title}’s print. It covers one square for each dot on the sole."
+  }
+}
+
+view Tools() {
+  <div class="tools">
+    <div class="segmented" role="group" aria-label="Tool">
+      <button aria-pressed={hand.tool == :stamp} on.click={hand.pick_up(:stamp)}>
+        <Icon name={icons.footprints}/>"Stamp"
+      </button>
+      <button aria-pressed={hand.tool == :pencil} on.click={hand.pick_up(:pencil)}>
+        <Icon name={icons.pencil}/>"Pencil"
       </button>
     </div>
-  </section>
+    if hand.tool == :stamp {
+      <button on.click={hand.turn()}><Icon name={icons.rotate_cw}/>"Turn"</button>
+      <button disabled={not @is_chosen_placed} on.click={hand.lift()}>
+        <Icon name={icons.arrow_up_from_line}/>"Lift"
+      </button>
+    } else {
+      <button disabled={not hand.draft.has_marks()} on.click={hand.erase_marks()}>
+        <Icon name={icons.eraser}/>"Erase marks"
+      </button>
+    }
+  </div>
 }
 
 view Sole(visitor: Visitor) {

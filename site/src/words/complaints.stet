@@ -42,6 +42,11 @@ pub fn describe(square: Square, clue: Clue, sheet: Sheet) -> Text {
   var text = "{name_of(square)}: {report(clue)}"
   treaders = sheet.treaders(square)
   if not treaders.is_empty() { text.add(" You have {phrases.titles(treaders)} here.") }
+  marked = sheet.marks_on(square)
+  if not marked.is_empty() {
+    text.add(" Penciled in: {marked.map(it => "{it.title}").join(", ")}.")
+  }
+
   text
 }
 
