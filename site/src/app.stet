@@ -1,9 +1,10 @@
+import ./state/commands
 import ./state/voice
 import ./views/doormat { Doormat }
 import ./views/tray { Tray }
 
 view Page() {
-  <div class="porch light">
+  <div class="porch light" on.keydown={commands.hear(event)}>
     <header class="door"><h1>"The Doormat Remembers"</h1></header>
     <main>
       <section class="step">

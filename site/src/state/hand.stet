@@ -20,7 +20,7 @@ pub var tool = Tool.stamp
 
 pub var chosen = Visitor.postie
 
-// The square that the pointer is on.
+// The square that the pointer is on, or that the arrow keys have reached.
 pub var cursor: Square? = none
 
 var gesture = Gesture.idle
@@ -74,6 +74,21 @@ pub fn point_at(square: Square?) {
   if square is some(reached) and edit @gesture is :penciling(stroke) { stroke.squares.add(reached) }
   if square != @cursor and edit @gesture is :carrying(carry) { carry.is_tap = false }
   @cursor = square
+}
+
+// The first step puts the cursor in the middle of the mat.
+pub fn step(right: Int, down: Int) {
+  square = @cursor else return point_at(mat.square_count / 2)
+  point_at(mat.nearest_square(mat.column_of(square) + right, mat.row_of(square) + down))
+}
+
+// The keyboard can't drag, so this brings the chosen print to the cursor from wherever it is.
+pub fn use_tool() {
+  square = @cursor else return
+  if @tool == :stamp { return change_sheet(sheet => sheet.place(print_at(square))) }
+  cancel()
+  press()
+  release()
 }
 
 pub fn press() {

@@ -32,6 +32,20 @@ fn release(event: PointerEvent, is_canceled: Bool = false) {
   if is_canceled { hand.cancel() } else { hand.release() }
 }
 
+fn steer(event: KeyEvent) {
+  if event.alt or event.ctrl or event.meta { return }
+  match event.key {
+    "ArrowLeft" => hand.step(-1, 0)
+    "ArrowRight" => hand.step(1, 0)
+    "ArrowUp" => hand.step(0, -1)
+    "ArrowDown" => hand.step(0, 1)
+    "Enter" | " " => if not event.repeat { hand.use_tool() }
+    else => return
+  }
+
+  event.prevent_default()
+}
+
 pub view Doormat() {
   <div class="doormat">
     <canvas
@@ -44,7 +58,10 @@ pub view Doormat() {
       id="mat"
       width={width * density}
       height={height * density}
-      aria-label="The doormat"
+      tabindex="0"
+      role="application"
+      aria-label="The doormat. The arrow keys read its squares, and Enter stamps or marks one."
+      on.keydown={steer(event)}
       on.mount={await keep_drawn(element)}
       on.pointerdown={press(event)}
       on.pointermove={follow(event)}

@@ -2,6 +2,8 @@
 import icons { Icon }
 import ../draw/mud
 import ../rules/visitors { Visitor }
+import ../state/commands
+import ../state/game
 import ../state/hand
 import ./portrait { Portrait }
 
@@ -15,6 +17,14 @@ pub view Tray() {
     </div>
     <Tools/>
     <p class="advice">{advice(hand.tool, hand.chosen.title, @is_chosen_placed)}</p>
+    <div class="tools">
+      <button disabled={not game.can_undo} on.click={commands.run(:undo)}>
+        <Icon name={icons.undo_2}/>"Undo"
+      </button>
+      <button disabled={not game.can_redo} on.click={commands.run(:redo)}>
+        <Icon name={icons.redo_2}/>"Redo"
+      </button>
+    </div>
   </section>
 }
 

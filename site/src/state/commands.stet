@@ -1,0 +1,43 @@
+// Everything that a key can do.
+import widgets/shortcuts { Command }
+import ../rules/visitors { Visitor }
+import ./game
+import ./hand
+
+pub type Move = choose(Visitor) | turn | lift | switch_tool | undo | redo
+
+pub const for_tools: List<Command<Move>> = [
+  Command { id: :turn, label: "Turn the chosen sole", keys: "r" },
+  Command { id: :lift, label: "Lift it off the mat", keys: "x" },
+  Command { id: :switch_tool, label: "Switch between stamp and pencil", keys: "p" },
+  Command { id: :undo, label: "Undo", keys: "mod+z" },
+  Command { id: :redo, label: "Redo", keys: "mod+shift+z" },
+]
+
+const for_visitors = Visitor.all.map(visitor => Command {
+  id: Move.choose(visitor),
+  label: visitor.title,
+  keys: "{Int(visitor) + 1}",
+})
+
+var listener = shortcuts.Listener()
+
+pub fn hear(event: KeyEvent) {
+  if event.key == "Escape" { hand.cancel() }
+  if game.stage is :placing and @listener.press(event, for_tools + for_visitors) is some(move) {
+    run(move)
+  }
+}
+
+pub fn run(move: Move) {
+  // A print can be turned while it's carried, but anything else calls the gesture off.
+  if move != :turn { hand.cancel() }
+  match move {
+    :choose(visitor) => hand.choose(visitor)
+    :turn => hand.turn()
+    :lift => hand.lift()
+    :switch_tool => hand.pick_up(if hand.tool == :stamp { :pencil } else { :stamp })
+    :undo => game.step_back()
+    :redo => game.step_forward()
+  }
+}

@@ -1,0 +1,48 @@
+import test_tabs { open_tab }
+import ../playing { drag, mat, mud_colors, place, point, readout, tally }
+
+with test_tabs
+
+test "a print can be placed, moved, marked and lifted by keys alone" {
+  tab = open_tab("/")
+  tab.focus(mat())
+  for key in ["3", "r", "up", "enter", "right", "right", "down", "enter"] { tab.press(key) }
+  expect mud_colors(tab) == "....... ....... .....YY ....YYY ......."
+  for key in ["x", "p", "space"] { tab.press(key) }
+  expect readout(tab) == "F4: “Trodden on once, which was plenty.” Penciled in: Yeti."
+}
+
+test "a whole drag is one step to undo, and one that ends where it began is none" {
+  tab = open_tab("/")
+  place(tab, "Yeti", "C2")
+  drag(tab, "C2 D2 E2 F2")
+  drag(tab, "F2 F3 F2")
+  tab.click("Undo")
+  expect mud_colors(tab) == ".YY.... .YY.... ..Y.... ....... ......."
+  tab.press("ctrl+z")
+  expect tally(tab) == "0 of 6 placed" and tab.is_disabled("Undo")
+  tab.click("Redo")
+  tab.click("Redo")
+  expect mud_colors(tab) == "....YY. ....YY. .....Y. ....... ......." and tab.is_disabled("Redo")
+}
+
+test "a drag that a key interrupts changes nothing" {
+  tab = open_tab("/")
+  place(tab, "Yeti", "C2")
+  tab.pointer_down()
+  point(tab, "F3")
+  tab.press(each("escape", "5", "p"))
+  tab.pointer_up()
+  tab.hover("Undo")
+  expect mud_colors(tab) == ".YY.... .YY.... ..Y.... ....... ......."
+}
+
+test "a print can be turned while it's carried" {
+  tab = open_tab("/")
+  place(tab, "Yeti", "C2")
+  tab.pointer_down()
+  point(tab, "F4")
+  tab.press("r")
+  tab.pointer_up()
+  expect mud_colors(tab) == "....... ....... .....YY ....YYY ......."
+}
