@@ -1,6 +1,8 @@
 import ./state/commands
+import ./state/game
 import ./state/voice
 import ./views/doormat { Doormat }
+import ./views/inquiry { Inquiry }
 import ./views/tray { Tray }
 
 view Page() {
@@ -17,7 +19,11 @@ view Page() {
           }
         </p>
       </section>
-      <Tray/>
+      match game.stage {
+        :placing => <Tray/>
+        :asking(question) => <Inquiry question={question}/>
+        :solved => <section class="panel"><h2>"Case closed"</h2></section>
+      }
     </main>
   </div>
 }

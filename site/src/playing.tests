@@ -18,8 +18,8 @@ pub fn place_of(tab: BrowserTab, square: Str, right: F64 = 0.0, down: F64 = 0.0)
   (x * scale, y * scale)
 }
 
-// Reads a pixel as a visitor's initial, "!" for the red of a complaint, "#" for a tag, "." for
-// the bare mat or a 0 that's printed on it, or else "?".
+// Reads a pixel as a visitor's initial, "!" for the red of a complaint, "*" for the gold of a ring,
+// "#" for a tag, "." for the bare mat or a 0 that's printed on it, or else "?".
 pub fn color_on(tab: BrowserTab, square: Str, right: F64, down: F64) -> Text {
   (x, y) = place_of(tab, square, right: right, down: down)
   color = tab.color_at(mat(), x, y)
@@ -33,6 +33,7 @@ pub fn color_on(tab: BrowserTab, square: Str, right: F64, down: F64) -> Text {
     "6b4a33" => "H"
     "7450bd" => "W"
     "d81e1e" => "!"
+    "ffd93d" => "*"
     "fff6e2" => "#"
     "7a5628" => "."
     else => "?"
@@ -99,6 +100,14 @@ pub fn place_all(tab: BrowserTab) {
   place(tab, "Goose", "D3", turns: 1)
   place(tab, "Horse", "B2", turns: 1)
   place(tab, "Wizard", "D3", turns: 3)
+}
+
+pub fn answer_all(tab: BrowserTab) {
+  for first in ["Horse", "Postie", "Goose", "Horse"] { tab.click(first) }
+}
+
+pub fn rings(tab: BrowserTab) -> Text {
+  each_square(square => if color_on(tab, square, -44.0, 0.0) == "*" { "*" } else { "." })
 }
 
 pub fn tally(tab: BrowserTab) -> Text { tab.texts(css(".tally")).join("") }

@@ -25,6 +25,8 @@ pub data Scene {
   // A faint print shows where a press would put the chosen sole.
   preview: Print? = none,
   cursor: Square? = none,
+  // The squares that the mat is pointing out.
+  ringed: List<Square> = [],
   mood: Mood,
 }
 
@@ -43,6 +45,11 @@ pub fn draw(pen: Pen, scene: Scene) {
 fn draw_square(pen: Pen, scene: Scene, square: Square) {
   if scene.cursor == square { draw_frame(pen, side - 2.0, pens.ink, 3.0) }
   if scene.verdicts[square] == :upset { draw_frame(pen, side - 9.0, pens.alarm, 5.0) }
+  if scene.ringed.has(square) {
+    draw_frame(pen, side - 12.0, pens.ink, 9.0)
+    draw_frame(pen, side - 12.0, "#ffd93d", 5.0)
+  }
+
   badges.draw(pen, scene.clues[square], scene.verdicts[square])
   for visitor in scene.marks[square] { badges.draw_mark(pen, visitor) }
 }

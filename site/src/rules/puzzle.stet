@@ -25,6 +25,11 @@ pub fn checked(truth: Story, clues: Clues, wits: Wits) -> Puzzle? {
 // Asks which of two visitors came first. The chain is the evidence for the answer.
 pub data Question { earlier: Visitor, later: Visitor, chain: List<Link> }
 
+// The two visitors, in an order that doesn't give the answer away.
+pub fn Question.choices(self) -> List<Visitor> {
+  Visitor.all.filter(visitor => visitor == @earlier or visitor == @later)
+}
+
 // Every pair of visitors whom the overlaps put in order.
 pub fn Puzzle.ordered_pairs(self) -> List<Question> {
   claim every question in result { is_settled(question, @clues) }

@@ -4,6 +4,7 @@ import ../rules/cases { Case }
 import ../rules/generator
 import ../rules/progress { Progress }
 import ../rules/sheet { Sheet }
+import ../rules/visitors { Visitor }
 
 pub live puzzle = generator.generate(Case {})
 pub var progress = Progress()
@@ -31,3 +32,5 @@ pub fn step_forward() {
 }
 
 fn set_sheet(sheet: Sheet) { @progress.revise(sheet, @puzzle) }
+
+pub fn answer(first: Visitor) { @progress.answer(first, @puzzle) }

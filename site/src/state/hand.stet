@@ -50,7 +50,8 @@ fn with_gesture(take sheet: Sheet) -> Sheet {
 }
 
 fn find_preview() -> Print? {
-  if @tool == :pencil or @draft.print_of(@chosen) is not none { return none }
+  if game.stage is not :placing or @tool == :pencil { return none }
+  if @draft.print_of(@chosen) is not none { return none }
   print_at(try @cursor)
 }
 

@@ -1,19 +1,38 @@
 // Works out what the mat shows from the rest of the state.
 import ../draw/picture { Scene }
-import ../rules/mat { square_count }
+import ../rules/mat { Square, square_count }
 import ../rules/verdicts { judge }
+import ../rules/visitors { Visitor }
 import ./game
 import ./hand
 import ./voice
 
 live verdicts = judge(hand.draft, game.puzzle.clues)
 
+live spotlit: List<Visitor> = match game.stage {
+  :placing => [hand.chosen]
+  :asking(question) => question.choices()
+  :solved => []
+}
+
+live ringed: List<Square> = match game.stage {
+  :asking(question) if game.progress.has_just_missed() => question.chain.map(link => link.square)
+  else => []
+}
+
+// Pencil marks have done their job once the prints are right.
+fn marks_on(square: Square) -> List<Visitor> {
+  if game.stage is :placing { hand.draft.marks_on(square) } else { [] }
+}
+
 pub live current = Scene {
   clues: game.puzzle.clues,
   verdicts: @verdicts,
   prints: hand.draft.placed(),
-  marks: List.filled_by(square_count, square => hand.draft.marks_on(square)),
-  outlined: hand.draft.placed().filter(print => print.visitor == hand.chosen),
+  marks: List.filled_by(square_count, square => marks_on(square)),
+  links: game.progress.links(game.puzzle),
+  ringed: @ringed,
+  outlined: hand.draft.placed().filter(print => @spotlit.has(print.visitor)),
   preview: hand.preview,
   cursor: hand.cursor,
   mood: voice.remark.mood,

@@ -1,12 +1,27 @@
 // What the mat is saying, and the face that it says it with.
 import ../draw/face { Mood }
 import ../words/complaints
+import ../words/questions
 import ./game
 import ./hand
 
 pub data Remark { text: Text, mood: Mood }
 
-pub live remark = while_placing()
+pub live remark = match game.stage {
+  :placing => while_placing()
+  :asking(question) if game.progress.has_just_missed() => Remark {
+    text: questions.correct(question),
+    mood: :cross,
+  }
+  :asking(question) => Remark {
+    text: questions.ask(question, game.progress.answered),
+    mood: :curious,
+  }
+  :solved => Remark {
+    text: "At last, somebody who listens. I have written to all six of them.",
+    mood: :pleased,
+  }
+}
 
 // The words for the square under the cursor.
 pub live readout =
