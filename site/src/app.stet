@@ -2,6 +2,7 @@ import ./state/commands
 import ./state/game
 import ./state/voice
 import ./views/doormat { Doormat }
+import ./views/guestbook { Guestbook }
 import ./views/inquiry { Inquiry }
 import ./views/tray { Tray }
 
@@ -22,7 +23,7 @@ view Page() {
       match game.stage {
         :placing => <Tray/>
         :asking(question) => <Inquiry question={question}/>
-        :solved => <section class="panel"><h2>"Case closed"</h2></section>
+        :solved => <Guestbook/>
       }
     </main>
   </div>

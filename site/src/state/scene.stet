@@ -1,6 +1,7 @@
 // Works out what the mat shows from the rest of the state.
 import ../draw/picture { Scene }
 import ../rules/mat { Square, square_count }
+import ../rules/story { Clue }
 import ../rules/verdicts { judge }
 import ../rules/visitors { Visitor }
 import ./game
@@ -26,7 +27,8 @@ fn marks_on(square: Square) -> List<Visitor> {
 }
 
 pub live current = Scene {
-  clues: game.puzzle.clues,
+  // The finished picture is shown without its clues.
+  clues: if game.stage is :solved { [Clue.silent; square_count] } else { game.puzzle.clues },
   verdicts: @verdicts,
   prints: hand.draft.placed(),
   marks: List.filled_by(square_count, square => marks_on(square)),

@@ -1,0 +1,39 @@
+// The panel of reviews that a solved case unlocks.
+import ../state/game
+import ../words/reviews { Review, Stars }
+import ./portrait { Portrait }
+
+pub view Guestbook() {
+  live rating = reviews.rate_player(game.progress)
+
+  <section class="panel" tabindex="-1">
+    <header><h2>"The reviews are in"</h2></header>
+    <div class="reviews">
+      for review in reviews.unlocked(game.progress, game.puzzle, 1) { <Entry review={review}/> }
+    </div>
+    <div class="yours">
+      <Heading title="And you" stars={@rating.stars}/>
+      <q>{@rating.opinion}</q>
+    </div>
+  </section>
+}
+
+view Entry(review: Review) {
+  <article style.animation-delay="{120 * Int(review.visitor)}ms">
+    <Portrait visitor={review.visitor}/>
+    <div>
+      <Heading title="The {review.visitor.title}" stars={review.stars}/>
+      <q>{review.opinion}</q>
+      <small class="facts">{review.facts}</small>
+    </div>
+  </article>
+}
+
+view Heading(title: Str, stars: Stars) {
+  <h3>
+    {title}
+    <span class="stars" role="img" aria-label="{stars} of 5 stars">
+      {"★".repeat(stars) + "☆".repeat(5 - stars)}
+    </span>
+  </h3>
+}

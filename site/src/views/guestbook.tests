@@ -1,0 +1,22 @@
+import test_tabs { css, open_tab }
+import ../playing { answer_all, mud_colors, place_all }
+
+with test_tabs
+
+test "solving the case shows the true colors, and a review of each guest" {
+  tab = open_tab("/")
+  place_all(tab)
+  tab.click("Postie")
+  expect tab.count(css("article")) == 0
+  answer_all(tab)
+  expect mud_colors(tab) == "HPP.... .PWG... HPWWWYY .PPGYYY ..AA.A."
+  expect tab.texts(css(".stars")) == ["★★★★☆", "★★★☆☆", "★★★☆☆", "★★★★☆", "★★★★☆", "★☆☆☆☆", "★★★★☆"]
+  expect tab.texts(css(".facts")) == [
+    "Faced the door. Came after the Horse, and before the Wizard.",
+    "Faced left. Could have come at any time.",
+    "Faced right. Could have come at any time.",
+    "Faced right. Came before the Wizard.",
+    "Faced right. Came before the Postie and the Wizard.",
+    "Faced left. Came after the Postie, the Goose and the Horse.",
+  ]
+}
