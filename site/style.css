@@ -20,29 +20,6 @@
   background: repeating-conic-gradient(from 45deg, #e9e1d0 0 25%, #e1d7c3 0 50%) center top / 120px 120px;
 }
 
-.door {
-  display: flex;
-  flex-wrap: wrap;
-  align-items: center;
-  justify-content: space-between;
-  gap: 10px 20px;
-  padding: 10px max(16px, 50vw - 590px);
-  color: var(--paper);
-  background: repeating-linear-gradient(90deg, var(--door) 0 118px, #17423a 118px 121px);
-  border-bottom: 5px solid var(--brass);
-  box-shadow: 0 3px 10px #2b1d1455;
-}
-
-.door h1 {
-  margin: 0;
-  padding: 5px 18px;
-  font-size: clamp(1rem, 4.6vw, 1.3rem);
-  color: var(--ink);
-  background: linear-gradient(#f3d485, #cf9d38);
-  border-radius: 6px;
-  box-shadow: inset 0 0 0 2px #fff4, 0 2px 3px #0007;
-}
-
 /* The mat is as large as the window's height allows. */
 main {
   display: grid;
@@ -157,6 +134,4 @@ main {
     grid-template-columns: minmax(0, 640px);
     padding: 10px 8px 24px;
   }
-
-  .door { justify-content: center }
 }

@@ -1,6 +1,9 @@
+import widgets/dialog
+import widgets/tooltips
 import ./state/commands
 import ./state/game
 import ./state/voice
+import ./views/door { Door }
 import ./views/doormat { Doormat }
 import ./views/guestbook { Guestbook }
 import ./views/inquiry { Inquiry }
@@ -8,7 +11,7 @@ import ./views/tray { Tray }
 
 view Page() {
   <div class="porch light" on.keydown={commands.hear(event)}>
-    <header class="door"><h1>"The Doormat Remembers"</h1></header>
+    <Door/>
     <main>
       <section class="step">
         <p class="speech mood-{voice.remark.mood.name}" role="status">{voice.remark.text}</p>
@@ -26,5 +29,7 @@ view Page() {
         :solved => <Guestbook/>
       }
     </main>
+    <dialog.ConfirmDialog/>
+    <tooltips.Tooltips/>
   </div>
 }

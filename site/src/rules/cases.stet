@@ -1,4 +1,5 @@
 // A case is the name of a puzzle, such as "shower-12". It gives the same puzzle to everyone.
+import json { Json }
 import ./solver { Wits }
 
 // A case needs all of its weather's wits, and keeps at least `clue_count` clues.
@@ -13,6 +14,13 @@ pub const last_number = 999
 pub type Number = Int where 1 <= it <= last_number
 
 pub data Case { weather: Weather = :drizzle, number: Number = 1 }
+
+Case is Json
+
+// Returns none past either end of the weather's cases.
+pub fn Case.plus(self, steps: Int) -> Case? {
+  Case { ..self, number: try Number.of(@number + steps) }
+}
 
 pub fn Case.name(self) -> Text { "{@weather.name}-{@number}" }
 

@@ -1,19 +1,63 @@
 // The case that's open, and the player's progress with it.
+import router
+import storage
 import extra/undo { History }
-import ../rules/cases { Case }
+import ../rules/cases { Case, Weather }
 import ../rules/generator
+import ../rules/notebook { Notebook }
 import ../rules/progress { Progress }
 import ../rules/sheet { Sheet }
 import ../rules/visitors { Visitor }
 
-pub live puzzle = generator.generate(Case {})
-pub var progress = Progress()
+// Undo mustn't erase what another tab has done.
+live saved = storage.slot("doormat", Notebook {}, on.outside_change: @history.clear())
+
+// This is read once, so that another tab can't change which case this one shows.
+var resumed_case = @saved.value.latest()
+
+pub live case = Case.parse(router.query("case") else "") else @resumed_case
+pub live puzzle = generator.generate(@case)
+pub live progress = @saved.value.progress_in(@case)
 pub live stage = @progress.stage(@puzzle)
 
 var history = History<Sheet>.new()
 
 pub live can_undo = @stage is :placing and @history.can_undo()
 pub live can_redo = @stage is :placing and @history.can_redo()
+
+task open_case {
+  restart on @case
+
+  opened = @case
+  @history.clear()
+  @saved.change(it => it.bookmark(opened))
+}
+
+fn go_to(next: Case) {
+  if next != @case { router.push("?case={next.name()}") }
+}
+
+pub fn change_weather(weather: Weather) {
+  if weather != @case.weather { go_to(@saved.value.latest_in(weather)) }
+}
+
+pub fn leaf(steps: Int) { go_to(@case.plus(steps) else return) }
+
+pub fn start_over() {
+  @history.clear()
+  save(Progress())
+}
+
+fn change(make_change: fn(edit Progress)) {
+  var changed = copy @progress
+  make_change(edit changed)
+  save(changed)
+}
+
+fn save(changed: Progress) {
+  name = @case.name()
+  @saved.change(it => it.progress[name] = changed)
+}
 
 pub fn revise(sheet: Sheet) {
   if sheet == @progress.sheet { return }
@@ -31,6 +75,6 @@ pub fn step_forward() {
   if @history.redo(edit sheet) { set_sheet(sheet) }
 }
 
-fn set_sheet(sheet: Sheet) { @progress.revise(sheet, @puzzle) }
+fn set_sheet(sheet: Sheet) { change(it => it.revise(sheet, @puzzle)) }
 
-pub fn answer(first: Visitor) { @progress.answer(first, @puzzle) }
+pub fn answer(first: Visitor) { change(it => it.answer(first, @puzzle)) }

@@ -33,6 +33,15 @@ pub live draft = with_gesture(game.progress.sheet)
 
 pub live preview = find_preview()
 
+task start_afresh {
+  restart on game.case
+
+  pick_up(:stamp)
+  @chosen = :postie
+  @cursor = none
+  @spare_facings.fill(:door)
+}
+
 fn with_gesture(take sheet: Sheet) -> Sheet {
   match @gesture {
     :idle => {}

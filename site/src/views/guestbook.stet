@@ -7,9 +7,19 @@ pub view Guestbook() {
   live rating = reviews.rate_player(game.progress)
 
   <section class="panel" tabindex="-1">
-    <header><h2>"The reviews are in"</h2></header>
+    <header>
+      <h2>"The reviews are in"</h2> if game.case.plus(1) is not none {
+        <button class="primary" on.click={game.leaf(1)}>"More visitors"</button>
+      }
+    </header>
     <div class="reviews">
-      for review in reviews.unlocked(game.progress, game.puzzle, 1) { <Entry review={review}/> }
+      for review in reviews.unlocked(
+        game.progress,
+        game.puzzle,
+        game.case.number + 2 * Int(game.case.weather),
+      ) {
+        <Entry review={review}/>
+      }
     </div>
     <div class="yours">
       <Heading title="And you" stars={@rating.stars}/>

@@ -1,0 +1,67 @@
+import test_tabs { css, open_blank_tab, open_tab }
+import ../playing { answer_all, clue_colors, place, place_all, point, tally }
+
+with test_tabs
+
+test "an address names a case, and a bad one opens the latest" {
+  tab = open_tab("/?case=shower-1")
+  expect clue_colors(tab) == "..W.##. ....PHG .#.Y##H ....Y.. ...A###"
+  expect tab.is_disabled("Previous case")
+  tab.visit("/?case=drizzle-999")
+  tab.visit("/?case=hail-3")
+  expect tab.texts(css(".case")) == ["Case 999"] and tab.is_disabled("Next case")
+}
+
+test "each case keeps its own prints, and Undo doesn't reach across cases" {
+  tab = open_tab("/")
+  place(tab, "Yeti", "C2")
+  tab.click("Next case")
+  expect tab.address() == "/?case=drizzle-2"
+  expect tally(tab) == "0 of 6 placed" and tab.is_disabled("Undo")
+  tab.click("Downpour")
+  tab.click("Drizzle")
+  expect tab.address() == "/?case=drizzle-2"
+  tab.click("Previous case")
+  expect tally(tab) == "1 of 6 placed"
+}
+
+test "a print that's being carried doesn't land in another case" {
+  tab = open_tab("/")
+  tab.click("Next case")
+  point(tab, "C3")
+  tab.pointer_down()
+  tab.back()
+  tab.pointer_up()
+  expect tally(tab) == "0 of 6 placed"
+}
+
+test "a solved case outlasts a reload, until it's shaken out" {
+  tab = open_tab("/")
+  place_all(tab)
+  answer_all(tab)
+  tab.reload()
+  tab.click("Start over")
+  tab.click("Cancel")
+  expect tab.count(css("article")) == 6
+  tab.click("Start over")
+  tab.click("Shake it out")
+  expect tally(tab) == "0 of 6 placed"
+}
+
+test "two tabs share a case, and one can't undo the other's work" {
+  (first, second) = (open_tab("/"), open_tab("/"))
+  place(first, "Yeti", "C2")
+  place(second, "Goose", "F4")
+  expect tally(first) == "2 of 6 placed" and first.is_disabled("Undo")
+  second.click("Shower")
+  expect tally(first) == "2 of 6 placed"
+}
+
+test "the game can be played if its save is damaged, or there's no room for one" {
+  tab = open_blank_tab()
+  if each(true, false) { tab.store(:local, "doormat", "[mud") } else { tab.set_storage_full(true) }
+  tab.visit("/")
+  place(tab, "Yeti", "C2")
+  place(tab, "Goose", "F2")
+  expect tally(tab) == "2 of 6 placed"
+}
