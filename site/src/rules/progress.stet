@@ -10,6 +10,7 @@ pub type Progress {
   pub readonly answered: Size = 0,
   // The positions of the questions that got a wrong answer first.
   pub readonly missed: Set<Int> = Set(),
+  pub readonly hints_taken: Size = 0,
 }
 
 pub Progress is Json
@@ -52,6 +53,8 @@ pub fn Progress.answer(edit self, first: Visitor, puzzle: Puzzle) {
     @missed.add(@answered)
   }
 }
+
+pub fn Progress.count_hint(edit self) { @hints_taken += 1 }
 
 pub fn Progress.has_just_missed(self) -> Bool { @missed.has(@answered) }
 

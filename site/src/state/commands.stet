@@ -3,8 +3,9 @@ import widgets/shortcuts { Command }
 import ../rules/visitors { Visitor }
 import ./game
 import ./hand
+import ./hinting
 
-pub type Move = choose(Visitor) | turn | lift | switch_tool | undo | redo
+pub type Move = choose(Visitor) | turn | lift | switch_tool | undo | redo | hint
 
 pub const for_tools: List<Command<Move>> = [
   Command { id: :turn, label: "Turn the chosen sole", keys: "r" },
@@ -37,6 +38,7 @@ pub fn run(move: Move) {
     :turn => hand.turn()
     :lift => hand.lift()
     :switch_tool => hand.pick_up(if hand.tool == :stamp { :pencil } else { :stamp })
+    :hint => hinting.ask()
     :undo => game.step_back()
     :redo => game.step_forward()
   }

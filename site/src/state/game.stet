@@ -78,3 +78,5 @@ pub fn step_forward() {
 fn set_sheet(sheet: Sheet) { change(it => it.revise(sheet, @puzzle)) }
 
 pub fn answer(first: Visitor) { change(it => it.answer(first, @puzzle)) }
+
+pub fn count_hint() { change(it => it.count_hint()) }

@@ -6,6 +6,7 @@ import ../rules/verdicts { judge }
 import ../rules/visitors { Visitor }
 import ./game
 import ./hand
+import ./hinting
 import ./voice
 
 live verdicts = judge(hand.draft, game.puzzle.clues)
@@ -18,6 +19,7 @@ live spotlit: List<Visitor> = match game.stage {
 
 live ringed: List<Square> = match game.stage {
   :asking(question) if game.progress.has_just_missed() => question.chain.map(link => link.square)
+  :placing => if hinting.hint is some(:lead(lead)) { lead.squares } else { [] }
   else => []
 }
 

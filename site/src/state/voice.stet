@@ -4,6 +4,7 @@ import ../words/complaints
 import ../words/questions
 import ./game
 import ./hand
+import ./hinting
 
 pub data Remark { text: Text, mood: Mood }
 
@@ -29,6 +30,10 @@ pub live readout =
 
 fn while_placing() -> Remark {
   sheet = game.progress.sheet
+  if hinting.hint is some(hint) {
+    return Remark { text: complaints.advice(hint), mood: :curious }
+  }
+
   if complaints.complaint(sheet, game.puzzle.clues) is some(text) {
     return Remark { text, mood: :cross }
   }

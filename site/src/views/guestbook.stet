@@ -24,6 +24,10 @@ pub view Guestbook() {
     <div class="yours">
       <Heading title="And you" stars={@rating.stars}/>
       <q>{@rating.opinion}</q>
+      <small class="facts">
+        "Took {game.progress.hints_taken.with_noun("hint", "hints")}, and missed "
+        "{game.progress.missed.size.with_noun("question", "questions")}."
+      </small>
     </div>
   </section>
 }

@@ -18,5 +18,6 @@ test "solving the case shows the true colors, and a review of each guest" {
     "Faced right. Came before the Wizard.",
     "Faced right. Came before the Postie and the Wizard.",
     "Faced left. Came after the Postie, the Goose and the Horse.",
+    "Took 0 hints, and missed 1 question.",
   ]
 }

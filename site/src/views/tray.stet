@@ -5,10 +5,11 @@ import ../rules/visitors { Visitor }
 import ../state/commands
 import ../state/game
 import ../state/hand
+import ../state/hinting
 import ./portrait { Portrait }
 
 pub view Tray() {
-  <section class="panel">
+  <section class="panel" tabindex="-1">
     <header>
       <h2>"Who stood where?"</h2><span class="tally">"{hand.draft.placed().size} of 6 placed"</span>
     </header>
@@ -23,6 +24,12 @@ pub view Tray() {
       </button>
       <button disabled={not game.can_redo} on.click={commands.run(:redo)}>
         <Icon name={icons.redo_2}/>"Redo"
+      </button>
+      // The key makes these two buttons, so that a double click on Hint doesn't give the print
+      // away.
+      <button key={hinting.hint is none} data-tip="Costs you a star" on.click={commands.run(:hint)}>
+        <Icon name={icons.lightbulb}/>
+        if hinting.hint is none { "Hint" } else { "Show me" }
       </button>
     </div>
   </section>

@@ -1,4 +1,5 @@
 // What the mat says while the prints are being placed.
+import ../rules/hints { Hint }
 import ../rules/mat { Square, name_of }
 import ../rules/objections
 import ../rules/sheet { Sheet }
@@ -22,7 +23,8 @@ fn grievance(clue: Clue, place: Str, prints_there: Int) -> Text? {
     :trodden(count) if prints_there > count => "{place} was trodden on {times(count)}, not {times(prints_there)}. Do not make it worse than it was."
     :trodden(count) =>
       "{place} was trodden on {times(count)}, and you have too few visitors left to account for it."
-    :mud(last) => "That is the {last.title}’s {last.mud} on {place}, and it did not fly there."
+    :mud(last) =>
+      "That is the {last.title}’s {last.mud} on {place}. Your {last.title} does not even touch it!"
     :silent => none
   }
 }
@@ -35,6 +37,17 @@ pub table small_talk(placed: Int) -> Str {
   3    => "Halfway. I do not say that you are right, only that I cannot object."
   4    => "Four. The bath mat never has to put up with this."
   else => "One more. If it will not fit, one of the others is lying."
+}
+
+pub fn advice(hint: Hint) -> Text {
+  :lead(lead) = hint else return "Since you ask, that is not how the {hint.visitor().title} stood."
+  opening = match lead.wits {
+    :one_by_one => "Must I do everything? The"
+    :pencil => "Pencil in where the others can reach. Then the"
+    :order => "Pencil in the others, and mind who is under whom. Then the"
+  }
+
+  "{opening} gold squares leave the {lead.visitor.title} only one way to stand."
 }
 
 // Puts a square's clue into words, with what the player has put there.

@@ -109,9 +109,9 @@ table opinions_of(visitor: Visitor) -> Str {
 
 pub data Rating { stars: Stars, opinion: Text }
 
-// The player loses a star for each question that they missed.
+// The player loses a star for each question that they missed, and for each hint.
 pub fn rate_player(progress: Progress) -> Rating {
-  stars = max(5 - progress.missed.size, 1)
+  stars = max(5 - progress.missed.size - progress.hints_taken, 1)
   Rating { stars, opinion: opinion_of_player(stars) }
 }
 

@@ -1,0 +1,46 @@
+import test_tabs { css, open_tab }
+import ../playing { answer_all, bare_mat, mud_colors, place, place_all, rings, speech, tally, tap }
+
+with test_tabs
+
+test "a hint rings its squares, lasts through a wrong try, and can then show the print" {
+  tab = open_tab("/")
+  tab.click("Hint")
+  expect speech(tab).ends_with("leave the Horse only one way to stand.")
+  tap(tab, "E3")
+  expect rings(tab) == "*...... *...... *...... ....... ......."
+  tab.click("Show me")
+  expect mud_colors(tab) == "HH..... .H..... HH..... ....... ......." and rings(tab) == bare_mat
+}
+
+test "a hint points out a wrong print that no square objects to" {
+  tab = open_tab("/")
+  place(tab, "Goose", "D3", turns: 2)
+  expect speech(tab).ends_with("No objections so far.")
+  tab.click("Hint")
+  expect speech(tab) == "Since you ask, that is not how the Goose stood."
+  tab.click("Lift")
+  expect speech(tab).starts_with("Six visitors")
+}
+
+test "a hint belongs to its own case, and goes when that's started over" {
+  tab = open_tab("/")
+  tab.click("Hint")
+  tab.click("Next case")
+  expect tab.is_visible("Hint")
+  tab.click("Previous case")
+  expect tab.is_visible("Show me")
+  tab.click("Start over")
+  tab.click("Shake it out")
+  expect tab.is_visible("Hint")
+}
+
+test "a double click takes one hint, which costs one star" {
+  tab = open_tab("/")
+  tab.double_click("Hint")
+  expect tally(tab) == "0 of 6 placed"
+  place_all(tab)
+  answer_all(tab)
+  expect tab.texts(css(".yours .stars")) == ["★★★★☆"]
+  expect tab.texts(css(".yours .facts")) == ["Took 1 hint, and missed 0 questions."]
+}
