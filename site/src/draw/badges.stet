@@ -12,7 +12,7 @@ import ./pens { Pen, alarm, circle, cream, draw_at, fill, ink, stroke, stroke_pa
 pub fn draw(pen: Pen, clue: Clue, verdict: Verdict) {
   match clue {
     // Clean squares are many, and are content from the start, so they keep quiet.
-    :trodden(0) if verdict == :content => return write(pen, "0", 0.0, 0.0, 30, "#7a5628")
+    :trodden(0) if verdict != :upset => return write(pen, "0", 0.0, 0.0, 30, "#7a5628")
     :trodden(times) => draw_tag(pen, times, verdict)
     :mud(last) => draw_splat(pen, last)
     :silent => return

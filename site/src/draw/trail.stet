@@ -1,30 +1,76 @@
 // The prints on the mat. Where they overlap, the one that came last is on top, and until the player
 // has worked out which that is, the square is striped with each mud that it could be.
 import browser
+import random
 import ../rules/mat { Square }
 import ../rules/order { Link }
 import ../rules/prints { Print }
 import ./geometry { center_of, side }
+import ./mud
 import ./pens { Pen }
 import ./soles
 
 const stripe_width = 12.5
+const grit = flecks(1)
+const bristle_tips = flecks(2)
 
 pub fn draw(pen: Pen, prints: [Print], links: [Link]) {
+  // A sole spills a little over its squares' edges, so each is drawn whole first.
+  for print in prints { draw_print(pen, print) }
   for square in 0..mat.square_count {
-    here = prints.filter(print => print.covers(square))
-    last = order.could_be_last(links, here.map(print => print.visitor))
-    on_top = here.filter(print => last.has(print.visitor))
-    pen.save()
-    clip_to_square(pen, square)
-    for print in on_top {
-      soles.draw_as(pen, print, () => soles.draw_stain(pen, print.visitor))
-    }
-
-    for print in here.sorted_by(it => last.has(it.visitor)) { draw_print(pen, print) }
-    if on_top.size > 1 { draw_striped(pen, on_top, square) }
-    pen.restore()
+    draw_layers(pen, prints.filter(print => print.covers(square)), links, square)
   }
+
+  draw_grit(pen)
+}
+
+fn draw_layers(pen: Pen, prints: [Print], links: [Link], square: Square) {
+  last = order.could_be_last(links, prints.map(print => print.visitor))
+  on_top = prints.filter(print => last.has(print.visitor))
+  pen.save()
+  clip_to_square(pen, square)
+  for print in on_top {
+    soles.draw_as(pen, print, () => soles.draw_stain(pen, print.visitor))
+  }
+
+  for print in on_top {
+    draw_spatter(pen, print, square)
+    draw_print(pen, print)
+  }
+
+  if on_top.size > 1 { draw_striped(pen, on_top, square) }
+  pen.restore()
+}
+
+// Most of these drops end up under the sole, and the rest show round its edge.
+fn draw_spatter(pen: Pen, print: Print, square: Square) {
+  var rng = random.stream(square, Int(print.visitor))
+  center = center_of(square)
+  for _ in 0..14 {
+    (right, down) = (90.0 * rng.float() - 45.0, 90.0 * rng.float() - 45.0)
+    pens.circle(pen, center.x + right, center.y + down, 1.5 + 3.5 * rng.float())
+    pens.fill(pen, mud.color_of(print.visitor))
+  }
+}
+
+// Roughens the mud with dark grit, and with the tips of the bristles that poke through it.
+fn draw_grit(pen: Pen) {
+  pen.save()
+  pen.global_composite_operation = :source_atop
+  pens.stroke_path(pen, grit, "#1c0e0530", 3.2)
+  pens.stroke_path(pen, bristle_tips, "#f3dcaa66", 1.6)
+  pen.restore()
+}
+
+// Short strokes all over the mat, as an SVG path.
+fn flecks(seed: Int) -> Text {
+  var rng = random.new(seed), path = ""
+  for _ in 0..1300 {
+    (x, y) = (rng.float() * geometry.width, rng.float() * geometry.height)
+    path.add("M{x.to_fixed(0)} {y.to_fixed(0)}l{rng.between(-2, 2)} {rng.between(-2, 2)}")
+  }
+
+  path
 }
 
 pub fn draw_print(pen: Pen, print: Print) {

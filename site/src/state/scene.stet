@@ -2,14 +2,19 @@
 import ../draw/picture { Scene }
 import ../rules/mat { Square, square_count }
 import ../rules/story { Clue }
-import ../rules/verdicts { judge }
+import ../rules/verdicts { Verdict, judge }
 import ../rules/visitors { Visitor }
 import ./game
 import ./hand
 import ./hinting
 import ./voice
 
-live verdicts = judge(hand.draft, game.puzzle.clues)
+// Once the prints are right, a tick on every clue would only be clutter.
+live verdicts = if game.stage is :placing {
+  judge(hand.draft, game.puzzle.clues)
+} else {
+  List.filled(square_count, Verdict.waiting)
+}
 
 live spotlit: List<Visitor> = match game.stage {
   :placing => [hand.chosen]

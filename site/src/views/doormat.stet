@@ -1,10 +1,8 @@
 import browser
 import ../draw/coir
 import ../draw/geometry { Point, density, height, width }
-import ../draw/pens
-import ../draw/picture
 import ../state/hand
-import ../state/scene
+import ./painter { keep_drawn }
 
 // The pointer that's pressing the mat. Any other, such as a second finger, is ignored meanwhile.
 var presser: Int? = none
@@ -71,13 +69,4 @@ pub view Doormat() {
       on.contextmenu={event.prevent_default()}
     ></canvas>
   </div>
-}
-
-fn keep_drawn(canvas: HTMLCanvasElement) {
-  pen = pens.pen_of(canvas) else return
-  loop {
-    shown = copy scene.current
-    picture.draw(pen, shown)
-    await until scene.current != shown
-  }
 }
