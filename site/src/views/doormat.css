@@ -16,3 +16,9 @@ canvas {
   touch-action: none;
   -webkit-tap-highlight-color: transparent;
 }
+
+#splashes { pointer-events: none }
+
+@media (prefers-reduced-motion: reduce) {
+  #splashes { display: none }
+}

@@ -2,7 +2,7 @@ import browser
 import ../draw/coir
 import ../draw/geometry { Point, density, height, width }
 import ../state/hand
-import ./painter { keep_drawn }
+import ./painter { keep_drawn, keep_splashing }
 
 // The pointer that's pressing the mat. Any other, such as a second finger, is ignored meanwhile.
 var presser: Int? = none
@@ -67,6 +67,13 @@ pub view Doormat() {
       on.pointercancel={release(event, is_canceled: true)}
       on.pointerleave={if @presser is none and not event.touch { hand.point_at(none) }}
       on.contextmenu={event.prevent_default()}
+    ></canvas>
+    <canvas
+      id="splashes"
+      width={width * density}
+      height={height * density}
+      aria-hidden="true"
+      on.mount={await keep_splashing(element)}
     ></canvas>
   </div>
 }

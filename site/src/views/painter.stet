@@ -1,6 +1,6 @@
-// Keeps the canvas up to date. It draws when the scene changes, and every frame while mud is
-// flying.
+// Keeps the canvases up to date. Nothing is drawn while nothing changes.
 import browser
+import ../draw/geometry
 import ../draw/pens
 import ../draw/picture
 import ../draw/splashes { Splash }
@@ -8,25 +8,31 @@ import ../state/scene
 
 pub fn keep_drawn(canvas: HTMLCanvasElement) {
   pen = pens.pen_of(canvas) else return
-  var shown = copy scene.current
+  loop {
+    shown = copy scene.current
+    picture.draw(pen, shown)
+    await until scene.current != shown
+  }
+}
+
+// Flying mud has a canvas of its own, so that the prints aren't drawn again in every frame.
+pub fn keep_splashing(canvas: HTMLCanvasElement) {
+  pen = pens.pen_of(canvas) else return
+  var seen = copy scene.current.prints
   var flying = List<Splash>()
-  picture.draw(pen, shown)
   loop {
     if flying.is_empty() {
-      await until scene.current != shown
+      await until scene.current.prints != seen
     } else {
       _ = await Window.next_frame()
     }
 
     now = Clock.monotonic()
-    if not Window.matches_media("(prefers-reduced-motion: reduce)") {
-      landed = scene.current.prints.filter(print => not shown.prints.has(print))
-      flying.append(landed.map(print => Splash { print, started: now }))
-    }
-
+    landed = scene.current.prints.filter(print => not seen.has(print))
+    seen = scene.current.prints
+    flying.append(landed.map(print => Splash { print, started: now }))
     flying.retain(splash => not splash.is_over(now))
-    shown = copy scene.current
-    picture.draw(pen, shown)
+    pen.clear_rect(0, 0, geometry.width, geometry.height)
     for splash in flying { splash.draw(pen, now) }
   }
 }
