@@ -2,12 +2,15 @@ import widgets/dialog
 import widgets/tooltips
 import ./state/commands
 import ./state/game
+import ./state/replay
 import ./state/voice
 import ./views/door { Door }
 import ./views/doormat { Doormat }
 import ./views/guestbook { Guestbook }
 import ./views/inquiry { Inquiry }
 import ./views/tray { Tray }
+
+const legend = "A number counts the prints on its square. A color shows who stepped there last."
 
 view Page() {
   <div class="porch light" on.keydown={commands.hear(event)}>
@@ -16,12 +19,7 @@ view Page() {
       <section class="step">
         <p class="speech mood-{voice.remark.mood.name}" role="status">{voice.remark.text}</p>
         <Doormat/>
-        <p class="readout" aria-live="polite">
-          {
-            voice.readout
-              else "A number counts the prints on its square. A color shows who stepped there last."
-          }
-        </p>
+        <Caption/>
       </section>
       match game.stage {
         :placing => <Tray/>
@@ -32,4 +30,15 @@ view Page() {
     <dialog.ConfirmDialog/>
     <tooltips.Tooltips/>
   </div>
+}
+
+view Caption() {
+  if game.stage is :solved {
+    <p class="readout">
+      "Point at a square to see who is under the mud, or "
+      <button class="link" on.click={replay.play()}>"replay the arrivals"</button>"."
+    </p>
+  } else {
+    <p class="readout" aria-live="polite">{voice.readout else legend}</p>
+  }
 }

@@ -59,7 +59,7 @@ pub fn mud_colors(tab: BrowserTab) -> Text {
 }
 
 // One pixel may fall on a line of the tread, so this tries a few.
-fn mud_on(tab: BrowserTab, square: Str) -> Text {
+pub fn mud_on(tab: BrowserTab, square: Str) -> Text {
   for (right, down) in [(-30.0, 0.0), (0.0, 31.0), (0.0, -31.0), (29.0, 10.0), (-22.0, 23.0)] {
     color = color_on(tab, square, right, down)
     if color is not "?" | "#" { return color }

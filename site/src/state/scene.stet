@@ -7,6 +7,7 @@ import ../rules/visitors { Visitor }
 import ./game
 import ./hand
 import ./hinting
+import ./replay
 import ./voice
 
 // Once the prints are right, a tick on every clue would only be clutter.
@@ -19,7 +20,11 @@ live verdicts = if game.stage is :placing {
 live spotlit: List<Visitor> = match game.stage {
   :placing => [hand.chosen]
   :asking(question) => question.choices()
-  :solved => []
+  :solved => if hand.cursor is some(square) and replay.arrived is none {
+    hand.draft.treaders(square)
+  } else {
+    []
+  }
 }
 
 live ringed: List<Square> = match game.stage {
@@ -37,7 +42,7 @@ pub live current = Scene {
   // The finished picture is shown without its clues.
   clues: if game.stage is :solved { [Clue.silent; square_count] } else { game.puzzle.clues },
   verdicts: @verdicts,
-  prints: hand.draft.placed(),
+  prints: hand.draft.placed().filter(print => replay.arrived?.has(print.visitor) else true),
   marks: List.filled_by(square_count, square => marks_on(square)),
   links: game.progress.links(game.puzzle),
   ringed: @ringed,

@@ -5,6 +5,7 @@ import ../words/questions
 import ./game
 import ./hand
 import ./hinting
+import ./replay
 
 pub data Remark { text: Text, mood: Mood }
 
@@ -18,8 +19,12 @@ pub live remark = match game.stage {
     text: questions.ask(question, game.progress.answered),
     mood: :curious,
   }
+  :solved if replay.arrived is some(arrived) => Remark {
+    text: questions.retell(arrived),
+    mood: :haughty,
+  }
   :solved => Remark {
-    text: "At last, somebody who listens. I have written to all six of them.",
+    text: "At last, somebody who listens. I have reviewed all six of them, and you as well.",
     mood: :pleased,
   }
 }

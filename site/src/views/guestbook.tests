@@ -1,4 +1,4 @@
-import test_tabs { css, open_tab }
+import test_tabs { css, open_tab, wait }
 import ../playing { answer_all, mud_colors, place_all }
 
 with test_tabs
@@ -9,6 +9,7 @@ test "solving the case shows the true colors, and a review of each guest" {
   tab.click("Postie")
   expect tab.count(css("article")) == 0
   answer_all(tab)
+  wait(7s)
   expect mud_colors(tab) == "HPP.... .PWG... HPWWWYY .PPGYYY ..AA.A."
   expect tab.texts(css(".stars")) == ["★★★★☆", "★★★☆☆", "★★★☆☆", "★★★★☆", "★★★★☆", "★☆☆☆☆", "★★★★☆"]
   expect tab.texts(css(".facts")) == [

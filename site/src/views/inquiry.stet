@@ -4,7 +4,13 @@ import ../rules/mat
 import ../rules/puzzle { Question }
 import ../rules/visitors { Visitor }
 import ../state/game
+import ../state/replay
 import ./portrait { Portrait }
+
+fn answer(first: Visitor) {
+  game.answer(first)
+  if game.stage is :solved { replay.play() }
+}
 
 pub view Inquiry(question: Question) {
   <section class="panel" tabindex="-1">
@@ -14,7 +20,8 @@ pub view Inquiry(question: Question) {
         "Question {game.progress.answered + 1} of {game.puzzle.questions().size}"
       </span>
     </header>
-    <div class="choices">
+    // Each question has new buttons, so that a double click can't answer the next one unseen.
+    <div class="choices" key={game.progress.answered}>
       for visitor in question.choices() {
         <Choice
           visitor={visitor}
@@ -26,11 +33,11 @@ pub view Inquiry(question: Question) {
       "You’re only asked about visitors whose overlaps settle it. A square’s color belongs to whoever trod there last."
     </p>
     <ul class="findings" aria-label="Settled so far">
-      for i, answer in game.progress.answers(game.puzzle) key i {
+      for i, settled in game.progress.answers(game.puzzle) key i {
         <li>
-          <span><Name visitor={answer.earlier}/>" before "<Name visitor={answer.later}/></span>
+          <span><Name visitor={settled.earlier}/>" before "<Name visitor={settled.later}/></span>
           <small class="muted">
-            {answer.chain.map(link => mat.name_of(link.square)).join(" + ")}
+            {settled.chain.map(link => mat.name_of(link.square)).join(" + ")}
           </small>
         </li>
       }
@@ -39,16 +46,11 @@ pub view Inquiry(question: Question) {
 }
 
 view Choice(visitor: Visitor, is_ruled_out: Bool) {
-  // The second half of a double click would answer the next question unseen.
-  fn pick(event: PointerEvent) {
-    if event.click_count != 2 { game.answer(visitor) }
-  }
-
   <button
     class="plain guest"
     disabled={is_ruled_out}
     style.--mud={mud.color_of(visitor)}
-    on.click={pick(event)}
+    on.click={answer(visitor)}
   >
     <Portrait visitor={visitor} facing={game.puzzle.truth.print_of(visitor).facing}/>
     <strong>{visitor.title}</strong>

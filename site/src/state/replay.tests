@@ -1,0 +1,19 @@
+import test_tabs { open_tab, wait }
+import ../playing { answer_all, mud_colors, mud_on, place, place_all, speech }
+
+with test_tabs
+
+test "the replay shows a buried print before the one that covers it, and ends with its case" {
+  tab = open_tab("/")
+  place_all(tab)
+  answer_all(tab)
+  wait(1s)
+  tab.click("replay the arrivals")
+  wait(2s)
+  expect speech(tab).ends_with(": Yeti, then Horse…") and mud_on(tab, "B2") == "H"
+  wait(1.5s)
+  expect mud_on(tab, "B2") == "P"
+  tab.click("More visitors")
+  place(tab, "Wizard", "A2")
+  expect mud_on(tab, "A2") == "W"
+}
