@@ -21,15 +21,17 @@ pub fn center_of(square: Square) -> Point {
   }
 }
 
-pub fn square_under(point: Point) -> Square? {
-  column = try ((point.x - grid_left) / side).floor().to_int()
-  row = try ((point.y - grid_top) / side).floor().to_int()
+// The point is in pixels from the corner of a picture that's shown `shown_width` pixels wide.
+pub fn square_under(point: Point, shown_width: F64) -> Square? {
+  scale = width / shown_width
+  column = try ((point.x * scale - grid_left) / side).floor().to_int()
+  row = try ((point.y * scale - grid_top) / side).floor().to_int()
   mat.square_at(column, row)
 }
 
-expect square_under(Point { x: 49.0, y: 150.0 }) is none
-expect square_under(Point { x: 749.0, y: 595.0 }) == 34
+expect square_under(Point { x: 49.0, y: 150.0 }, 800.0) is none
+expect square_under(Point { x: 374.0, y: 297.0 }, 400.0) == 34
 
 test "a square's center is in that square" (square: Square) {
-  expect square_under(center_of(square)) == square
+  expect square_under(center_of(square), width) == square
 }

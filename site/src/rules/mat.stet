@@ -7,6 +7,8 @@ pub const square_count = columns * rows
 // Squares are numbered in reading order.
 pub type Square = Int where 0 <= it < square_count
 
+pub const middle: Square = square_count / 2
+
 pub fn column_of(square: Square) -> Int { square % columns }
 
 pub fn row_of(square: Square) -> Int { square / columns }

@@ -88,7 +88,7 @@ pub fn point_at(square: Square?) {
 
 // The first step puts the cursor in the middle of the mat.
 pub fn step(right: Int, down: Int) {
-  square = @cursor else return point_at(mat.square_count / 2)
+  square = @cursor else return point_at(mat.middle)
   point_at(mat.nearest_square(mat.column_of(square) + right, mat.row_of(square) + down))
 }
 
@@ -125,6 +125,13 @@ fn start_carrying(square: Square) {
   if not is_tap { @chosen = treaders.last() else return }
   print = @draft.print_of(@chosen) else return
   @gesture = :carrying(Carry { print, grip: square, is_tap })
+}
+
+// Starts to carry a sole from its card toward the mat.
+pub fn carry_in(visitor: Visitor) {
+  choose(visitor)
+  print = print_at(mat.middle)
+  @gesture = :carrying(Carry { print, grip: print.pivot })
 }
 
 pub fn release() {

@@ -11,8 +11,7 @@ fn is_another(event: PointerEvent) -> Bool { @presser is some(id) and id != even
 
 fn follow(event: PointerEvent) {
   if is_another(event) { return }
-  scale = width / event.width
-  hand.point_at(geometry.square_under(Point { x: event.x * scale, y: event.y * scale }))
+  hand.point_at(geometry.square_under(Point { x: event.x, y: event.y }, event.width))
 }
 
 fn press(event: PointerEvent) {

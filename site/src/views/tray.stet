@@ -1,5 +1,8 @@
 // The panel for placing prints: the six soles, and the tools.
 import icons { Icon }
+import page
+import extra/sortable/dragging
+import ../draw/geometry { Point }
 import ../draw/mud
 import ../rules/visitors { Visitor }
 import ../state/commands
@@ -7,6 +10,25 @@ import ../state/game
 import ../state/hand
 import ../state/hinting
 import ./portrait { Portrait }
+
+live drag = dragging.drag<Visitor>(
+  on.lift: hand.carry_in(value),
+  on.follow: aim(),
+  on.drop: drop(),
+  on.cancel: hand.cancel(),
+)
+
+fn aim() {
+  box = page.rect("#mat") else return
+  point = Point { x: @drag.pointer.x - box.x, y: @drag.pointer.y - box.y }
+  hand.point_at(geometry.square_under(point, box.width))
+}
+
+// A sole that never reaches the mat leaves its print where it was.
+fn drop() {
+  aim()
+  if hand.cursor is none { hand.cancel() } else { hand.release() }
+}
 
 pub view Tray() {
   <section class="panel" tabindex="-1">
@@ -78,6 +100,8 @@ view Sole(visitor: Visitor) {
     aria-pressed={hand.chosen == visitor}
     style.--mud={mud.color_of(visitor)}
     on.click={hand.choose(visitor)}
+    on.pointerdown={@drag.begin(visitor, event.handle)}
+    on.touchmove={if @drag.is_lifted { event.prevent_default() }}
   >
     <Portrait visitor={visitor} facing={hand.facing_of(visitor)}/>
     <strong>{visitor.title}</strong>

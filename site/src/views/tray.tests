@@ -1,4 +1,5 @@
 import test_tabs { BrowserTab, css, open_tab }
+import ../playing { mud_colors, point, tally }
 
 with test_tabs
 
@@ -35,4 +36,15 @@ test "Turn turns only the chosen sole" {
   tab.click("Turn")
   expect tab.count(css(".portrait[style*='90deg']")) == 1
   expect tab.count(css("[aria-label=Goose] .portrait[style*='90deg']")) == 1
+}
+
+test "a sole can be dragged from its card, and one that's dropped short changes nothing" {
+  tab = open_tab("/")
+  tab.hover("Goose")
+  tab.pointer_down()
+  point(tab, "F2")
+  tab.pointer_up()
+  expect tally(tab) == "1 of 6 placed"
+  tab.drag("Goose", "Yeti")
+  expect mud_colors(tab) == "....... ....GGG .....G. ....... ......."
 }
