@@ -7,14 +7,17 @@ import ./state/voice
 import ./views/door { Door }
 import ./views/doormat { Doormat }
 import ./views/guestbook { Guestbook }
+import ./views/help { Help }
 import ./views/inquiry { Inquiry }
 import ./views/tray { Tray }
 
-const legend = "A number counts the prints on its square. A color shows who stepped there last."
+const legend = "A number counts the prints on its square. A color shows who stepped there last. A blank could be anything."
 
 view Page() {
+  var shows_help = false
+
   <div class="porch light" on.keydown={commands.hear(event)}>
-    <Door/>
+    <Door on.help={@shows_help = true}/>
     <main>
       <section class="step">
         <p class="speech mood-{voice.remark.mood.name}" role="status">{voice.remark.text}</p>
@@ -27,6 +30,7 @@ view Page() {
         :solved => <Guestbook/>
       }
     </main>
+    if @shows_help { <Help on.close={@shows_help = false}/> }
     <dialog.ConfirmDialog/>
     <tooltips.Tooltips/>
   </div>

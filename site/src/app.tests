@@ -1,4 +1,4 @@
-import test_tabs { open_tab }
+import test_tabs { css, open_tab, role }
 import ./playing { clue_colors, place, point, readout, speech }
 
 with test_tabs
@@ -23,4 +23,23 @@ test "pointing at a square puts its clue into words" {
   point(tab, "C2")
   expect readout(tab)
     == "C2: “The Wizard was here last. Look at this purple bog ooze!” You have the Postie here."
+}
+
+test "keys don't reach the mat while the rules are open" {
+  tab = open_tab("/")
+  place(tab, "Postie", "B2")
+  tab.click("How to play")
+  expect tab.has_text(role(:dialog), "one whole print")
+  tab.press("x")
+  tab.click("Got it")
+  expect tab.count(role(:dialog)) == 0 and tab.is_enabled("Lift")
+}
+
+test "a phone shows the mat and its tools together, and a complaint doesn't move them" {
+  tab = open_tab("/")
+  tab.resize(375, 740)
+  before = tab.bounding_box("Turn")
+  expect before.y + before.height <= 740.0 and not tab.overflows_horizontally(css("html"))
+  place(tab, "Postie", "F2")
+  expect speech(tab).contains("Postie’s red clay") and tab.bounding_box("Turn") == before
 }

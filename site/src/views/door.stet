@@ -4,7 +4,7 @@ import widgets/dialog
 import ../rules/cases { Weather }
 import ../state/game
 
-pub view Door() {
+pub view Door(on.help) {
   <header class="door">
     <h1>"The Doormat Remembers"</h1>
     <nav aria-label="Cases">
@@ -39,6 +39,9 @@ pub view Door() {
         on.click={await start_over()}
       >
         <Icon name={icons.brush_cleaning}/>
+      </button>
+      <button class="icon" aria-label="How to play" data-tip="How to play" on.click={on.help()}>
+        <Icon name={icons.circle_question_mark}/>
       </button>
     </nav>
   </header>
