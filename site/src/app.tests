@@ -43,3 +43,9 @@ test "a phone shows the mat and its tools together, and a complaint doesn't move
   place(tab, "Postie", "F2")
   expect speech(tab).contains("Postie’s red clay") and tab.bounding_box("Turn") == before
 }
+
+test "random clicks and keys break nothing" {
+  tab = open_tab("/")
+  tab.run_random_steps(80)
+  expect not speech(tab).is_empty()
+}

@@ -1,4 +1,7 @@
+import ./cases { Case, Weather }
+import ./generator
 import ./helpers { print_at, sample_puzzle, sample_story, sheet_of }
+import ./mat
 
 fn all_placed() -> Progress { Progress { sheet: sheet_of(sample_story().prints) } }
 
@@ -36,4 +39,17 @@ test "the last right answer solves the case" {
   }
 
   expect progress.stage(sample_puzzle()) is :solved and progress.missed.size == 0
+}
+
+test "after the last answer, each square's color is that of the last print on it" {
+  made = generator.generate(Case {
+    weather: each(Weather.drizzle, Weather.shower, Weather.downpour),
+    number: each(11..=20),
+  })
+
+  links = Progress { answered: made.questions().size }.links(made)
+  for square in 0..mat.square_count {
+    on_top = order.could_be_last(links, sheet_of(made.truth.prints).treaders(square))
+    expect on_top.size <= 1 and on_top.first() == made.truth.top_mud(square)
+  }
 }

@@ -136,7 +136,11 @@ pub fn carry_in(visitor: Visitor) {
 
 pub fn release() {
   if @gesture is :idle { return }
-  if @gesture is :carrying(carry) and carry.is_tap { turn() }
+  if @gesture is :carrying(carry) {
+    @spare_facings[Int(@chosen)] = carry.print.facing
+    if carry.is_tap { turn() }
+  }
+
   game.revise(@draft)
   cancel()
 }

@@ -66,3 +66,27 @@ test "a second finger is ignored, and a canceled touch puts the print back" {
   tab.cancel_touch()
   expect mud_colors(tab) == ".YY.... .YY.... ..Y.... ....... ......."
 }
+
+test "a print that's dragged off the mat keeps its facing" {
+  tab = open_tab("/")
+  place(tab, "Yeti", "C2")
+  tab.click("Turn")
+  point(tab, "C2")
+  tab.pointer_down()
+  tab.point_at(mat(), 20.0, 200.0)
+  tab.pointer_up()
+  tap(tab, "F4")
+  expect mud_colors(tab) == "....... ....... .....YY ....YYY ......."
+}
+
+test "choosing a sole by touch shows nothing where the finger last was" {
+  tab = open_blank_tab()
+  tab.add_touch_screen()
+  tab.visit("/")
+  tab.tap("Yeti")
+  (x, y) = place_of(tab, "C2")
+  tab.finger_down(mat(), x, y)
+  tab.finger_up()
+  tab.tap("Postie")
+  expect mud_colors(tab) == ".YY.... .YY.... ..Y.... ....... ......."
+}

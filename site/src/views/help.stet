@@ -14,7 +14,9 @@ pub view Help(on.close) {
       <button class="primary" on.click={on.close()}>"Got it"</button>
     </header>
     <p>
-      "Six visitors each left " <b>"one whole print"</b> " on the mat. Prints may overlap, and may face any of four ways, "
+      "Six visitors each left "
+      <b>"one whole print"</b>
+      " on the mat. Prints may overlap, and may face any of four ways, "
       "but are never mirrored. Only one arrangement fits the clues."
     </p>
     <Sample clue={:trodden(2)}>"Exactly this many prints cover the square."</Sample>
@@ -39,7 +41,12 @@ pub view Help(on.close) {
 
 view Sample(clue: Clue, children: view()) {
   <div class="sample">
-    <canvas width="144" height="144" aria-hidden="true" on.mount={draw_sample(element, clue)}></canvas>
+    <canvas
+      width="144"
+      height="144"
+      aria-hidden="true"
+      on.mount={draw_sample(element, clue)}
+    ></canvas>
     <span>children()</span>
   </div>
 }

@@ -18,6 +18,13 @@ live drag = dragging.drag<Visitor>(
   on.cancel: hand.cancel(),
 )
 
+fn press_card(visitor: Visitor, event: PointerEvent) {
+  // A finger leaves the cursor where it last touched the mat, and the new sole would appear there.
+  hand.cancel()
+  hand.point_at(none)
+  @drag.begin(visitor, event.handle)
+}
+
 fn aim() {
   box = page.rect("#mat") else return
   point = Point { x: @drag.pointer.x - box.x, y: @drag.pointer.y - box.y }
@@ -100,7 +107,7 @@ view Sole(visitor: Visitor) {
     aria-pressed={hand.chosen == visitor}
     style.--mud={mud.color_of(visitor)}
     on.click={hand.choose(visitor)}
-    on.pointerdown={@drag.begin(visitor, event.handle)}
+    on.pointerdown={press_card(visitor, event)}
     on.touchmove={if @drag.is_lifted { event.prevent_default() }}
   >
     <Portrait visitor={visitor} facing={hand.facing_of(visitor)}/>
