@@ -1,14 +1,14 @@
-import test_tabs { css, open_tab, role }
-import ./playing { clue_colors, place, point, readout, speech }
+import test_tabs { css, role }
+import ./playing { clue_colors, open_game, place, point, readout, speech }
 
 with test_tabs
 
 test "the mat shows the first case's colors and counts, each on its own square" {
-  expect clue_colors(open_tab("/")) == "HP#.... .PWG... HPW###Y .##.### ..#..A."
+  expect clue_colors(open_game()) == "HP#.... .PWG... HPW###Y .##.### ..#..A."
 }
 
 test "the mat complains of a bad print until it's lifted" {
-  tab = open_tab("/")
+  tab = open_game()
   place(tab, "Goose", "F1")
   expect speech(tab).starts_with("Get off F1!")
   tab.click("Lift")
@@ -16,7 +16,7 @@ test "the mat complains of a bad print until it's lifted" {
 }
 
 test "pointing at a square puts its clue into words" {
-  tab = open_tab("/")
+  tab = open_game()
   place(tab, "Postie", "B2")
   point(tab, "D3")
   expect readout(tab) == "D3: “Trodden on twice. The indignity!”"
@@ -26,7 +26,7 @@ test "pointing at a square puts its clue into words" {
 }
 
 test "keys don't reach the mat while the rules are open" {
-  tab = open_tab("/")
+  tab = open_game()
   place(tab, "Postie", "B2")
   tab.click("How to play")
   expect tab.has_text(role(:dialog), "one whole print")
@@ -36,7 +36,7 @@ test "keys don't reach the mat while the rules are open" {
 }
 
 test "a phone shows the mat and its tools together, and a complaint doesn't move them" {
-  tab = open_tab("/")
+  tab = open_game()
   tab.resize(375, 740)
   before = tab.bounding_box("Turn")
   expect before.y + before.height <= 740.0 and not tab.overflows_horizontally(css("html"))
@@ -45,7 +45,8 @@ test "a phone shows the mat and its tools together, and a complaint doesn't move
 }
 
 test "random clicks and keys break nothing" {
-  tab = open_tab("/")
+  set_time_limit(120s)
+  tab = open_game()
   tab.run_random_steps(80)
   expect not speech(tab).is_empty()
 }

@@ -6,7 +6,14 @@
 //    3  H P W 2 1 1 Y     3  H   HP  GW    GW  W   Y   Y
 //    4  0 1 1 . 1 1 1     4      P   P     G   Y   Y   Y
 //    5  0 0 1 . 0 A 0     5          A     A       A
-import test_tabs { BrowserTab, css, wait }
+import test_tabs { BrowserTab, css, open_tab, wait }
+
+// No test needs smooth animation, and a low frame rate makes waiting much quicker.
+pub fn open_game(address: Str = "/") -> BrowserTab {
+  tab = open_tab(address)
+  tab.set_frame_rate(10)
+  tab
+}
 
 pub fn mat() -> Text { css("#mat") }
 

@@ -1,10 +1,10 @@
-import test_tabs { open_tab }
-import ../playing { drag, mat, mud_colors, place, point, readout, tally }
+import test_tabs
+import ../playing { drag, mat, mud_colors, open_game, place, point, readout, tally }
 
 with test_tabs
 
 test "a print can be placed, moved, marked and lifted by keys alone" {
-  tab = open_tab("/")
+  tab = open_game()
   tab.focus(mat())
   for key in ["3", "r", "up", "enter", "right", "right", "down", "enter"] { tab.press(key) }
   expect mud_colors(tab) == "....... ....... .....YY ....YYY ......."
@@ -13,7 +13,7 @@ test "a print can be placed, moved, marked and lifted by keys alone" {
 }
 
 test "a whole drag is one step to undo, and one that ends where it began is none" {
-  tab = open_tab("/")
+  tab = open_game()
   place(tab, "Yeti", "C2")
   drag(tab, "C2 D2 E2 F2")
   drag(tab, "F2 F3 F2")
@@ -27,7 +27,7 @@ test "a whole drag is one step to undo, and one that ends where it began is none
 }
 
 test "a drag that a key interrupts changes nothing" {
-  tab = open_tab("/")
+  tab = open_game()
   place(tab, "Yeti", "C2")
   tab.pointer_down()
   point(tab, "F3")
@@ -38,7 +38,7 @@ test "a drag that a key interrupts changes nothing" {
 }
 
 test "a print can be turned while it's carried" {
-  tab = open_tab("/")
+  tab = open_game()
   place(tab, "Yeti", "C2")
   tab.pointer_down()
   point(tab, "F4")

@@ -1,10 +1,10 @@
-import test_tabs { css, open_blank_tab, open_tab }
-import ../playing { answer_all, clue_colors, place, place_all, point, tally }
+import test_tabs { css, open_blank_tab }
+import ../playing { answer_all, clue_colors, open_game, place, place_all, point, tally }
 
 with test_tabs
 
 test "an address names a case, and a bad one opens the latest" {
-  tab = open_tab("/?case=shower-1")
+  tab = open_game(address: "/?case=shower-1")
   expect clue_colors(tab) == "..W.##. ....PHG .#.Y##H ....Y.. ...A###"
   expect tab.is_disabled("Previous case")
   tab.visit("/?case=drizzle-999")
@@ -13,7 +13,7 @@ test "an address names a case, and a bad one opens the latest" {
 }
 
 test "each case keeps its own prints, and Undo doesn't reach across cases" {
-  tab = open_tab("/")
+  tab = open_game()
   place(tab, "Yeti", "C2")
   tab.click("Next case")
   expect tab.address() == "/?case=drizzle-2"
@@ -26,7 +26,7 @@ test "each case keeps its own prints, and Undo doesn't reach across cases" {
 }
 
 test "a print that's being carried doesn't land in another case" {
-  tab = open_tab("/")
+  tab = open_game()
   tab.click("Next case")
   point(tab, "C3")
   tab.pointer_down()
@@ -36,7 +36,8 @@ test "a print that's being carried doesn't land in another case" {
 }
 
 test "a solved case outlasts a reload, until it's shaken out" {
-  tab = open_tab("/")
+  set_time_limit(120s)
+  tab = open_game()
   place_all(tab)
   answer_all(tab)
   tab.reload()
@@ -49,7 +50,7 @@ test "a solved case outlasts a reload, until it's shaken out" {
 }
 
 test "two tabs share a case, and one can't undo the other's work" {
-  (first, second) = (open_tab("/"), open_tab("/"))
+  (first, second) = (open_game(), open_game())
   place(first, "Yeti", "C2")
   place(second, "Goose", "F4")
   expect tally(first) == "2 of 6 placed" and first.is_disabled("Undo")

@@ -1,12 +1,12 @@
-import test_tabs { BrowserTab, open_tab }
-import ../playing { bare_mat, colors, drag, place, readout, tally, tap }
+import test_tabs { BrowserTab }
+import ../playing { bare_mat, colors, drag, open_game, place, readout, tally, tap }
 
 with test_tabs
 
 fn goose_marks(tab: BrowserTab) -> Text { colors(tab, -40.5, 36.0) }
 
 test "a sweep of the pencil marks each square, and one that starts on a mark rubs out" {
-  tab = open_tab("/")
+  tab = open_game()
   tab.click("Pencil")
   tab.click("Goose")
   drag(tab, "D2 D3 E3 D3 D4")
@@ -19,7 +19,7 @@ test "a sweep of the pencil marks each square, and one that starts on a mark rub
 }
 
 test "a square holds several visitors' marks, and marking doesn't move a print" {
-  tab = open_tab("/")
+  tab = open_game()
   place(tab, "Goose", "D3")
   tab.click("Pencil")
   for title in ["Wizard", "Aunt"] {

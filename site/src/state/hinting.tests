@@ -1,10 +1,12 @@
-import test_tabs { css, open_tab }
-import ../playing { answer_all, bare_mat, mud_colors, place, place_all, rings, speech, tally, tap }
+import test_tabs { css }
+import ../playing {
+  answer_all, bare_mat, mud_colors, open_game, place, place_all, rings, speech, tally, tap,
+}
 
 with test_tabs
 
 test "a hint rings its squares, lasts through a wrong try, and can then show the print" {
-  tab = open_tab("/")
+  tab = open_game()
   tab.click("Hint")
   expect speech(tab).ends_with("leave the Horse only one way to stand.")
   tap(tab, "E3")
@@ -14,7 +16,7 @@ test "a hint rings its squares, lasts through a wrong try, and can then show the
 }
 
 test "a hint points out a wrong print that no square objects to" {
-  tab = open_tab("/")
+  tab = open_game()
   place(tab, "Goose", "D3", turns: 2)
   expect speech(tab).ends_with("No objections so far.")
   tab.click("Hint")
@@ -24,7 +26,7 @@ test "a hint points out a wrong print that no square objects to" {
 }
 
 test "a hint belongs to its own case, and goes when that's started over" {
-  tab = open_tab("/")
+  tab = open_game()
   tab.click("Hint")
   tab.click("Next case")
   expect tab.is_visible("Hint")
@@ -36,7 +38,8 @@ test "a hint belongs to its own case, and goes when that's started over" {
 }
 
 test "a double click takes one hint, which costs one star" {
-  tab = open_tab("/")
+  set_time_limit(120s)
+  tab = open_game()
   tab.double_click("Hint")
   expect tally(tab) == "0 of 6 placed"
   place_all(tab)

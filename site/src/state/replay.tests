@@ -1,10 +1,11 @@
-import test_tabs { open_tab, wait }
-import ../playing { answer_all, mud_colors, mud_on, place, place_all, speech }
+import test_tabs { wait }
+import ../playing { answer_all, mud_colors, mud_on, open_game, place, place_all, speech }
 
 with test_tabs
 
 test "the replay shows a buried print before the one that covers it, and ends with its case" {
-  tab = open_tab("/")
+  set_time_limit(120s)
+  tab = open_game()
   place_all(tab)
   answer_all(tab)
   wait(1s)

@@ -1,12 +1,12 @@
-import test_tabs { open_blank_tab, open_tab }
+import test_tabs { open_blank_tab }
 import ../playing {
-  bare_mat, color_on, colors, drag, mat, mud_colors, place, place_of, point, tally, tap,
+  bare_mat, color_on, colors, drag, mat, mud_colors, open_game, place, place_of, point, tally, tap,
 }
 
 with test_tabs
 
 test "a sole is stamped, dragged by any of its squares, and dragged off the mat" {
-  tab = open_tab("/")
+  tab = open_game()
   place(tab, "Yeti", "C2")
   expect mud_colors(tab) == ".YY.... .YY.... ..Y.... ....... ......."
   expect tally(tab) == "1 of 6 placed"
@@ -20,13 +20,13 @@ test "a sole is stamped, dragged by any of its squares, and dragged off the mat"
 }
 
 test "a print that's put at the edge stays whole" {
-  tab = open_tab("/")
+  tab = open_game()
   place(tab, "Yeti", "A5")
   expect mud_colors(tab) == "....... ....... YY..... YY..... .Y....."
 }
 
 test "a tap chooses a print, another turns it, and Lift takes it off" {
-  tab = open_tab("/")
+  tab = open_game()
   place(tab, "Aunt", "D2")
   place(tab, "Yeti", "G4")
   tap(tab, "D1")
@@ -39,13 +39,13 @@ test "a tap chooses a print, another turns it, and Lift takes it off" {
 }
 
 test "upset squares are framed in red" {
-  tab = open_tab("/")
+  tab = open_game()
   place(tab, "Goose", "F1")
   expect colors(tab, 0.0, -45.5).replace("?", ".") == ".....!! ...!.!. ....... ....... ......."
 }
 
 test "an overlap is striped with both muds until its order is known" {
-  tab = open_tab("/")
+  tab = open_game()
   place(tab, "Postie", "E2")
   place(tab, "Yeti", "F2")
   _ = mud_colors(tab)
@@ -68,7 +68,7 @@ test "a second finger is ignored, and a canceled touch puts the print back" {
 }
 
 test "a print that's dragged off the mat keeps its facing" {
-  tab = open_tab("/")
+  tab = open_game()
   place(tab, "Yeti", "C2")
   tab.click("Turn")
   point(tab, "C2")

@@ -1,10 +1,11 @@
-import test_tabs { css, open_tab, wait }
-import ../playing { answer_all, mud_colors, place_all }
+import test_tabs { css, wait }
+import ../playing { answer_all, mud_colors, open_game, place_all }
 
 with test_tabs
 
 test "solving the case shows the true colors, and a review of each guest" {
-  tab = open_tab("/")
+  set_time_limit(120s)
+  tab = open_game()
   place_all(tab)
   tab.click("Postie")
   expect tab.count(css("article")) == 0

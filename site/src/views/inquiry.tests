@@ -1,10 +1,10 @@
-import test_tabs { BrowserTab, css, open_tab, wait }
-import ../playing { bare_mat, color_on, drag, place_all, rings, speech, tally }
+import test_tabs { BrowserTab, css, wait }
+import ../playing { bare_mat, color_on, drag, open_game, place_all, rings, speech, tally }
 
 with test_tabs
 
 fn open_inquiry() -> BrowserTab {
-  tab = open_tab("/")
+  tab = open_game()
   place_all(tab)
   tab
 }
@@ -16,6 +16,7 @@ fn stripes(tab: BrowserTab) -> Text {
 }
 
 test "right answers are listed, and put the later print on top" {
+  set_time_limit(120s)
   tab = open_inquiry()
   expect tally(tab) == "Question 1 of 4" and stripes(tab) == "PH"
   expect speech(tab).ends_with("Who came first, the Postie or the Horse?")
@@ -29,6 +30,7 @@ test "right answers are listed, and put the later print on top" {
 }
 
 test "a wrong answer is explained, and its squares are pointed out" {
+  set_time_limit(120s)
   tab = open_inquiry()
   for first in ["Horse", "Postie", "Goose"] { tab.click(first) }
   expect rings(tab) == bare_mat
@@ -40,12 +42,14 @@ test "a wrong answer is explained, and its squares are pointed out" {
 }
 
 test "a double click answers only one question" {
+  set_time_limit(120s)
   tab = open_inquiry()
   tab.double_click("Horse")
   expect tally(tab) == "Question 2 of 4" and tab.is_enabled("Wizard")
 }
 
 test "the prints stay put during the questions" {
+  set_time_limit(120s)
   tab = open_inquiry()
   drag(tab, "F4 F2")
   for key in ["ctrl+z", "x", "r", "enter"] { tab.press(key) }

@@ -1,5 +1,5 @@
-import test_tabs { BrowserTab, css, open_tab }
-import ../playing { mud_colors, point, tally }
+import test_tabs { BrowserTab, css }
+import ../playing { mud_colors, open_game, point, tally }
 
 with test_tabs
 
@@ -21,7 +21,7 @@ fn dots(tab: BrowserTab, title: Str, wide: Int, long: Int) -> Text {
 }
 
 test "each card shows the squares of its own sole" {
-  tab = open_tab("/")
+  tab = open_game()
   expect dots(tab, "Postie", 2, 4) == "## ## #. ##"
   expect dots(tab, "Aunt", 1, 4) == "# # . #"
   expect dots(tab, "Yeti", 2, 3) == "## ## .#"
@@ -31,7 +31,7 @@ test "each card shows the squares of its own sole" {
 }
 
 test "Turn turns only the chosen sole" {
-  tab = open_tab("/")
+  tab = open_game()
   tab.click("Goose")
   tab.click("Turn")
   expect tab.count(css(".portrait[style*='90deg']")) == 1
@@ -39,7 +39,7 @@ test "Turn turns only the chosen sole" {
 }
 
 test "a sole can be dragged from its card, and one that's dropped short changes nothing" {
-  tab = open_tab("/")
+  tab = open_game()
   tab.hover("Goose")
   tab.pointer_down()
   point(tab, "F2")
