@@ -12,7 +12,7 @@ test "solving the case shows the true colors, and a review of each guest" {
   answer_all(tab)
   wait(7s)
   expect mud_colors(tab) == "HPP.... .PWG... HPWWWYY .PPGYYY ..AA.A."
-  expect tab.texts(css(".stars")) == ["★★★★☆", "★★★☆☆", "★★★☆☆", "★★★★☆", "★★★★☆", "★☆☆☆☆", "★★★★☆"]
+  expect tab.texts(css(".stars")) == ["★★★☆☆", "★★☆☆☆", "★★☆☆☆", "★★★☆☆", "★★★☆☆", "★☆☆☆☆", "★★★★☆"]
   expect tab.texts(css(".facts")) == [
     "Faced the door. Came after the Horse, and before the Wizard.",
     "Faced left. Could have come at any time.",

@@ -22,7 +22,7 @@ pub fn unlocked(progress: Progress, puzzle: Puzzle, edition: Size) -> List<Revie
   Visitor.all.map(visitor => review_of(visitor, puzzle, edition))
 }
 
-// A guest starts with three stars. They gain one for facing the door and one for being trodden on,
+// A guest starts with two stars. They gain one for facing the door and one for being trodden on,
 // and lose one for each guest that they're known to have trodden on.
 fn review_of(visitor: Visitor, puzzle: Puzzle, edition: Size) -> Review {
   pairs = puzzle.ordered_pairs()
@@ -33,7 +33,7 @@ fn review_of(visitor: Visitor, puzzle: Puzzle, edition: Size) -> Review {
   opinions = opinions_of(visitor).lines()
   Review {
     visitor,
-    stars: max(3 + [facing == :door, is_victim].count(it => it) - victims.size, 1),
+    stars: max(2 + [facing == :door, is_victim].count(it => it) - victims.size, 1),
     opinion: "{opinions[edition % opinions.size]}{conduct(victims, is_victim)}",
     facts: "Faced {facing.phrase}. {arrival(visitor, pairs)}",
   }

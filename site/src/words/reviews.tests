@@ -12,7 +12,7 @@ fn sample_reviews() -> List<Review> {
 }
 
 test "stars go by manners" {
-  expect sample_reviews().map(review => Int(review.stars)) == [3, 3, 4, 5, 4, 2]
+  expect sample_reviews().map(review => Int(review.stars)) == [2, 2, 3, 4, 3, 1]
 }
 
 test "a review gives only the order that the overlaps settle" {
