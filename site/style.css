@@ -23,7 +23,7 @@
 /* The mat is as large as the window's height allows. */
 main {
   display: grid;
-  grid-template-columns: minmax(0, clamp(520px, (100dvh - 225px) * 1.23, 900px)) 380px;
+  grid-template-columns: minmax(0, clamp(520px, (100dvh - 225px) * 1.23, 900px)) minmax(360px, 410px);
   justify-content: center;
   align-items: start;
   gap: 12px 28px;
@@ -35,7 +35,12 @@ main {
   gap: 12px;
 }
 
-/* The bubble has room for its longest remark, so that the mat never moves under the pointer. */
+/* The mat stays in view while the reviews are scrolled. */
+@media (min-width: 901px) and (min-height: 620px) {
+  .step { position: sticky; top: 16px }
+}
+
+/* The bubble has spare room, so that a longer remark doesn't push the mat down. */
 .speech {
   --edge: var(--paper-edge);
   position: relative;

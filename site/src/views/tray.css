@@ -41,5 +41,5 @@
 
   .guest { padding: 4px 2px; font-size: 0.75rem }
   .guest small { display: none }
-  .placed::after { content: "down"; padding: 0 4px }
+  .placed::after { content: "✓"; padding: 0 6px }
 }
