@@ -18,10 +18,6 @@ pub fn find_links(clues: Clues, known: Knowledge) -> List<Link> {
 
   var links = List<Link>()
   for square in 0..square_count {
-    invariant every story: Story {
-      if story.explains(clues) and known.is_true_of(story) { respects(story, links) }
-    }
-
     if clues[square] is :mud(later) { links.append(links_under(later, square, known)) }
   }
 

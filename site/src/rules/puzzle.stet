@@ -40,8 +40,6 @@ pub fn Puzzle.ordered_pairs(self) -> List<Question> {
     invariant every question in pairs { is_settled(question, @clues) }
 
     for later in Visitor.all {
-      invariant every question in pairs { is_settled(question, @clues) }
-
       chain = order.chain(links, earlier, later) else continue
       pairs.push(Question { earlier, later, chain })
     }

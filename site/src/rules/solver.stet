@@ -94,6 +94,7 @@ pub fn deduce(clues: Clues, wits: Wits) -> Options {
 
   var options = all_options()
   loop {
+    // No round loses an explanation, so if one print each is left, there can be no other answer.
     invariant every story: Story {
       if story.explains(clues) { options.include(story) }
     }
