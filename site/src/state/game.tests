@@ -1,5 +1,7 @@
 import test_tabs { css, open_blank_tab }
-import ../playing { answer_all, clue_colors, open_game, place, place_all, point, tally }
+import ../playing {
+  answer_all, clue_colors, open_game, place, place_all, point, readout, speech, tally,
+}
 
 with test_tabs
 
@@ -47,6 +49,48 @@ test "a solved case outlasts a reload, until it's shaken out" {
   tab.click("Start over")
   tab.click("Shake it out")
   expect tally(tab) == "0 of 6 placed"
+}
+
+// This is in the form that the first published version saved.
+const old_save = `
+  {
+    "progress": {
+      "drizzle-1": {
+        "sheet": {"prints": [], "marks": [{"square": 24, "visitor": "goose"}]},
+        "answered": 0, "missed": [], "hints_taken": 0
+      },
+      "drizzle-2": {
+        "sheet": {
+          "prints": [
+            ["postie", {"visitor": "postie", "pivot": 14, "facing": "door"}],
+            ["aunt", {"visitor": "aunt", "pivot": 19, "facing": "right"}],
+            ["yeti", {"visitor": "yeti", "pivot": 26, "facing": "street"}],
+            ["goose", {"visitor": "goose", "pivot": 23, "facing": "left"}],
+            ["horse", {"visitor": "horse", "pivot": 25, "facing": "street"}],
+            ["wizard", {"visitor": "wizard", "pivot": 8, "facing": "door"}]
+          ],
+          "marks": []
+        },
+        "answered": 4, "missed": [1, 4], "hints_taken": 1
+      }
+    },
+    "bookmarks": [{"weather": "drizzle", "number": 2}]
+  }
+  `
+
+test "an old save resumes at its own question, with its misses, hints and marks" {
+  set_time_limit(120s)
+  tab = open_blank_tab()
+  tab.store(:local, "doormat", old_save)
+  tab.visit("/")
+  expect tally(tab) == "Question 5 of 6" and tab.is_disabled("Yeti")
+  expect speech(tab)
+    .contains("D3 puts the Aunt under the Horse and F4 puts the Horse under the Yeti.")
+  for _ in 0..2 { tab.click("Aunt") }
+  expect tab.texts(css(".yours .facts")) == ["Took 1 hint, and missed 2 questions."]
+  tab.click("Previous case")
+  point(tab, "D4")
+  expect readout(tab).ends_with("Penciled in: Goose.")
 }
 
 test "two tabs share a case, and one can't undo the other's work" {
