@@ -38,13 +38,25 @@ pub fn Progress.stage(self, puzzle: Puzzle) -> Stage {
 
 // Once all six prints are right, they stay where they are.
 pub fn Progress.revise(edit self, sheet: Sheet, puzzle: Puzzle) {
+  claim if (old self).stage(puzzle) is :placing {
+    identical(self, Progress { ..old self, sheet })
+  } else {
+    identical(self, old self)
+  }
+
   if @stage(puzzle) is :placing { @sheet = sheet }
 }
 
 // Says that this visitor came first, of the two who are being asked about.
 pub fn Progress.answer(edit self, first: Visitor, puzzle: Puzzle) {
   spec is_right = (old self).stage(puzzle) is :asking(asked) and first == asked.earlier
+  spec is_wrong = (old self).stage(puzzle) is :asking(asked) and first == asked.later
   claim @answered == old @answered + if is_right { 1 } else { 0 }
+  claim every position: Int {
+    @missed.has(position) == (old @missed.has(position) or (is_wrong and position == @answered))
+  }
+
+  claim identical(@sheet, old @sheet) and @hints_taken == old @hints_taken
 
   :asking(question) = @stage(puzzle) else return
   if first == question.earlier {
@@ -54,7 +66,12 @@ pub fn Progress.answer(edit self, first: Visitor, puzzle: Puzzle) {
   }
 }
 
-pub fn Progress.count_hint(edit self) { @hints_taken += 1 }
+pub fn Progress.count_hint(edit self) {
+  claim identical(self, Progress { ..old self, hints_taken: @hints_taken })
+  claim @hints_taken == old @hints_taken + 1
+
+  @hints_taken += 1
+}
 
 pub fn Progress.has_just_missed(self) -> Bool { @missed.has(@answered) }
 

@@ -20,7 +20,11 @@ pub fn Sheet.new() -> Sheet { Sheet {} }
 
 pub fn Sheet.print_of(self, visitor: Visitor) -> Print? { @prints.get(visitor) }
 
-pub fn Sheet.placed(self) -> List<Print> { Visitor.all.filter_map(visitor => @print_of(visitor)) }
+pub fn Sheet.placed(self) -> List<Print> {
+  claim every print: Print { result.has(print) == (@print_of(print.visitor) == print) }
+
+  Visitor.all.filter_map(visitor => @print_of(visitor))
+}
 
 pub fn Sheet.treaders(self, square: Square) -> List<Visitor> {
   @placed().filter(print => print.covers(square)).map(print => print.visitor)
@@ -33,22 +37,47 @@ pub fn Sheet.place(edit self, print: Print) {
       == if visitor == print.visitor { some(print) } else { old @print_of(visitor) }
   }
 
+  // A print never rubs out a mark.
+  claim identical(@marks, old @marks)
+
   @prints[print.visitor] = print
 }
 
-pub fn Sheet.lift(edit self, visitor: Visitor) { @prints.swap_remove(visitor) }
+pub fn Sheet.lift(edit self, visitor: Visitor) {
+  claim every other: Visitor {
+    @print_of(other) == if other == visitor { none } else { old @print_of(other) }
+  }
+
+  claim identical(@marks, old @marks)
+
+  @prints.swap_remove(visitor)
+}
 
 pub fn Sheet.has_marks(self) -> Bool { @marks.size > 0 }
 
 pub fn Sheet.marks_on(self, square: Square) -> List<Visitor> {
+  claim every visitor: Visitor { result.has(visitor) == @marks.has(Mark { square, visitor }) }
+
   Visitor.all.filter(visitor => @marks.has(Mark { square, visitor }))
 }
 
 pub fn Sheet.set_mark(edit self, mark: Mark, is_on: Bool) {
+  claim every other: Mark {
+    @marks.has(other) == if other == mark { is_on } else { old @marks.has(other) }
+  }
+
+  // A mark never moves a print.
+  claim identical(@prints, old @prints)
+
   if is_on { @marks.add(mark) } else { @marks.swap_remove(mark) }
 }
 
-pub fn Sheet.erase_marks(edit self) { @marks = Set() }
+pub fn Sheet.erase_marks(edit self) {
+  claim every mark: Mark { not @marks.has(mark) }
+  claim identical(@prints, old @prints)
+
+  @marks = Set()
+}
 
 // Whether every print that has been placed is where the story has it.
 pub spec fn Sheet.agrees_with(self, story: Story) -> Bool {

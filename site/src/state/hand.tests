@@ -1,5 +1,7 @@
 import test_tabs { BrowserTab }
-import ../playing { bare_mat, colors, drag, open_game, place, readout, tally, tap }
+import ../playing {
+  bare_mat, colors, drag, mat, mud_colors, open_game, place, point, readout, tally, tap,
+}
 
 with test_tabs
 
@@ -28,4 +30,33 @@ test "a square holds several visitors' marks, and marking doesn't move a print" 
   }
 
   expect readout(tab).ends_with("You have the Goose here. Penciled in: Aunt, Wizard.")
+}
+
+test "no way of placing, moving or lifting a print rubs out a mark" {
+  set_time_limit(120s)
+  tab = open_game()
+  tab.click("Pencil")
+  tab.click("Goose")
+  drag(tab, "D2 D3 E3 F3")
+  tab.click("Stamp")
+  tap(tab, "E3")
+  drag(tab, "E3 F3")
+  for button in ["Turn", "Hint", "Lift", "Undo", "Show me"] { tab.click(button) }
+  expect mud_colors(tab) == "....... ...G... ..GG... ...G... ......."
+  point(tab, "D3")
+  tab.pointer_down()
+  tab.point_at(mat(), 20.0, 200.0)
+  tab.pointer_up()
+  expect tally(tab) == "0 of 6 placed"
+  expect goose_marks(tab) == "....... ...G... ...GGG. ....... ......."
+}
+
+test "sweeping, rubbing out and erasing a print's own marks leave it where it is" {
+  tab = open_game()
+  place(tab, "Goose", "D3")
+  tab.click("Pencil")
+  drag(tab, "D3 E3 F3")
+  tap(tab, "D3")
+  tab.click("Erase marks")
+  expect mud_colors(tab) == "....... ....... ..GGG.. ...G... ......."
 }
