@@ -4,6 +4,8 @@ import ./mat { Square, square_count }
 import ./story { Clues, Story }
 import ./visitors { Visitor, visitor_count }
 
+part proofs/order
+
 // Both visitors trod on the square, and it shows the later one's mud.
 pub data Link { earlier: Visitor, later: Visitor, square: Square }
 
@@ -34,6 +36,15 @@ fn links_under(later: Visitor, square: Square, known: Knowledge) -> List<Link> {
     .map(earlier => Link { earlier, later, square })
 }
 
+// Whether the route goes from `first` to `last` by these links, each starting where the last ended.
+pub spec fn is_chain(route: [Link], links: [Link], first: Visitor, last: Visitor) -> Bool {
+  route.size > 0
+    and route[0].earlier == first
+    and route[route.size - 1].later == last
+    and (every link in route { links.has(link) })
+    and (every i in 1..route.size { route[i - 1].later == route[i].earlier })
+}
+
 // The shortest chain of links by which `first` came before `last`, or none if there isn't one. A
 // chain from a visitor to themselves is a paradox.
 pub fn chain(links: [Link], first: Visitor, last: Visitor) -> List<Link>? {
@@ -41,7 +52,20 @@ pub fn chain(links: [Link], first: Visitor, last: Visitor) -> List<Link>? {
     if result is not none and respects(story, links) { story.came_before(first, last) }
   }
 
+  claim if result is some(found) {
+    is_chain(found, links, first, last) and found.size <= visitor_count
+  }
+
+  // No chain is overlooked, however long it is.
+  claim every route: List<Link> {
+    if is_chain(route, links, first, last) { result is some(found) and found.size <= route.size }
+  }
+
   for length in 1..=visitor_count {
+    invariant every route: List<Link> {
+      if is_chain(route, links, first, last) { route.size >= length }
+    }
+
     if chain_within(links, first, last, length) is some(found) { return found }
   }
 
@@ -53,17 +77,40 @@ fn chain_within(links: [Link], first: Visitor, last: Visitor, length: Int) -> Li
     if result is not none and respects(story, links) { story.came_before(first, last) }
   }
 
+  claim if result is some(found) { is_chain(found, links, first, last) and found.size <= length }
+  claim if result is none { is_out_of_reach(links, first, last, length) }
+
   if length <= 0 { return none }
 
   // A shortest chain never comes back through a visitor.
   onward = links.filter(link => link.earlier != first)
-  for link in links {
+  for tried, link in links {
+    invariant every other in links[..tried] {
+      if other.earlier == first {
+        other.later != last and is_out_of_reach(onward, other.later, last, length - 1)
+      }
+    }
+
     if link.earlier != first { continue }
     if link.later == last { return [link] }
     if chain_within(onward, link.later, last, length - 1) is some(rest) { return [link] + rest }
   }
 
+  proof stays_out_of_reach(links, first, last, length)
   none
+}
+
+// How many visitors a link starts from. A shortest chain is no longer than this.
+spec fn start_count(links: [Link]) -> Int {
+  Visitor.all.count(visitor => links.any(link => link.earlier == visitor))
+}
+
+// Whether a search of this length falls short of every chain. That can't be so once the length
+// reaches `start_count`, unless there's no chain at all.
+spec fn is_out_of_reach(links: [Link], first: Visitor, last: Visitor, length: Int) -> Bool {
+  every route: List<Link> {
+    if is_chain(route, links, first, last) { length < route.size and length < start_count(links) }
+  }
 }
 
 pub fn is_before(links: [Link], first: Visitor, last: Visitor) -> Bool {

@@ -1,0 +1,49 @@
+// The lemmas behind the claims in order.stet.
+part of order
+
+// If no first step leads to a short chain, there is none.
+proof fn stays_out_of_reach(links: [Link], first: Visitor, last: Visitor, length: Int) {
+  spec onward = links.filter(link => link.earlier != first)
+
+  require every link in links {
+    if link.earlier == first {
+      link.later != last and is_out_of_reach(onward, link.later, last, length - 1)
+    }
+  }
+
+  claim is_out_of_reach(links, first, last, length)
+
+  prove every route: List<Link> {
+    if is_chain(route, links, first, last) { length < route.size and length < start_count(links) }
+  } by {
+    spec at = last_departure(route, first)
+    prove links.has(route[at]) and route[at].later != last
+    goes_onward(route, links, first, last)
+    has_fewer_starts(links, route[at])
+    is_long(route[at + 1..], onward, route[at].later, last, length - 1)
+  }
+}
+
+proof fn is_long(route: [Link], links: [Link], first: Visitor, last: Visitor, length: Int) {
+  require is_chain(route, links, first, last) and is_out_of_reach(links, first, last, length)
+  claim length < route.size and length < start_count(links)
+}
+
+spec fn last_departure(route: [Link], first: Visitor) -> Int {
+  route.find_last_where(link => link.earlier == first) else 0
+}
+
+// Once a chain has left its first visitor for the last time, it needs none of their links.
+proof fn goes_onward(route: [Link], links: [Link], first: Visitor, last: Visitor) {
+  require is_chain(route, links, first, last)
+
+  spec at = last_departure(route, first)
+  claim route[at].later == last
+    or is_chain(route[at + 1..], links.filter(link => link.earlier != first), route[at].later, last)
+}
+
+proof fn has_fewer_starts(links: [Link], used: Link) {
+  require links.has(used)
+
+  claim start_count(links.filter(link => link.earlier != used.earlier)) < start_count(links)
+}
