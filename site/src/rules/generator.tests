@@ -94,3 +94,22 @@ test "each case is as hard as its weather says, and asks about a chain" {
   expect made.clues.count(clue => clue != :silent) >= weather.clue_count
   expect made.questions().any(question => question.chain.size > 1)
 }
+
+test "the questions are the pairs that one square settles, and then two of the longest chains" {
+  set_time_limit(120s)
+  weather = each(Weather.drizzle, Weather.shower, Weather.downpour)
+  made = generate(Case { weather, number: each(1..=20) })
+  var shown = Set<(Visitor, Visitor)>()
+  for print in made.truth.prints {
+    for square in print.squares() {
+      if made.clues[square] is :mud(last) and last != print.visitor {
+        shown.add((print.visitor, last))
+      }
+    }
+  }
+
+  asked = made.questions()
+  expect Set.of(asked[..shown.size].map(it => (it.earlier, it.later))) == shown
+  lengths = made.ordered_pairs().map(pair => pair.chain.size).filter(size => size > 1).sorted()
+  expect asked[shown.size..].map(it => it.chain.size) == lengths.last_items(2)
+}

@@ -56,10 +56,23 @@ pub spec fn Knowledge.is_true_of(self, story: Story) -> Bool {
   every i in 0..visitor_count { allows(@treads[i], story.prints[i]) }
 }
 
+// Whether this print's visitor is known to have trodden on all of its squares, and on no others.
+pub spec fn Knowledge.is_sure_of(self, print: Print) -> Bool {
+  every square in 0..square_count {
+    @treads[Int(print.visitor)][square] == if print.covers(square) { Trod.yes } else { Trod.no }
+  }
+}
+
 // Takes these prints for granted, and knows nothing of anyone else.
 pub fn assuming(prints: [Print]) -> Knowledge {
   claim every story: Story {
     if prints.all(print => story.print_of(print.visitor) == print) { result.is_true_of(story) }
+  }
+
+  claim every print in prints {
+    if prints.all(other => other.visitor != print.visitor or other == print) {
+      result.is_sure_of(print)
+    }
   }
 
   var known = Knowledge {}

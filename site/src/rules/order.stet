@@ -13,13 +13,25 @@ pub spec fn respects(story: Story, links: [Link]) -> Bool {
   every link in links { story.came_before(link.earlier, link.later) }
 }
 
+pub spec fn is_shown(link: Link, clues: Clues, known: Knowledge) -> Bool {
+  clues[link.square] == :mud(link.later)
+    and link.earlier != link.later
+    and known.trod(link.earlier, link.square) == :yes
+}
+
 pub fn find_links(clues: Clues, known: Knowledge) -> List<Link> {
   claim every story: Story {
     if story.explains(clues) and known.is_true_of(story) { respects(story, result) }
   }
 
+  claim every link: Link { result.has(link) == is_shown(link, clues, known) }
+
   var links = List<Link>()
   for square in 0..square_count {
+    invariant every link: Link {
+      links.has(link) == (link.square < square and is_shown(link, clues, known))
+    }
+
     if clues[square] is :mud(later) { links.append(links_under(later, square, known)) }
   }
 
@@ -29,6 +41,14 @@ pub fn find_links(clues: Clues, known: Knowledge) -> List<Link> {
 fn links_under(later: Visitor, square: Square, known: Knowledge) -> List<Link> {
   claim every story: Story {
     if story.bears_out(:mud(later), square) and known.is_true_of(story) { respects(story, result) }
+  }
+
+  claim every link: Link {
+    result.has(link)
+      == (link.later == later
+        and link.square == square
+        and link.earlier != later
+        and known.trod(link.earlier, square) == :yes)
   }
 
   Visitor.all
@@ -45,6 +65,13 @@ pub spec fn is_chain(route: [Link], links: [Link], first: Visitor, last: Visitor
     and (every i in 1..route.size { route[i - 1].later == route[i].earlier })
 }
 
+// Unlike a List, this can be of any length, so any two can be joined.
+pub spec data Route { steps: [Link] }
+
+pub spec fn precedes(links: [Link], first: Visitor, last: Visitor) -> Bool {
+  any route: Route { is_chain(route.steps, links, first, last) }
+}
+
 // The shortest chain of links by which `first` came before `last`, or none if there isn't one. A
 // chain from a visitor to themselves is a paradox.
 pub fn chain(links: [Link], first: Visitor, last: Visitor) -> List<Link>? {
@@ -52,21 +79,33 @@ pub fn chain(links: [Link], first: Visitor, last: Visitor) -> List<Link>? {
     if result is not none and respects(story, links) { story.came_before(first, last) }
   }
 
-  claim if result is some(found) {
-    is_chain(found, links, first, last) and found.size <= visitor_count
-  }
+  claim if result is some(found) { is_chain(found, links, first, last) }
 
   // No chain is overlooked, however long it is.
-  claim every route: List<Link> {
-    if is_chain(route, links, first, last) { result is some(found) and found.size <= route.size }
+  claim (result is not none) == precedes(links, first, last)
+  claim every route: Route {
+    if is_chain(route.steps, links, first, last) {
+      result is some(found) and found.size <= route.steps.size
+    }
+  }
+
+  claim every link in links {
+    if link.earlier == first and link.later == last { result is some(found) and found.size == 1 }
+  }
+
+  prove every link in links {
+    is_chain(Route { steps: [link] }.steps, links, link.earlier, link.later)
   }
 
   for length in 1..=visitor_count {
-    invariant every route: List<Link> {
-      if is_chain(route, links, first, last) { route.size >= length }
+    invariant every route: Route {
+      if is_chain(route.steps, links, first, last) { route.steps.size >= length }
     }
 
-    if chain_within(links, first, last, length) is some(found) { return found }
+    if chain_within(links, first, last, length) is some(found) {
+      proof chain_precedes(Route { steps: found }, links, first, last)
+      return found
+    }
   }
 
   none
@@ -108,12 +147,16 @@ spec fn start_count(links: [Link]) -> Int {
 // Whether a search of this length falls short of every chain. That can't be so once the length
 // reaches `start_count`, unless there's no chain at all.
 spec fn is_out_of_reach(links: [Link], first: Visitor, last: Visitor, length: Int) -> Bool {
-  every route: List<Link> {
-    if is_chain(route, links, first, last) { length < route.size and length < start_count(links) }
+  every route: Route {
+    if is_chain(route.steps, links, first, last) {
+      length < route.steps.size and length < start_count(links)
+    }
   }
 }
 
 pub fn is_before(links: [Link], first: Visitor, last: Visitor) -> Bool {
+  claim result == precedes(links, first, last)
+
   chain(links, first, last) is not none
 }
 

@@ -1,7 +1,7 @@
 // How far a player has got with one case: first the prints, then the questions, then the reviews.
 import json { Json }
 import ./order { Link }
-import ./puzzle { Puzzle, Question, is_settled }
+import ./puzzle { Puzzle, Question, is_settled, times_asked }
 import ./sheet { Sheet }
 import ./visitors { Visitor }
 
@@ -28,6 +28,7 @@ pub fn Progress.stage(self, puzzle: Puzzle) -> Stage {
   claim (result is :placing) == not is_all_placed
   claim (result is :solved) == (is_all_placed and @answered >= puzzle.questions().size)
   claim if result is :asking(question) { is_settled(question, puzzle.clues) }
+  claim if result is :asking(question) { puzzle.questions().get(@answered) == question }
 
   if Visitor.all.any(visitor => @sheet.print_of(visitor) != puzzle.truth.print_of(visitor)) {
     return :placing
@@ -76,6 +77,15 @@ pub fn Progress.count_hint(edit self) {
 pub fn Progress.has_just_missed(self) -> Bool { @missed.has(@answered) }
 
 pub fn Progress.answers(self, puzzle: Puzzle) -> List<Question> {
+  claim result == puzzle.questions()[..min(@answered, puzzle.questions().size)]
+
+  // No case is solved until the player has ordered each pair that one square settles.
+  claim if @stage(puzzle) is :solved {
+    every link: Link {
+      if puzzle.shows(link) { times_asked(result, link.earlier, link.later) == 1 }
+    }
+  }
+
   puzzle.questions().first_items(@answered).list()
 }
 

@@ -13,20 +13,22 @@ proof fn stays_out_of_reach(links: [Link], first: Visitor, last: Visitor, length
 
   claim is_out_of_reach(links, first, last, length)
 
-  prove every route: List<Link> {
-    if is_chain(route, links, first, last) { length < route.size and length < start_count(links) }
+  prove every route: Route {
+    if is_chain(route.steps, links, first, last) {
+      length < route.steps.size and length < start_count(links)
+    }
   } by {
-    spec at = last_departure(route, first)
-    prove links.has(route[at]) and route[at].later != last
-    goes_onward(route, links, first, last)
-    has_fewer_starts(links, route[at])
-    is_long(route[at + 1..], onward, route[at].later, last, length - 1)
+    spec at = last_departure(route.steps, first)
+    prove links.has(route.steps[at]) and route.steps[at].later != last
+    goes_onward(route.steps, links, first, last)
+    has_fewer_starts(links, route.steps[at])
+    is_long(Route { steps: route.steps[at + 1..] }, onward, route.steps[at].later, last, length - 1)
   }
 }
 
-proof fn is_long(route: [Link], links: [Link], first: Visitor, last: Visitor, length: Int) {
-  require is_chain(route, links, first, last) and is_out_of_reach(links, first, last, length)
-  claim length < route.size and length < start_count(links)
+proof fn is_long(route: Route, links: [Link], first: Visitor, last: Visitor, length: Int) {
+  require is_chain(route.steps, links, first, last) and is_out_of_reach(links, first, last, length)
+  claim length < route.steps.size and length < start_count(links)
 }
 
 spec fn last_departure(route: [Link], first: Visitor) -> Int {
@@ -46,4 +48,16 @@ proof fn has_fewer_starts(links: [Link], used: Link) {
   require links.has(used)
 
   claim start_count(links.filter(link => link.earlier != used.earlier)) < start_count(links)
+}
+
+proof fn chain_precedes(route: Route, links: [Link], first: Visitor, last: Visitor) {
+  require is_chain(route.steps, links, first, last)
+  claim precedes(links, first, last)
+}
+
+pub proof fn link_precedes(links: [Link], link: Link) {
+  require links.has(link)
+  claim precedes(links, link.earlier, link.later)
+
+  chain_precedes(Route { steps: [link] }, links, link.earlier, link.later)
 }
