@@ -1,8 +1,10 @@
 // A puzzle is a set of clues with exactly one answer, and the questions that it's fair to ask.
 import ./knowledge
+import ./mat { square_count }
 import ./order { Link }
 import ./solver { Wits }
 import ./story { Clues, Story }
+import ./timetable
 import ./visitors { Visitor }
 
 pub type Puzzle { pub readonly clues: Clues, pub readonly truth: Story }
@@ -56,6 +58,36 @@ pub spec fn times_asked(questions: [Question], earlier: Visitor, later: Visitor)
   questions.count(question => question.earlier == earlier and question.later == later)
 }
 
+// The overlaps put two visitors in order just when every explanation of the clues agrees on it.
+proof fn overlooks_nothing(puzzle: Puzzle, links: [Link], earlier: Visitor, later: Visitor) {
+  require every link: Link { links.has(link) == puzzle.shows(link) }
+  require is_always_before(earlier, later, puzzle.clues)
+  claim order.precedes(links, earlier, later)
+
+  prove order.respects(puzzle.truth, links)
+  prove every visitor: Visitor { not order.precedes(links, visitor, visitor) } by {
+    order.precedes_is_true(puzzle.truth, links, visitor, visitor)
+  }
+
+  timetable.fits(puzzle.truth.prints, links, earlier)
+  spec story = timetable.story_for(puzzle.truth.prints, links, earlier)
+  prove every square in 0..square_count { story.bears_out(puzzle.clues[square], square) } by {
+    if puzzle.clues[square] is :mud(last) {
+      prove every other: Visitor {
+        if puzzle.shows(Link { earlier: other, later: last, square }) {
+          story.came_before(other, last)
+        }
+      }
+    }
+  }
+}
+
+spec fn is_always_before(earlier: Visitor, later: Visitor, clues: Clues) -> Bool {
+  every story: Story {
+    if story.explains(clues) { story.came_before(earlier, later) }
+  }
+}
+
 // Every pair of visitors whom the overlaps put in order.
 pub fn Puzzle.ordered_pairs(self) -> List<Question> {
   claim every question in result { is_settled(question, @clues) }
@@ -67,7 +99,22 @@ pub fn Puzzle.ordered_pairs(self) -> List<Question> {
     }
   }
 
+  // No pair is overlooked that every explanation of the clues agrees on.
+  claim every earlier: Visitor {
+    every later: Visitor {
+      if is_always_before(earlier, later, @clues) { times_asked(result, earlier, later) == 1 }
+    }
+  }
+
   links = @links()
+  prove every earlier: Visitor {
+    every later: Visitor {
+      if is_always_before(earlier, later, @clues) { order.precedes(links, earlier, later) }
+    }
+  } by {
+    overlooks_nothing(self, links, earlier, later)
+  }
+
   var pairs = List<Question>()
   for row, earlier in Visitor.all {
     invariant every question in pairs {
@@ -114,9 +161,7 @@ spec fn Question.is_borne_out_by(self, links: [Link]) -> Bool {
 
 // Whether the question has the same answer in every explanation of the clues.
 pub spec fn is_settled(question: Question, clues: Clues) -> Bool {
-  every story: Story {
-    if story.explains(clues) { story.came_before(question.earlier, question.later) }
-  }
+  is_always_before(question.earlier, question.later, clues)
 }
 
 // Asking about every chain would be a chore, so only the longest are asked.

@@ -61,3 +61,41 @@ pub proof fn link_precedes(links: [Link], link: Link) {
 
   chain_precedes(Route { steps: [link] }, links, link.earlier, link.later)
 }
+
+pub proof fn precedes_is_transitive(links: [Link], first: Visitor, middle: Visitor, last: Visitor) {
+  claim if precedes(links, first, middle) and precedes(links, middle, last) {
+    precedes(links, first, last)
+  }
+
+  prove every start: Route {
+    if is_chain(start.steps, links, first, middle) and precedes(links, middle, last) {
+      precedes(links, first, last)
+    }
+  } by {
+    prove every end: Route {
+      if is_chain(end.steps, links, middle, last) { precedes(links, first, last) }
+    } by {
+      chain_precedes(Route { steps: start.steps + end.steps }, links, first, last)
+    }
+  }
+}
+
+pub proof fn precedes_is_true(story: Story, links: [Link], first: Visitor, last: Visitor) {
+  require respects(story, links)
+  claim if precedes(links, first, last) { story.came_before(first, last) }
+
+  prove every route: Route {
+    if is_chain(route.steps, links, first, last) { story.came_before(first, last) }
+  } by {
+    chain_is_true(story, route.steps, links, first, last)
+  }
+}
+
+proof fn chain_is_true(story: Story, route: [Link], links: [Link], first: Visitor, last: Visitor) {
+  require respects(story, links) and is_chain(route, links, first, last)
+  claim story.came_before(first, last)
+
+  if route.size > 1 {
+    chain_is_true(story, route[1..], links, route[0].later, last)
+  }
+}
