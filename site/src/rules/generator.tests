@@ -1,4 +1,4 @@
-import ./helpers { clues_from }
+import ./helpers { clues_from, fitting_layouts }
 
 // Saved games and shared links name a case, so its puzzle mustn't change.
 test "each weather's first case stays as it is" {
@@ -36,30 +36,6 @@ fn fitting_orders(layout: [Print], clues: Clues) -> List<List<Visitor>> {
       if clue is :mud(last) { colors[square] == last }
     }
   })
-}
-
-// Every way to finish this layout that gives the right counts, and puts each visitor on their mud.
-fn fitting_layouts(layout: [Print], counts: [Int], clues: Clues) -> List<List<Print>> {
-  visitor = Visitor.all.get(layout.size) else {
-    adds_up = every square, clue in clues {
-      if clue is :trodden(times) { counts[square] == times }
-    }
-
-    return if adds_up { [layout.list()] } else { [] }
-  }
-
-  var found = List<List<Print>>()
-  muddied = mat.squares_where(square => clues[square] == :mud(visitor))
-  for print in all_prints(visitor) {
-    squares = print.squares()
-    if not muddied.all(square => squares.has(square)) { continue }
-    if squares.any(square => clues[square] == :trodden(counts[square])) { continue }
-    var raised = counts.list()
-    for square in squares { raised[square] += 1 }
-    found.append(fitting_layouts(layout + [print], raised, clues))
-  }
-
-  found
 }
 
 test "brute force finds one layout, one picture, and just the pairs that are called ordered" {

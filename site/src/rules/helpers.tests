@@ -1,5 +1,5 @@
 import ./mat { Square }
-import ./prints { Facing, Print }
+import ./prints { Facing, Print, all_prints }
 import ./puzzle { Puzzle }
 import ./sheet { Sheet }
 import ./story { Clue, Clues, Story }
@@ -62,4 +62,28 @@ pub fn sheet_of(prints: [Print]) -> Sheet {
   for print in prints { sheet.place(print) }
 
   sheet
+}
+
+// Every way to finish this layout that gives the right counts, and puts each visitor on their mud.
+pub fn fitting_layouts(layout: [Print], counts: [Int], clues: Clues) -> List<List<Print>> {
+  visitor = Visitor.all.get(layout.size) else {
+    adds_up = every square, clue in clues {
+      if clue is :trodden(times) { counts[square] == times }
+    }
+
+    return if adds_up { [layout.list()] } else { [] }
+  }
+
+  var found = List<List<Print>>()
+  muddied = mat.squares_where(square => clues[square] == :mud(visitor))
+  for print in all_prints(visitor) {
+    squares = print.squares()
+    if not muddied.all(square => squares.has(square)) { continue }
+    if squares.any(square => clues[square] == :trodden(counts[square])) { continue }
+    var raised = counts.list()
+    for square in squares { raised[square] += 1 }
+    found.append(fitting_layouts(layout + [print], raised, clues))
+  }
+
+  found
 }

@@ -37,6 +37,12 @@ pub fn paradox(clues: Clues, known: Knowledge) -> List<Link>? {
     if known.is_true_of(story) and story.explains(clues) { result is none }
   }
 
+  spec shown = order.find_links(clues, known)
+  claim (result is none) == every visitor: Visitor { not order.precedes(shown, visitor, visitor) }
+  claim if result is some(ring) {
+    any visitor: Visitor { order.is_chain(ring, shown, visitor, visitor) }
+  }
+
   links = order.find_links(clues, known)
   for visitor in Visitor.all {
     if order.chain(links, visitor, visitor) is some(ring) { return ring }

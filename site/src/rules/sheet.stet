@@ -84,9 +84,23 @@ pub spec fn Sheet.agrees_with(self, story: Story) -> Bool {
   every visitor, print in @prints { story.print_of(visitor) == print }
 }
 
+pub spec fn Sheet.is_full(self) -> Bool {
+  every visitor: Visitor { @print_of(visitor) is not none }
+}
+
+pub spec fn Sheet.print_by(self, visitor: Visitor) -> Print {
+  require @print_of(visitor) is not none
+
+  @prints[visitor]
+}
+
 pub fn Sheet.known(self) -> Knowledge {
   claim every story: Story {
     if @agrees_with(story) { result.is_true_of(story) }
+  }
+
+  claim every visitor: Visitor {
+    if @print_of(visitor) is some(print) { result.is_sure_of(print) }
   }
 
   knowledge.assuming(@placed())

@@ -1,10 +1,17 @@
 // What each square makes of the player's prints. This goes by the clues alone, and is never shown
 // the answer.
-import ./knowledge { Knowledge }
+import ./knowledge { Knowledge, Trod }
 import ./mat { Square, square_count }
 import ./objections
+import ./order { Link }
+import ./progress { Progress }
+import ./puzzle { Puzzle }
 import ./sheet { Sheet }
 import ./story { Clue, Clues, Story }
+import ./timetable
+import ./visitors { Visitor, visitor_count }
+
+part proofs/verdicts
 
 pub type Verdict = waiting | content | upset
 
@@ -15,15 +22,46 @@ pub fn judge(sheet: Sheet, clues: Clues) -> List<Verdict> {
     if story.explains(clues) and sheet.agrees_with(story) { not result.has(:upset) }
   }
 
+  // If six prints upset no square, they explain the clues in some order.
+  claim if sheet.is_full() and not result.has(:upset) { has_explanation(sheet, clues) }
+
+  // Even with fewer, each square is upset whose clue is broken, and so are those of one paradox.
+  claim result.size == square_count
+  claim every square: Square {
+    (result[square] == :upset)
+      == (objections.is_broken(clues[square], square, sheet.known())
+        or (objections.paradox(clues, sheet.known()) is some(links)
+          and links.any(link => link.square == square)))
+  }
+
   known = sheet.known()
   ring = objections.paradox(clues, known) else []
-  List.filled_by(square_count, square => {
+  verdicts = List.filled_by(square_count, square => {
     if ring.any(link => link.square == square) {
       Verdict.upset
     } else {
       verdict_of(clues[square], square, known)
     }
   })
+
+  prove if sheet.is_full() and not verdicts.has(:upset) { has_explanation(sheet, clues) } by {
+    prove every square: Square { verdicts[square] != :upset }
+    prove if ring.size > 0 { verdicts[ring[0].square] == :upset }
+    is_explained(sheet, clues, known, order.find_links(clues, known))
+  }
+
+  verdicts
+}
+
+spec fn has_explanation(sheet: Sheet, clues: Clues) -> Bool {
+  any story: Story { story.explains(clues) and sheet.agrees_with(story) }
+}
+
+// A player who has placed six prints either gets to the questions, or sees a red square.
+pub proof fn is_never_stuck(progress: Progress, puzzle: Puzzle) {
+  require progress.sheet.is_full()
+
+  claim judge(progress.sheet, puzzle.clues).has(:upset) == (progress.stage(puzzle) is :placing)
 }
 
 fn verdict_of(clue: Clue, square: Square, known: Knowledge) -> Verdict {

@@ -1,7 +1,9 @@
 import ./cases { Case, Weather }
 import ./generator
-import ./helpers { clues_from, names, print_at, sample_clues, sheet_of }
-import ./prints { Print, all_prints }
+import ./helpers {
+  clues_from, fitting_layouts, names, print_at, sample_clues, sample_story, sheet_of,
+}
+import ./prints { Facing, Print, all_prints, print_near }
 
 fn squares_judged(verdict: Verdict, prints: [Print], clues: Clues) -> Text {
   verdicts = judge(sheet_of(prints), clues)
@@ -34,4 +36,20 @@ test "if any one print of six is wrong, some square is upset" {
       expect if print == right { verdicts.all(it => it == :content) } else { verdicts.has(:upset) }
     }
   }
+}
+
+test "six prints that fit every count and color, but in no order, upset a square" {
+  set_time_limit(120s)
+  made = generator.generate(Case { weather: :downpour, number: each(1..=8) })
+  rivals = fitting_layouts([], [0; square_count], made.clues).filter(it => it != made.truth.prints)
+  expect not rivals.is_empty()
+  for layout in rivals { expect judge(sheet_of(layout), made.clues).has(:upset) }
+}
+
+test "however many of six prints are wrong, some square is upset" (
+  moves: [(Visitor, Square, Facing)],
+) {
+  truth = sample_story().prints
+  sheet = sheet_of(truth + moves.map(((visitor, to, facing)) => print_near(visitor, to, facing)))
+  expect judge(sheet, sample_clues()).has(:upset) == (sheet.placed() != truth)
 }
