@@ -1,5 +1,7 @@
 import test_tabs { css, role }
-import ./playing { clue_colors, open_game, place, point, readout, speech }
+import ./playing {
+  clue_colors, open_game, place, place_all_but_aunt, point, readout, red_frames, speech, tally,
+}
 
 with test_tabs
 
@@ -13,6 +15,15 @@ test "the mat complains of a bad print until it's lifted" {
   expect speech(tab).starts_with("Get off F1!")
   tab.click("Lift")
   expect speech(tab).starts_with("Six visitors")
+}
+
+test "with six prints down and one wrong, the mat speaks of a square that it frames in red" {
+  set_time_limit(120s)
+  tab = open_game()
+  place(tab, "Aunt", "E5", turns: 3)
+  place_all_but_aunt(tab)
+  expect tally(tab) == "6 of 6 placed" and speech(tab).starts_with("C5 was trodden on once, and")
+  expect red_frames(tab) == "....... ....... ....... ....... ..!.!!!"
 }
 
 test "pointing at a square puts its clue into words" {

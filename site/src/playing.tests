@@ -101,8 +101,12 @@ pub fn place(tab: BrowserTab, title: Str, square: Str, turns: Int = 0) {
 }
 
 pub fn place_all(tab: BrowserTab) {
-  place(tab, "Postie", "B2")
   place(tab, "Aunt", "D5", turns: 3)
+  place_all_but_aunt(tab)
+}
+
+pub fn place_all_but_aunt(tab: BrowserTab) {
+  place(tab, "Postie", "B2")
   place(tab, "Yeti", "F4", turns: 1)
   place(tab, "Goose", "D3", turns: 1)
   place(tab, "Horse", "B2", turns: 1)
@@ -115,6 +119,10 @@ pub fn answer_all(tab: BrowserTab) {
 
 pub fn rings(tab: BrowserTab) -> Text {
   each_square(square => if color_on(tab, square, -44.0, 0.0) == "*" { "*" } else { "." })
+}
+
+pub fn red_frames(tab: BrowserTab) -> Text {
+  each_square(square => if color_on(tab, square, 0.0, -45.5) == "!" { "!" } else { "." })
 }
 
 pub fn tally(tab: BrowserTab) -> Text { tab.texts(css(".tally")).join("") }

@@ -24,6 +24,9 @@ pub fn first_broken(clues: Clues, known: Knowledge) -> Square? {
     if known.is_true_of(story) and story.explains(clues) { result is none }
   }
 
+  claim (result is none) == every square: Square { not is_broken(clues[square], square, known) }
+  claim if result is some(square) { is_broken(clues[square], square, known) }
+
   for square in 0..square_count {
     if is_broken(clues[square], square, known) { return square }
   }

@@ -74,3 +74,20 @@ fn verdict_of(clue: Clue, square: Square, known: Knowledge) -> Verdict {
 
   if is_met { :content } else { :waiting }
 }
+
+pub type Objection = broken(Square) | paradox(List<Link>)
+
+// The one objection that the mat puts into words.
+pub fn first_objection(sheet: Sheet, clues: Clues) -> Objection? {
+  // There's one just when a square is red, and it's only about squares that are.
+  spec verdicts = judge(sheet, clues)
+  claim match result {
+    none => not verdicts.has(:upset)
+    some(:broken(square)) => verdicts[square] == :upset and clues[square] != :silent
+    some(:paradox(ring)) => ring.size > 0 and every link in ring { verdicts[link.square] == :upset }
+  }
+
+  known = sheet.known()
+  if objections.first_broken(clues, known) is some(square) { return :broken(square) }
+  :paradox(try objections.paradox(clues, known))
+}

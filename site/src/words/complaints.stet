@@ -1,20 +1,19 @@
 // What the mat says while the prints are being placed.
 import ../rules/hints { Hint }
 import ../rules/mat { Square, name_of }
-import ../rules/objections
 import ../rules/sheet { Sheet }
 import ../rules/story { Clue, Clues }
+import ../rules/verdicts
 import ./phrases { times }
 
 // The mat's first objection to these prints, if it has one.
 pub fn complaint(sheet: Sheet, clues: Clues) -> Text? {
-  known = sheet.known()
-  if objections.first_broken(clues, known) is some(square) {
-    return grievance(clues[square], name_of(square), known.fewest_on(square))
-  }
+  claim (result is not none) == verdicts.judge(sheet, clues).has(:upset)
 
-  ring = try objections.paradox(clues, known)
-  "Impossible! {phrases.evidence(ring)}. Somebody had to be first."
+  match try verdicts.first_objection(sheet, clues) {
+    :broken(square) => grievance(clues[square], name_of(square), sheet.treaders(square).size)
+    :paradox(ring) => "Impossible! {phrases.evidence(ring)}. Somebody had to be first."
+  }
 }
 
 fn grievance(clue: Clue, place: Str, prints_there: Int) -> Text? {
