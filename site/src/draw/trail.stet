@@ -2,6 +2,7 @@
 // has worked out which that is, the square is striped with each mud that it could be.
 import browser
 import random
+import ../rules/layers
 import ../rules/mat { Square }
 import ../rules/order { Link }
 import ../rules/prints { Print }
@@ -18,15 +19,13 @@ pub fn draw(pen: Pen, prints: [Print], links: [Link]) {
   // A sole spills a little over its squares' edges, so each is drawn whole first.
   for print in prints { draw_print(pen, print) }
   for square in 0..mat.square_count {
-    draw_layers(pen, prints.filter(print => print.covers(square)), links, square)
+    draw_layers(pen, layers.on_top(prints, links, square), square)
   }
 
   draw_grit(pen)
 }
 
-fn draw_layers(pen: Pen, prints: [Print], links: [Link], square: Square) {
-  last = order.could_be_last(links, prints.map(print => print.visitor))
-  on_top = prints.filter(print => last.has(print.visitor))
+fn draw_layers(pen: Pen, on_top: [Print], square: Square) {
   pen.save()
   clip_to_square(pen, square)
   for print in on_top {

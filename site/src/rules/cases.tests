@@ -5,14 +5,13 @@ import crc
 import ./generator
 import ./mat
 import ./story { Clue }
-import ./visitors { Visitor }
 
 // All that a case's name stands for: its clues, its answer, its replay and its questions in order.
 fn transcript(case: Case) -> Text {
   made = generator.generate(case)
   clues = made.clues.map(clue => symbol_of(clue))
   prints = made.truth.prints.map(print => "{mat.name_of(print.pivot)} {print.facing.name}")
-  arrivals = Visitor.all.sorted_by(it => made.truth.time_of(it)).map(it => "{it.initial}")
+  arrivals = made.truth.arrivals().map(it => "{it.initial}")
   questions = made.questions().map(it => "{it.earlier.initial}<{it.later.initial}")
   [clues.join(""), prints.join(", "), arrivals.join(" "), questions.join(" ")].join("\n")
 }

@@ -1,4 +1,4 @@
-import ./helpers { clues_from, fitting_layouts }
+import ./helpers { all_orders, clues_from, fitting_layouts }
 
 // Saved games and shared links name a case, so its puzzle mustn't change.
 test "each weather's first case stays as it is" {
@@ -11,13 +11,6 @@ test "each weather's first case stays as it is" {
 }
 
 // The rest of this file checks puzzles by brute force, without the solver or the rules of order.
-
-fn all_orders(visitors: [Visitor]) -> List<List<Visitor>> {
-  if visitors.is_empty() { return [[]] }
-  visitors.flat_map(
-    first => all_orders(visitors.filter(it => it != first)).map(rest => [first] + rest)
-  )
-}
 
 // Has the visitors walk in one after another, each painting over the last.
 fn paint(layout: [Print], arrivals: [Visitor]) -> List<Visitor?> {

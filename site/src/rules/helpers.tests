@@ -87,3 +87,10 @@ pub fn fitting_layouts(layout: [Print], counts: [Int], clues: Clues) -> List<Lis
 
   found
 }
+
+pub fn all_orders(visitors: [Visitor]) -> List<List<Visitor>> {
+  if visitors.is_empty() { return [[]] }
+  visitors.flat_map(
+    first => all_orders(visitors.filter(it => it != first)).map(rest => [first] + rest)
+  )
+}

@@ -162,5 +162,10 @@ pub fn is_before(links: [Link], first: Visitor, last: Visitor) -> Bool {
 
 // Those of a square's visitors whose mud could be on top, as far as the links say.
 pub fn could_be_last(links: [Link], treaders: [Visitor]) -> List<Visitor> {
+  claim every visitor: Visitor {
+    result.has(visitor)
+      == (treaders.has(visitor) and every other in treaders { not precedes(links, visitor, other) })
+  }
+
   treaders.filter(visitor => not treaders.any(other => is_before(links, visitor, other)))
 }

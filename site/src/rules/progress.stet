@@ -1,6 +1,6 @@
 // How far a player has got with one case: first the prints, then the questions, then the reviews.
 import json { Json }
-import ./order { Link }
+import ./order { Link, Route }
 import ./puzzle { Puzzle, Question, is_settled, times_asked }
 import ./sheet { Sheet }
 import ./visitors { Visitor }
@@ -91,5 +91,27 @@ pub fn Progress.answers(self, puzzle: Puzzle) -> List<Question> {
 
 // The overlaps that the player has put in order so far.
 pub fn Progress.links(self, puzzle: Puzzle) -> List<Link> {
-  @answers(puzzle).flat_map(question => question.chain)
+  claim every link in result { puzzle.shows(link) }
+  claim every link: Link {
+    result.has(link) == any question in @answers(puzzle) { question.chain.has(link) }
+  }
+
+  claim every question in @answers(puzzle) {
+    order.precedes(result, question.earlier, question.later)
+  }
+
+  claim if @stage(puzzle) is :solved {
+    every link: Link {
+      if puzzle.shows(link) { order.precedes(result, link.earlier, link.later) }
+    }
+  }
+
+  answers = @answers(puzzle)
+  links = answers.flat_map(question => question.chain)
+  prove every question in answers { order.precedes(links, question.earlier, question.later) } by {
+    prove puzzle.questions().has(question)
+    order.chain_precedes(Route { steps: question.chain }, links, question.earlier, question.later)
+  }
+
+  links
 }

@@ -23,6 +23,13 @@ pub fn Story.came_before(self, earlier: Visitor, later: Visitor) -> Bool {
   @time_of(earlier) < @time_of(later)
 }
 
+pub fn Story.arrivals(self) -> List<Visitor> {
+  claim is_permutation(result, Visitor.all)
+  claim every i in 1..result.size { @came_before(result[i - 1], result[i]) }
+
+  Visitor.all.sorted_by(visitor => @time_of(visitor))
+}
+
 pub fn Story.trod_on(self, visitor: Visitor, square: Square) -> Bool {
   @print_of(visitor).covers(square)
 }

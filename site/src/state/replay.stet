@@ -8,8 +8,7 @@ pub var arrived: List<Visitor>? = none
 pub action play() {
   restart if running
 
-  truth = copy game.puzzle.truth
-  arrivals = Visitor.all.sorted_by(visitor => truth.time_of(visitor))
+  arrivals = game.puzzle.truth.arrivals()
   for count in 0..=arrivals.size {
     @arrived = arrivals[..count].list()
     await sleep(750ms)

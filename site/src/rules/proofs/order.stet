@@ -50,7 +50,7 @@ proof fn has_fewer_starts(links: [Link], used: Link) {
   claim start_count(links.filter(link => link.earlier != used.earlier)) < start_count(links)
 }
 
-proof fn chain_precedes(route: Route, links: [Link], first: Visitor, last: Visitor) {
+pub proof fn chain_precedes(route: Route, links: [Link], first: Visitor, last: Visitor) {
   require is_chain(route.steps, links, first, last)
   claim precedes(links, first, last)
 }
