@@ -1,5 +1,7 @@
 import ./cases { Case, Weather }
 import ./generator
+import ./helpers { sheet_of }
+import ./knowledge { Trod }
 import ./story { Clue }
 
 test "there's always a lead, and a simple one's squares are enough by themselves" {
@@ -25,4 +27,85 @@ test "there's always a lead, and a simple one's squares are enough by themselves
   }
 
   expect sheet.placed().size == 6 and find(sheet, made) is none
+}
+
+// The rest of this file is a player with a pencil, who uses nothing of the solver's. Their marks
+// say, for each visitor and square, whether that visitor must, may or can't have trodden there.
+
+fn pencil_marks(prints: [Print]) -> List<Trod> {
+  List.filled_by(mat.square_count, square => {
+    count = prints.count(print => print.covers(square))
+    if count == 0 { Trod.no } else if count == prints.size { Trod.yes } else { Trod.maybe }
+  })
+}
+
+const no_marks = List.filled(mat.square_count, Trod.maybe)
+
+// Takes off the mat whoever is under nobody, for as long as there's anyone.
+fn can_be_ordered(take overlaps: List<(Visitor, Visitor)>) -> Bool {
+  for _ in Visitor.all {
+    overlaps = overlaps.filter(((_, over)) => overlaps.any(((under, _)) => under == over))
+  }
+
+  overlaps.is_empty()
+}
+
+fn could_stand(print: Print, take marks: List<List<Trod>>, clues: Clues, wits: Wits) -> Bool {
+  marks[Int(print.visitor)] = pencil_marks([print])
+  var overlaps = List<(Visitor, Visitor)>()
+  for square, clue in clues {
+    sure = Visitor.all.filter(visitor => marks[Int(visitor)][square] == :yes)
+    possible = Visitor.all.filter(visitor => marks[Int(visitor)][square] != :no)
+    if clue is :trodden(times) and not (sure.size <= times <= possible.size) { return false }
+    if clue is :mud(last) {
+      if not possible.has(last) { return false }
+      overlaps.append(sure.filter(under => under != last).map(under => (under, last)))
+    }
+  }
+
+  wits != :order or can_be_ordered(overlaps)
+}
+
+// The marks as they stand when they first leave a new visitor one print, or none if they never do.
+fn marks_that_lead(sheet: Sheet, clues: Clues, wits: Wits) -> List<List<Trod>>? {
+  var options = Visitor.all.map(
+    visitor => all_prints(visitor).filter(print => print == (sheet.print_of(visitor) else print))
+  )
+
+  loop {
+    marks = options.map(prints => if wits == :one_by_one and prints.size > 1 {
+      no_marks
+    } else {
+      pencil_marks(prints)
+    })
+
+    fewer = options.map(prints => prints.filter(print => could_stand(print, marks, clues, wits)))
+    if fewer == options { return none }
+    if fewer.count(prints => prints.size == 1) > sheet.placed().size { return marks }
+    options = fewer
+  }
+}
+
+test "from any set of right prints, a lead is of the simplest kind, and its squares are enough" {
+  set_time_limit(120s)
+  weather = each(Weather.drizzle, Weather.shower, Weather.downpour)
+  made = generator.generate(Case { weather, number: each(1..=4) })
+  var kinds = Set<Wits>()
+  for subset in 0..63 {
+    sheet = sheet_of(made.truth.prints.filter(print => ((subset >> Int(print.visitor)) & 1) == 1))
+    some(:lead(lead)) = find(sheet, made) else panic("there's no lead")
+    kinds.add(lead.wits)
+    expect Wits.all[..Int(lead.wits)].all(wits => marks_that_lead(sheet, made.clues, wits) is none)
+
+    var marks = marks_that_lead(sheet, made.clues, lead.wits) else panic("the pencil is stuck")
+    marks[Int(lead.visitor)] = no_marks
+    expect lead.others.treads.map(treads => treads.list()) == marks
+
+    var ringed: Clues = [Clue.silent; mat.square_count]
+    for square in lead.squares { ringed[square] = made.clues[square] }
+    expect all_prints(lead.visitor).filter(print => could_stand(print, marks, ringed, lead.wits))
+      == [made.truth.print_of(lead.visitor)]
+  }
+
+  expect kinds.has(weather.wits)
 }

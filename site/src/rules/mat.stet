@@ -23,6 +23,8 @@ pub fn nearest_square(column: Int, row: Int) -> Square {
 }
 
 pub fn squares_where(is_wanted: fn(Square) -> Bool) -> List<Square> {
+  claim every square: Square { result.has(square) == is_wanted(square) }
+
   var found = List<Square>()
   for square in 0..square_count {
     if is_wanted(square) { found.push(square) }

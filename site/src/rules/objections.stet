@@ -46,9 +46,23 @@ pub fn paradox(clues: Clues, known: Knowledge) -> List<Link>? {
     any visitor: Visitor { order.is_chain(ring, shown, visitor, visitor) }
   }
 
+  claim every story: Story {
+    if result is some(ring) and known.is_true_of(story) {
+      any link in ring { not story.bears_out(clues[link.square], link.square) }
+    }
+  }
+
   links = order.find_links(clues, known)
   for visitor in Visitor.all {
-    if order.chain(links, visitor, visitor) is some(ring) { return ring }
+    if order.chain(links, visitor, visitor) is some(ring) {
+      prove every story: Story {
+        if order.respects(story, ring) { story.came_before(visitor, visitor) }
+      } by {
+        order.chain_is_true(story, ring, ring, visitor, visitor)
+      }
+
+      return ring
+    }
   }
 
   none

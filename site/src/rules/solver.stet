@@ -57,6 +57,15 @@ pub fn witnesses_against(
     }
   }
 
+  // Those squares rule it out without help from any others.
+  claim every story: Story {
+    if result is some(squares)
+        and known.is_true_of(story)
+        and story.print_of(print.visitor) == print {
+      any square in squares { not story.bears_out(clues[square], square) }
+    }
+  }
+
   supposed = known.supposing(print)
   if objections.first_broken(clues, supposed) is some(square) { return [square] }
   if wits != :order { return none }

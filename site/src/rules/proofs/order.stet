@@ -91,7 +91,13 @@ pub proof fn precedes_is_true(story: Story, links: [Link], first: Visitor, last:
   }
 }
 
-proof fn chain_is_true(story: Story, route: [Link], links: [Link], first: Visitor, last: Visitor) {
+pub proof fn chain_is_true(
+  story: Story,
+  route: [Link],
+  links: [Link],
+  first: Visitor,
+  last: Visitor,
+) {
   require respects(story, links) and is_chain(route, links, first, last)
   claim story.came_before(first, last)
 
