@@ -1,4 +1,4 @@
-import ./helpers { all_orders, clues_from, fitting_layouts }
+import ./helpers { clues_from, fitting_layouts, fitting_orders, paint }
 
 // Saved games and shared links name a case, so its puzzle mustn't change.
 test "each weather's first case stays as it is" {
@@ -8,27 +8,6 @@ test "each weather's first case stays as it is" {
     == clues_from("..W.11. ..00PHG 01.Y11H .00.Y.0 00.A111")
   expect generate(Case { weather: :downpour }).clues
     == clues_from(".0..1.. .1.12Y1 1200H1H ..0.00. WP0.1.0")
-}
-
-// The rest of this file checks puzzles by brute force, without the solver or the rules of order.
-
-// Has the visitors walk in one after another, each painting over the last.
-fn paint(layout: [Print], arrivals: [Visitor]) -> List<Visitor?> {
-  var colors: List<Visitor?> = List.filled(square_count, none)
-  for visitor in arrivals {
-    for square in layout[Int(visitor)].squares() { colors[square] = visitor }
-  }
-
-  colors
-}
-
-fn fitting_orders(layout: [Print], clues: Clues) -> List<List<Visitor>> {
-  all_orders(Visitor.all).filter(arrivals => {
-    colors = paint(layout, arrivals)
-    every square, clue in clues {
-      if clue is :mud(last) { colors[square] == last }
-    }
-  })
 }
 
 test "brute force finds one layout, one picture, and just the pairs that are called ordered" {

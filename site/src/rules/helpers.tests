@@ -64,6 +64,8 @@ pub fn sheet_of(prints: [Print]) -> Sheet {
   sheet
 }
 
+// The rest of this file solves puzzles by brute force, without the solver or the rules of order.
+
 // Every way to finish this layout that gives the right counts, and puts each visitor on their mud.
 pub fn fitting_layouts(layout: [Print], counts: [Int], clues: Clues) -> List<List<Print>> {
   visitor = Visitor.all.get(layout.size) else {
@@ -93,4 +95,23 @@ pub fn all_orders(visitors: [Visitor]) -> List<List<Visitor>> {
   visitors.flat_map(
     first => all_orders(visitors.filter(it => it != first)).map(rest => [first] + rest)
   )
+}
+
+// Has the visitors walk in one after another, each painting over the last.
+pub fn paint(layout: [Print], arrivals: [Visitor]) -> List<Visitor?> {
+  var colors: List<Visitor?> = List.filled(mat.square_count, none)
+  for visitor in arrivals {
+    for square in layout[Int(visitor)].squares() { colors[square] = visitor }
+  }
+
+  colors
+}
+
+pub fn fitting_orders(layout: [Print], clues: Clues) -> List<List<Visitor>> {
+  all_orders(Visitor.all).filter(arrivals => {
+    colors = paint(layout, arrivals)
+    every square, clue in clues {
+      if clue is :mud(last) { colors[square] == last }
+    }
+  })
 }

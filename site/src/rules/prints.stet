@@ -49,6 +49,10 @@ pub fn Print.squares(self) -> List<Square> {
   @visitor.sole().filter_map(part => landing(part, @pivot, @facing)).sorted()
 }
 
+pub fn Print.overlaps(self, other: Print) -> Bool {
+  any square in 0..mat.square_count { @covers(square) and other.covers(square) }
+}
+
 // Every part of the sole marks a square of the mat, and no two parts mark the same one.
 pub proof fn is_complete(print: Print, part: Offset, other: Offset) {
   require print.visitor.sole().has(part)

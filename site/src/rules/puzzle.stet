@@ -82,7 +82,7 @@ proof fn overlooks_nothing(puzzle: Puzzle, links: [Link], earlier: Visitor, late
   }
 }
 
-spec fn is_always_before(earlier: Visitor, later: Visitor, clues: Clues) -> Bool {
+pub spec fn is_always_before(earlier: Visitor, later: Visitor, clues: Clues) -> Bool {
   every story: Story {
     if story.explains(clues) { story.came_before(earlier, later) }
   }

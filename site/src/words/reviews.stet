@@ -1,8 +1,9 @@
 // The mat's review of each guest. It goes by what they did in this case, and only speaks of an
 // order that the overlaps settle.
+import ../rules/mat { Square }
 import ../rules/prints { Facing }
 import ../rules/progress { Progress }
-import ../rules/puzzle { Puzzle, Question }
+import ../rules/puzzle { Puzzle, Question, is_always_before }
 import ../rules/visitors { Visitor }
 import ./phrases { titles }
 
@@ -18,6 +19,8 @@ pub fn unlocked(progress: Progress, puzzle: Puzzle, edition: Size) -> List<Revie
     result.is_empty()
   }
 
+  claim every review in result { review.stars == stars_due(review.visitor, puzzle) }
+
   if progress.stage(puzzle) is not :solved { return [] }
   Visitor.all.map(visitor => review_of(visitor, puzzle, edition))
 }
@@ -25,26 +28,68 @@ pub fn unlocked(progress: Progress, puzzle: Puzzle, edition: Size) -> List<Revie
 // A guest starts with two stars. They gain one for facing the door and one for being trodden on,
 // and lose one for each guest that they're known to have trodden on.
 fn review_of(visitor: Visitor, puzzle: Puzzle, edition: Size) -> Review {
-  pairs = puzzle.ordered_pairs()
-  direct = pairs.filter(pair => pair.chain.size == 1)
-  victims = came_before(visitor, direct)
-  is_victim = not came_after(visitor, direct).is_empty()
+  claim result.visitor == visitor and result.stars == stars_due(visitor, puzzle)
+
+  overlaps = settled_overlaps(puzzle)
+  victims = came_before(visitor, overlaps)
+  is_victim = not came_after(visitor, overlaps).is_empty()
   facing = puzzle.truth.print_of(visitor).facing
   opinions = opinions_of(visitor).lines()
   Review {
     visitor,
     stars: max(2 + [facing == :door, is_victim].count(it => it) - victims.size, 1),
     opinion: "{opinions[edition % opinions.size]}{conduct(victims, is_victim)}",
-    facts: "Faced {facing.phrase}. {arrival(visitor, pairs)}",
+    facts: "Faced {facing.phrase}. {arrival(visitor, puzzle.ordered_pairs())}",
   }
 }
 
+spec fn stars_due(visitor: Visitor, puzzle: Puzzle) -> Int {
+  faces_door = puzzle.truth.print_of(visitor).facing == :door
+  is_victim = Visitor.all.any(other => is_known_over(puzzle, other, visitor))
+  victims = Visitor.all.filter(other => is_known_over(puzzle, visitor, other))
+  max(2 + Int(faces_door) + Int(is_victim) - victims.size, 1)
+}
+
+// Whether the two prints share a square, and `over` came later in every explanation of the clues.
+spec fn is_known_over(puzzle: Puzzle, over: Visitor, under: Visitor) -> Bool {
+  is_always_before(under, over, puzzle.clues) and any square: Square {
+    puzzle.truth.trod_on(over, square) and puzzle.truth.trod_on(under, square)
+  }
+}
+
+fn settled_overlaps(puzzle: Puzzle) -> List<Question> {
+  claim every over: Visitor {
+    every under: Visitor {
+      has_pair(result, under, over) == is_known_over(puzzle, over, under)
+    }
+  }
+
+  truth = puzzle.truth
+  pairs = puzzle.ordered_pairs()
+  overlaps = pairs.filter(pair => truth.print_of(pair.later).overlaps(truth.print_of(pair.earlier)))
+  prove every pair in overlaps { is_known_over(puzzle, pair.later, pair.earlier) }
+  prove every over: Visitor {
+    every under: Visitor {
+      if is_known_over(puzzle, over, under) { has_pair(overlaps, under, over) }
+    }
+  } by {
+    prove has_pair(pairs, under, over)
+    prove truth.print_of(over).overlaps(truth.print_of(under))
+  }
+
+  overlaps
+}
+
+fn has_pair(pairs: [Question], earlier: Visitor, later: Visitor) -> Bool {
+  pairs.any(pair => pair.earlier == earlier and pair.later == later)
+}
+
 fn came_before(visitor: Visitor, pairs: [Question]) -> List<Visitor> {
-  pairs.filter(pair => pair.later == visitor).map(pair => pair.earlier)
+  Visitor.all.filter(other => has_pair(pairs, other, visitor))
 }
 
 fn came_after(visitor: Visitor, pairs: [Question]) -> List<Visitor> {
-  pairs.filter(pair => pair.earlier == visitor).map(pair => pair.later)
+  Visitor.all.filter(other => has_pair(pairs, visitor, other))
 }
 
 fn conduct(victims: [Visitor], is_victim: Bool) -> Text {
