@@ -15,6 +15,14 @@ test "a hint rings its squares, lasts through a wrong try, and can then show the
   expect mud_colors(tab) == "HH..... .H..... HH..... ....... ......." and rings(tab) == bare_mat
 }
 
+test "a hint that needs the pencil says so, and rings its squares too" {
+  tab = open_game(address: "/?case=shower-1")
+  tab.click("Hint")
+  expect speech(tab)
+    == "Pencil in where the others can reach. Then the gold squares leave the Wizard only one way to stand."
+  expect rings(tab) == "..*.... ..**... .*..... ....... ......."
+}
+
 test "a hint points out a wrong print that no square objects to" {
   tab = open_game()
   place(tab, "Goose", "D3", turns: 2)
