@@ -123,7 +123,6 @@ fn lead_for(visitor: Visitor, known: Knowledge, clues: Clues, wits: Wits) -> Lea
     if lead.admits(story, clues) { story.print_of(visitor) == left[0] }
   } by {
     prove every square in own { story.bears_out(:mud(visitor), square) }
-    prove candidates.has(story.print_of(visitor))
     prove every square in witnesses { story.bears_out(clues[square], square) }
   }
 

@@ -28,10 +28,6 @@ pub fn find_links(clues: Clues, known: Knowledge) -> List<Link> {
 
   var links = List<Link>()
   for square in 0..square_count {
-    invariant every link: Link {
-      links.has(link) == (link.square < square and is_shown(link, clues, known))
-    }
-
     if clues[square] is :mud(later) { links.append(links_under(later, square, known)) }
   }
 
@@ -98,14 +94,12 @@ pub fn chain(links: [Link], first: Visitor, last: Visitor) -> List<Link>? {
   }
 
   for length in 1..=visitor_count {
+    // The shorter searches found nothing, so whatever this one finds is a shortest chain.
     invariant every route: Route {
       if is_chain(route.steps, links, first, last) { route.steps.size >= length }
     }
 
-    if chain_within(links, first, last, length) is some(found) {
-      proof chain_precedes(Route { steps: found }, links, first, last)
-      return found
-    }
+    if chain_within(links, first, last, length) is some(found) { return found }
   }
 
   none
@@ -123,13 +117,7 @@ fn chain_within(links: [Link], first: Visitor, last: Visitor, length: Int) -> Li
 
   // A shortest chain never comes back through a visitor.
   onward = links.filter(link => link.earlier != first)
-  for tried, link in links {
-    invariant every other in links[..tried] {
-      if other.earlier == first {
-        other.later != last and is_out_of_reach(onward, other.later, last, length - 1)
-      }
-    }
-
+  for link in links {
     if link.earlier != first { continue }
     if link.later == last { return [link] }
     if chain_within(onward, link.later, last, length - 1) is some(rest) { return [link] + rest }

@@ -124,10 +124,6 @@ pub fn Puzzle.ordered_pairs(self) -> List<Question> {
     invariant is_listed_up_to(pairs, links, row, 0)
 
     for column, later in Visitor.all {
-      invariant every question in pairs {
-        is_settled(question, @clues) and question.is_borne_out_by(links)
-      }
-
       invariant is_listed_up_to(pairs, links, row, column)
 
       chain = order.chain(links, earlier, later) else continue

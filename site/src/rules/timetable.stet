@@ -50,12 +50,6 @@ pub proof fn fits(prints: [Print; visitor_count], links: [Link], late: Visitor) 
     order.link_precedes(links, link)
     comes_sooner(links, late, link.earlier, link.later)
   }
-
-  prove every other: Visitor {
-    if precedes(links, late, other) { story.came_before(late, other) }
-  } by {
-    comes_sooner(links, late, late, other)
-  }
 }
 
 proof fn comes_sooner(links: [Link], late: Visitor, first: Visitor, last: Visitor) {

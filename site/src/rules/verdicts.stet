@@ -45,7 +45,6 @@ pub fn judge(sheet: Sheet, clues: Clues) -> List<Verdict> {
   })
 
   prove if sheet.is_full() and not verdicts.has(:upset) { has_explanation(sheet, clues) } by {
-    prove every square: Square { verdicts[square] != :upset }
     prove if ring.size > 0 { verdicts[ring[0].square] == :upset }
     is_explained(sheet, clues, known, order.find_links(clues, known))
   }

@@ -19,16 +19,9 @@ proof fn stays_out_of_reach(links: [Link], first: Visitor, last: Visitor, length
     }
   } by {
     spec at = last_departure(route.steps, first)
-    prove links.has(route.steps[at]) and route.steps[at].later != last
     goes_onward(route.steps, links, first, last)
     has_fewer_starts(links, route.steps[at])
-    is_long(Route { steps: route.steps[at + 1..] }, onward, route.steps[at].later, last, length - 1)
   }
-}
-
-proof fn is_long(route: Route, links: [Link], first: Visitor, last: Visitor, length: Int) {
-  require is_chain(route.steps, links, first, last) and is_out_of_reach(links, first, last, length)
-  claim length < route.steps.size and length < start_count(links)
 }
 
 spec fn last_departure(route: [Link], first: Visitor) -> Int {

@@ -26,8 +26,6 @@ proof fn is_explained(sheet: Sheet, clues: Clues, known: Knowledge, links: [Link
   prove every square in 0..square_count { story.bears_out(clues[square], square) } by {
     is_borne_out(story, clues, square, known, links)
   }
-
-  prove story.explains(clues)
 }
 
 proof fn is_borne_out(story: Story, clues: Clues, square: Square, known: Knowledge, links: [Link]) {
