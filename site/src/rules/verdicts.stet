@@ -34,6 +34,11 @@ pub fn judge(sheet: Sheet, clues: Clues) -> List<Verdict> {
           and links.any(link => link.square == square)))
   }
 
+  // That takes in a square with too many prints, and one whose mud's owner is placed elsewhere.
+  claim every square: Square {
+    if is_contradicted(clues[square], square, sheet) { result[square] == :upset }
+  }
+
   known = sheet.known()
   ring = objections.paradox(clues, known) else []
   verdicts = List.filled_by(square_count, square => {
@@ -49,7 +54,23 @@ pub fn judge(sheet: Sheet, clues: Clues) -> List<Verdict> {
     is_explained(sheet, clues, known, order.find_links(clues, known))
   }
 
+  prove every square: Square {
+    if is_contradicted(clues[square], square, sheet) { verdicts[square] == :upset }
+  } by {
+    contradiction_breaks(clues[square], square, sheet, known)
+  }
+
   verdicts
+}
+
+spec fn is_contradicted(clue: Clue, square: Square, sheet: Sheet) -> Bool {
+  match clue {
+    :trodden(times) => times < Visitor.all.count(
+      visitor => sheet.print_of(visitor) is some(print) and print.covers(square)
+    )
+    :mud(last) => sheet.print_of(last) is some(print) and not print.covers(square)
+    :silent => false
+  }
 }
 
 spec fn has_explanation(sheet: Sheet, clues: Clues) -> Bool {

@@ -51,3 +51,18 @@ proof fn is_borne_out(story: Story, clues: Clues, square: Square, known: Knowled
     }
   }
 }
+
+proof fn contradiction_breaks(clue: Clue, square: Square, sheet: Sheet, known: Knowledge) {
+  require is_contradicted(clue, square, sheet)
+  require every visitor: Visitor {
+    if sheet.print_of(visitor) is some(print) { known.is_sure_of(print) }
+  }
+
+  claim objections.is_broken(clue, square, known)
+
+  prove every visitor: Visitor {
+    if sheet.print_of(visitor) is some(print) and print.covers(square) {
+      known.trod(visitor, square) == :yes
+    }
+  }
+}
