@@ -7,6 +7,8 @@ import ./story { Clues, Story }
 import ./timetable
 import ./visitors { Visitor }
 
+part proofs/puzzle
+
 pub type Puzzle { pub readonly clues: Clues, pub readonly truth: Story }
   // The mat never lies.
   claim @truth.explains(@clues)
@@ -56,30 +58,6 @@ fn Puzzle.links(self) -> List<Link> {
 
 pub spec fn times_asked(questions: [Question], earlier: Visitor, later: Visitor) -> Int {
   questions.count(question => question.earlier == earlier and question.later == later)
-}
-
-// The overlaps put two visitors in order just when every explanation of the clues agrees on it.
-proof fn overlooks_nothing(puzzle: Puzzle, links: [Link], earlier: Visitor, later: Visitor) {
-  require every link: Link { links.has(link) == puzzle.shows(link) }
-  require is_always_before(earlier, later, puzzle.clues)
-  claim order.precedes(links, earlier, later)
-
-  prove order.respects(puzzle.truth, links)
-  prove every visitor: Visitor { not order.precedes(links, visitor, visitor) } by {
-    order.precedes_is_true(puzzle.truth, links, visitor, visitor)
-  }
-
-  timetable.fits(puzzle.truth.prints, links, earlier)
-  spec story = timetable.story_for(puzzle.truth.prints, links, earlier)
-  prove every square in 0..square_count { story.bears_out(puzzle.clues[square], square) } by {
-    if puzzle.clues[square] is :mud(last) {
-      prove every other: Visitor {
-        if puzzle.shows(Link { earlier: other, later: last, square }) {
-          story.came_before(other, last)
-        }
-      }
-    }
-  }
 }
 
 pub spec fn is_always_before(earlier: Visitor, later: Visitor, clues: Clues) -> Bool {
@@ -132,20 +110,6 @@ pub fn Puzzle.ordered_pairs(self) -> List<Question> {
   }
 
   pairs
-}
-
-spec fn is_listed_up_to(pairs: [Question], links: [Link], row: Int, column: Int) -> Bool {
-  every earlier: Visitor {
-    every later: Visitor {
-      times_asked(pairs, earlier, later)
-        == if (Int(earlier) < row or (Int(earlier) == row and Int(later) < column))
-            and order.precedes(links, earlier, later) {
-              1
-            } else {
-              0
-            }
-    }
-  }
 }
 
 // Whether the evidence is a chain of these links, and is a single one wherever that would do.
