@@ -82,6 +82,13 @@ pub proof fn is_never_stuck(progress: Progress, puzzle: Puzzle) {
   require progress.sheet.is_full()
 
   claim judge(progress.sheet, puzzle.clues).has(:upset) == (progress.stage(puzzle) is :placing)
+
+  // A puzzle has one answer, so prints that have any explanation are the true ones.
+  prove if has_explanation(progress.sheet, puzzle.clues) {
+    every visitor: Visitor {
+      progress.sheet.print_of(visitor) == puzzle.truth.print_of(visitor)
+    }
+  }
 }
 
 fn verdict_of(clue: Clue, square: Square, known: Knowledge) -> Verdict {
