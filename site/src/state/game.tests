@@ -102,6 +102,14 @@ test "two tabs share a case, and one can't undo the other's work" {
   expect tally(first) == "2 of 6 placed"
 }
 
+test "a tab that slept through another's answers doesn't wipe them out" {
+  tab = open_game(address: "/?case=drizzle-2")
+  tab.store(:local, "doormat", old_save, is_heard: false)
+  place(tab, "Yeti", "C2")
+  tab.reload()
+  expect tally(tab) == "Question 5 of 6"
+}
+
 test "the game can be played if its save is damaged, or there's no room for one" {
   tab = open_blank_tab()
   if each(true, false) { tab.store(:local, "doormat", "[mud") } else { tab.set_storage_full(true) }
