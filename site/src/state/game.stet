@@ -10,7 +10,7 @@ import ../rules/sheet { Sheet }
 import ../rules/visitors { Visitor }
 
 // Undo mustn't erase what another tab has done.
-live saved = storage.slot("doormat", Notebook {}, on.outside_change: @history.clear())
+live saved = storage.slot("doormat", Notebook(), on.outside_change: @history.clear())
 
 // This is read once, so that another tab can't change which case this one shows.
 var resumed_case = @saved.value.latest()
@@ -55,8 +55,8 @@ fn change(make_change: fn(edit Progress)) {
 }
 
 fn save(changed: Progress) {
-  name = @case.name()
-  @saved.change(it => it.progress[name] = changed)
+  (opened, seen) = (@case, copy @progress)
+  _ = @saved.change(it => it.record(opened, seen, changed))
 }
 
 pub fn revise(sheet: Sheet) {

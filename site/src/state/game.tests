@@ -1,6 +1,7 @@
+import json
 import test_tabs { css, open_blank_tab }
 import ../playing {
-  answer_all, clue_colors, open_game, place, place_all, point, readout, speech, tally,
+  answer_all, clue_colors, open_game, place, place_all, point, readout, speech, tally, tap,
 }
 
 with test_tabs
@@ -108,6 +109,22 @@ test "a tab that slept through another's answers doesn't wipe them out" {
   place(tab, "Yeti", "C2")
   tab.reload()
   expect tally(tab) == "Question 5 of 6"
+}
+
+test "whatever a tab that slept does first, it only catches up, and has nothing to undo" {
+  set_time_limit(120s)
+  tab = open_game()
+  place(tab, "Yeti", "C2")
+  for button in ["Turn", "Undo"] { tab.click(button) }
+  move = each("tap", "Turn", "Lift", "Undo", "Redo", "Hint", "Show me", "Shake it out")
+  if move == "Show me" { tab.click("Hint") }
+  if move == "Shake it out" { tab.click("Start over") }
+
+  tab.store(:local, "doormat", old_save, is_heard: false)
+  if move == "tap" { tap(tab, "C2") } else { tab.click(move) }
+  expect json.decode<Notebook>(tab.stored(:local, "doormat") else "")
+    == json.decode<Notebook>(old_save)
+  expect tally(tab) == "0 of 6 placed" and tab.is_disabled("Undo") and tab.is_disabled("Redo")
 }
 
 test "the game can be played if its save is damaged, or there's no room for one" {
