@@ -30,6 +30,7 @@ pub fn Notebook.record(edit self, case: Case, seen: Progress, changed: Progress)
     }
   }
 
+  if @progress_in(case) != seen { return false }
   @progress[case.name()] = changed
   true
 }

@@ -48,21 +48,22 @@ pub fn start_over() {
   save(Progress())
 }
 
-fn change(make_change: fn(edit Progress)) {
+fn change(make_change: fn(edit Progress)) -> ignorable Bool {
   var changed = copy @progress
   make_change(edit changed)
   save(changed)
 }
 
-fn save(changed: Progress) {
+// A frozen tab misses what others save. If so, this catches up in place of saving, and returns
+// false.
+fn save(changed: Progress) -> ignorable Bool {
   (opened, seen) = (@case, copy @progress)
-  _ = @saved.change(it => it.record(opened, seen, changed))
+  @saved.change(it => it.record(opened, seen, changed))
 }
 
 pub fn revise(sheet: Sheet) {
-  if sheet == @progress.sheet { return }
-  @history.record(@progress.sheet)
-  set_sheet(sheet)
+  before = copy @progress.sheet
+  if sheet != before and set_sheet(sheet) { @history.record(before) }
 }
 
 pub fn step_back() {
@@ -75,8 +76,9 @@ pub fn step_forward() {
   if @history.redo(edit sheet) { set_sheet(sheet) }
 }
 
-fn set_sheet(sheet: Sheet) { change(it => it.revise(sheet, @puzzle)) }
+fn set_sheet(sheet: Sheet) -> ignorable Bool { change(it => it.revise(sheet, @puzzle)) }
 
 pub fn answer(first: Visitor) { change(it => it.answer(first, @puzzle)) }
 
-pub fn count_hint() { change(it => it.count_hint()) }
+// Returns false if another tab has moved on from the sheet that the hint is for.
+pub fn count_hint() -> Bool { change(it => it.count_hint()) }

@@ -27,7 +27,7 @@ fn current_hint() -> Hint? {
 pub fn ask() {
   if @hint is some(showing) { return give_away(showing) }
   found = hints.find(game.progress.sheet, game.puzzle) else return
-  game.count_hint()
+  if not game.count_hint() { return }
   @latest = Given {
     hint: found,
     case: game.case,
@@ -42,6 +42,5 @@ fn give_away(showing: Hint) {
   var sheet = copy game.progress.sheet
   sheet.place(game.puzzle.truth.print_of(showing.visitor()))
   hand.choose(showing.visitor())
-  game.count_hint()
-  game.revise(sheet)
+  if game.count_hint() { game.revise(sheet) }
 }
