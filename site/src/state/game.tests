@@ -103,6 +103,17 @@ test "two tabs share a case, and one can't undo the other's work" {
   expect tally(first) == "2 of 6 placed"
 }
 
+test "erased marks can be brought back after a friend's link is opened in another tab" {
+  tab = open_game()
+  tab.click("Pencil")
+  tap(tab, "D4")
+  tab.click("Erase marks")
+  _ = open_game(address: "/?case=shower-1")
+  tab.press("ctrl+z")
+  point(tab, "D4")
+  expect readout(tab).ends_with("Penciled in: Postie.")
+}
+
 test "a tab that slept through another's answers doesn't wipe them out" {
   tab = open_game(address: "/?case=drizzle-2")
   tab.store(:local, "doormat", old_save, is_heard: false)
