@@ -114,6 +114,22 @@ test "erased marks can be brought back after a friend's link is opened in anothe
   expect readout(tab).ends_with("Penciled in: Postie.")
 }
 
+test "another tab ends this one's Undo just when it changes this case's prints or marks" {
+  set_time_limit(120s)
+  is_same_case = each(true, false)
+  tab = open_game()
+  other = open_game(address: if is_same_case { "/?case=drizzle-1" } else { "/?case=shower-1" })
+  place(tab, "Yeti", "C2")
+  for (move, changes_sheet) in [
+    ("tap", true), ("Hint", false), ("Show me", true), ("Undo", true), ("Pencil", false),
+    ("tap", true), ("Start over", false), ("Shake it out", true),
+  ] {
+    tab.click("Turn")
+    if move == "tap" { tap(other, "F3") } else { other.click(move) }
+    expect tab.is_disabled("Undo") == (is_same_case and changes_sheet)
+  }
+}
+
 test "a tab that slept through another's answers doesn't wipe them out" {
   tab = open_game(address: "/?case=drizzle-2")
   tab.store(:local, "doormat", old_save, is_heard: false)
