@@ -9,8 +9,7 @@ import ../rules/progress { Progress }
 import ../rules/sheet { Sheet }
 import ../rules/visitors { Visitor }
 
-// Undo mustn't erase what another tab has done.
-live saved = storage.slot("doormat", Notebook(), on.outside_change: @history.clear())
+live saved = storage.slot("doormat", Notebook(), on.outside_change: hear_other_tab())
 
 // This is read once, so that another tab can't change which case this one shows.
 var resumed_case = @saved.value.latest()
@@ -22,6 +21,9 @@ pub live stage = @progress.stage(@puzzle)
 
 var history = History<Sheet>.new()
 
+// The sheet as this tab's latest move left it, which is where the history has got to.
+var own_sheet = Sheet()
+
 pub live can_undo = @stage is :placing and @history.can_undo()
 pub live can_redo = @stage is :placing and @history.can_redo()
 
@@ -31,6 +33,11 @@ task open_case {
   opened = @case
   @history.clear()
   @saved.change(it => it.bookmark(opened))
+}
+
+// Undo mustn't erase what another tab has done.
+fn hear_other_tab() {
+  if @progress.sheet != @own_sheet { @history.clear() }
 }
 
 fn go_to(next: Case) {
@@ -58,7 +65,9 @@ fn change(make_change: fn(edit Progress)) -> ignorable Bool {
 // false.
 fn save(changed: Progress) -> ignorable Bool {
   (opened, seen) = (@case, copy @progress)
-  @saved.change(it => it.record(opened, seen, changed))
+  is_recorded = @saved.change(it => it.record(opened, seen, changed))
+  if is_recorded { @own_sheet = changed.sheet } else { @history.clear() }
+  is_recorded
 }
 
 pub fn revise(sheet: Sheet) {

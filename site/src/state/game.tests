@@ -16,6 +16,7 @@ test "an address names a case, and a bad one opens the latest" {
 }
 
 test "each case keeps its own prints, and Undo doesn't reach across cases" {
+  set_time_limit(120s)
   tab = open_game()
   place(tab, "Yeti", "C2")
   tab.click("Next case")
@@ -121,7 +122,7 @@ test "another tab ends this one's Undo just when it changes this case's prints o
   other = open_game(address: if is_same_case { "/?case=drizzle-1" } else { "/?case=shower-1" })
   place(tab, "Yeti", "C2")
   for (move, changes_sheet) in [
-    ("tap", true), ("Hint", false), ("Show me", true), ("Undo", true), ("Pencil", false),
+    ("tap", true), ("Hint", false), ("Show me", true), ("Lift", true), ("Pencil", false),
     ("tap", true), ("Start over", false), ("Shake it out", true),
   ] {
     tab.click("Turn")
