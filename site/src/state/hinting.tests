@@ -1,6 +1,7 @@
 import test_tabs { css }
 import ../playing {
-  answer_all, bare_mat, mud_colors, open_game, place, place_all, rings, speech, tally, tap,
+  answer_all, bare_mat, mud_colors, open_game, place, place_all, red_frames, rings, speech, tally,
+  tap,
 }
 
 with test_tabs
@@ -13,6 +14,18 @@ test "a hint rings its squares, lasts through a wrong try, and can then show the
   expect rings(tab) == "*...... *...... *...... ....... ......."
   tab.click("Show me")
   expect mud_colors(tab) == "HH..... .H..... HH..... ....... ......." and rings(tab) == bare_mat
+}
+
+test "a wrong try at a hint gets a complaint, and red frames on its gold squares" {
+  set_time_limit(120s)
+  tab = open_game()
+  tab.click("Hint")
+  tap(tab, "B1")
+  expect speech(tab).starts_with("Get off A2!")
+  expect red_frames(tab) == "....... !...... !...... ....... ......."
+  expect rings(tab) == "*...... *...... *...... ....... ......."
+  tab.click("Lift")
+  expect speech(tab).ends_with("leave the Horse only one way to stand.")
 }
 
 test "a hint that needs the pencil says so, and rings its squares too" {
