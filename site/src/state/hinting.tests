@@ -1,4 +1,4 @@
-import test_tabs { css }
+import test_tabs { BrowserTab, css }
 import ../playing {
   answer_all, bare_mat, mud_colors, open_game, place, place_all, red_frames, rings, speech, tally,
   tap,
@@ -26,6 +26,29 @@ test "a wrong try at a hint gets a complaint, and red frames on its gold squares
   expect rings(tab) == "*...... *...... *...... ....... ......."
   tab.click("Lift")
   expect speech(tab).ends_with("leave the Horse only one way to stand.")
+}
+
+// Puts all six down badly, and gives what the mat says and frames in red after each.
+fn objections_to_six(tab: BrowserTab) -> List<(Text, Text)> {
+  [
+    ("Horse", "B1"), ("Wizard", "C2"), ("Postie", "F3"), ("Aunt", "A3"), ("Yeti", "D4"),
+    ("Goose", "F1"),
+  ].map(((title, square)) => {
+    place(tab, title, square)
+    (speech(tab), red_frames(tab))
+  })
+}
+
+test "the mat objects to the same things whether or not it's showing gold squares" {
+  set_time_limit(120s)
+  tab = open_game(address: "/?case={each("drizzle", "shower", "downpour")}-1")
+  unhinted = objections_to_six(tab)
+  expect unhinted.all(((_, frames)) => frames != bare_mat)
+  for _ in 0..6 { tab.click("Undo") }
+  tab.click("Hint")
+  gold = rings(tab)
+  expect objections_to_six(tab) == unhinted
+  expect rings(tab) == gold and gold != bare_mat
 }
 
 test "a hint that needs the pencil says so, and rings its squares too" {
