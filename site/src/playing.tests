@@ -118,7 +118,7 @@ pub fn answer_all(tab: BrowserTab) {
 }
 
 pub fn rings(tab: BrowserTab) -> Text {
-  each_square(square => if color_on(tab, square, -44.0, 0.0) == "*" { "*" } else { "." })
+  each_square(square => if color_on(tab, square, -39.0, 0.0) == "*" { "*" } else { "." })
 }
 
 pub fn red_frames(tab: BrowserTab) -> Text {

@@ -46,8 +46,9 @@ fn draw_square(pen: Pen, scene: Scene, square: Square) {
   if scene.cursor == square { draw_frame(pen, side - 2.0, pens.ink, 3.0) }
   if scene.verdicts[square] == :upset { draw_frame(pen, side - 9.0, pens.alarm, 5.0) }
   if scene.ringed.has(square) {
-    draw_frame(pen, side - 12.0, pens.ink, 9.0)
-    draw_frame(pen, side - 12.0, "#ffd93d", 5.0)
+    // This goes inside the red frame, since a square may have both.
+    draw_frame(pen, side - 22.0, pens.ink, 8.0)
+    draw_frame(pen, side - 22.0, "#ffd93d", 5.0)
   }
 
   badges.draw(pen, scene.clues[square], scene.verdicts[square])

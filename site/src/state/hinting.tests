@@ -69,6 +69,13 @@ test "a hint points out a wrong print that no square objects to" {
   expect speech(tab).starts_with("Six visitors")
 }
 
+test "a hint about a wrong print is heard over a complaint" {
+  tab = open_game()
+  place(tab, "Goose", "F1")
+  tab.click("Hint")
+  expect speech(tab) == "Since you ask, that is not how the Goose stood."
+}
+
 test "a hint belongs to its own case, and goes when that's started over" {
   tab = open_game()
   tab.click("Hint")

@@ -35,12 +35,15 @@ pub live readout =
 
 fn while_placing() -> Remark {
   sheet = game.progress.sheet
-  if hinting.hint is some(hint) {
-    return Remark { text: complaints.advice(hint), mood: :curious }
+
+  // A hint that names a wrong print is an objection already, and has no gold squares to show for it.
+  if hinting.hint is not some(:misplaced(_))
+      and complaints.complaint(sheet, game.puzzle.clues) is some(text) {
+    return Remark { text, mood: :cross }
   }
 
-  if complaints.complaint(sheet, game.puzzle.clues) is some(text) {
-    return Remark { text, mood: :cross }
+  if hinting.hint is some(hint) {
+    return Remark { text: complaints.advice(hint), mood: :curious }
   }
 
   Remark { text: complaints.small_talk(sheet.placed().size), mood: :haughty }
