@@ -88,6 +88,13 @@ test "a hint belongs to its own case, and goes when that's started over" {
   expect tab.is_visible("Hint")
 }
 
+test "a hint that has been paid for outlasts a reload" {
+  tab = open_game()
+  tab.click("Hint")
+  tab.reload()
+  expect speech(tab).ends_with("leave the Horse only one way to stand.")
+}
+
 test "a double click takes one hint, which costs one star" {
   set_time_limit(120s)
   tab = open_game()
