@@ -95,6 +95,21 @@ test "a hint that has been paid for outlasts a reload" {
   expect speech(tab).ends_with("leave the Horse only one way to stand.")
 }
 
+test "however a player comes back to a case, its hint is as they left it" {
+  set_time_limit(120s)
+  tab = open_game(address: "/?case=drizzle-1")
+  moves = each("Hint", "Hint,tap", "tap,Hint", "tap,Hint,Lift", "Hint,tap,Show me,Lift")
+  for move in moves.split(',') {
+    if move == "tap" { tap(tab, "E3") } else { tab.click(move) }
+  }
+
+  left = (speech(tab), rings(tab), tab.is_visible("Show me"))
+  for button in ["Next case", "Hint", "Previous case"] { tab.click(button) }
+  for shown in [tab, open_game(address: "/?case=drizzle-1")] {
+    expect (speech(shown), rings(shown), shown.is_visible("Show me")) == left
+  }
+}
+
 test "a double click takes one hint, which costs one star" {
   set_time_limit(120s)
   tab = open_game()
