@@ -11,6 +11,8 @@ pub type Progress {
   // The positions of the questions that got a wrong answer first.
   pub readonly missed: Set<Int> = Set(),
   pub readonly hints_taken: Size = 0,
+  // The sheet that the latest hint was given for, from which that hint can be found again.
+  pub readonly hinted_sheet: Sheet? = none,
 }
 
 pub Progress is Json
@@ -57,7 +59,7 @@ pub fn Progress.answer(edit self, first: Visitor, puzzle: Puzzle) {
     @missed.has(position) == (old @missed.has(position) or (is_wrong and position == @answered))
   }
 
-  claim identical(@sheet, old @sheet) and @hints_taken == old @hints_taken
+  claim identical(self, Progress { ..old self, answered: @answered, missed: @missed })
 
   :asking(question) = @stage(puzzle) else return
   if first == question.earlier {
@@ -68,10 +70,20 @@ pub fn Progress.answer(edit self, first: Visitor, puzzle: Puzzle) {
 }
 
 pub fn Progress.count_hint(edit self) {
-  claim identical(self, Progress { ..old self, hints_taken: @hints_taken })
+  claim identical(self, Progress { ..old self, hints_taken: @hints_taken, hinted_sheet: @sheet })
   claim @hints_taken == old @hints_taken + 1
 
   @hints_taken += 1
+  @hinted_sheet = @sheet
+}
+
+// Being shown a hint's print counts as another hint, and ends the first.
+pub fn Progress.count_giveaway(edit self) {
+  claim identical(self, Progress { ..old self, hints_taken: @hints_taken, hinted_sheet: none })
+  claim @hints_taken == old @hints_taken + 1
+
+  @hints_taken += 1
+  @hinted_sheet = none
 }
 
 pub fn Progress.has_just_missed(self) -> Bool { @missed.has(@answered) }

@@ -89,5 +89,7 @@ fn set_sheet(sheet: Sheet) -> ignorable Bool { change(it => it.revise(sheet, @pu
 
 pub fn answer(first: Visitor) { change(it => it.answer(first, @puzzle)) }
 
-// Returns false if another tab has moved on from the sheet that the hint is for.
+// These two return false if another tab has moved on from the sheet that the hint is for.
 pub fn count_hint() -> Bool { change(it => it.count_hint()) }
+
+pub fn count_giveaway() -> Bool { change(it => it.count_giveaway()) }
