@@ -1,9 +1,22 @@
-import test_tabs { open_blank_tab }
+import test_tabs { BrowserTab, open_blank_tab }
 import ../playing {
   bare_mat, color_on, colors, drag, mat, mud_colors, open_game, place, place_of, point, tally, tap,
 }
 
 with test_tabs
+
+fn open_touch_screen() -> BrowserTab {
+  tab = open_blank_tab()
+  tab.add_touch_screen()
+  tab.visit("/")
+  tab
+}
+
+fn touch(tab: BrowserTab, square: Str) {
+  (x, y) = place_of(tab, square)
+  tab.finger_down(mat(), x, y)
+  tab.finger_up()
+}
 
 test "a sole is stamped, dragged by any of its squares, and dragged off the mat" {
   tab = open_game()
@@ -53,9 +66,7 @@ test "an overlap is striped with both muds until its order is known" {
 }
 
 test "a second finger is ignored, and a canceled touch puts the print back" {
-  tab = open_blank_tab()
-  tab.add_touch_screen()
-  tab.visit("/")
+  tab = open_touch_screen()
   place(tab, "Yeti", "C2")
   (start, end, stray) = (place_of(tab, "C2"), place_of(tab, "F2"), place_of(tab, "A5"))
   tab.finger_down(mat(), start.0, start.1)
@@ -80,13 +91,18 @@ test "a print that's dragged off the mat keeps its facing" {
 }
 
 test "choosing a sole by touch shows nothing where the finger last was" {
-  tab = open_blank_tab()
-  tab.add_touch_screen()
-  tab.visit("/")
+  tab = open_touch_screen()
   tab.tap("Yeti")
-  (x, y) = place_of(tab, "C2")
-  tab.finger_down(mat(), x, y)
-  tab.finger_up()
+  touch(tab, "C2")
   tab.tap("Postie")
   expect mud_colors(tab) == ".YY.... .YY.... ..Y.... ....... ......."
+}
+
+test "a hint doesn't show its visitor where the finger last was" {
+  set_time_limit(120s)
+  tab = open_touch_screen()
+  tab.tap("Pencil")
+  touch(tab, "F3")
+  for button in ["Stamp", "Hint"] { tab.tap(button) }
+  expect mud_colors(tab) == bare_mat
 }
