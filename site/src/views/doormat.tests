@@ -1,4 +1,4 @@
-import test_tabs { BrowserTab, open_blank_tab }
+import test_tabs { BrowserTab, open_blank_tab, wait }
 import ../playing {
   bare_mat, color_on, colors, drag, mat, mud_colors, open_game, place, place_of, point, tally, tap,
 }
@@ -105,4 +105,37 @@ test "a hint doesn't show its visitor where the finger last was" {
   touch(tab, "F3")
   for button in ["Stamp", "Hint"] { tab.tap(button) }
   expect mud_colors(tab) == bare_mat
+}
+
+test "once a finger has gone, a print that's taken off the mat leaves nothing behind" {
+  set_time_limit(120s)
+  tab = open_touch_screen()
+  (x, y) = place_of(tab, "C2")
+  if each("from the card", "on the mat") == "from the card" {
+    tab.finger_down("Yeti", 20.0, 20.0)
+    wait(1s)
+    tab.finger_move(mat(), x, y)
+  } else {
+    tab.finger_down(mat(), x, y)
+  }
+
+  expect tally(tab) == "1 of 6 placed"
+  ending = each("canceled", "Lift", "Undo", "Start over,Shake it out")
+  if ending == "canceled" {
+    tab.cancel_touch()
+  } else {
+    tab.finger_up()
+    for button in ending.split(',') { tab.tap(button) }
+  }
+
+  expect mud_colors(tab) == bare_mat
+}
+
+test "a mouse or the arrows show faintly where the sole would land, even after a touch" {
+  set_time_limit(120s)
+  tab = open_touch_screen()
+  touch(tab, "C2")
+  tab.tap("Undo")
+  if each("mouse", "arrows") == "mouse" { point(tab, "D2") } else { tab.press_in(mat(), "right") }
+  expect mud_colors(tab) != bare_mat and tally(tab) == "0 of 6 placed"
 }
