@@ -23,6 +23,9 @@ pub var chosen = Visitor.postie
 // The square that the pointer is on, or that the arrow keys have reached.
 pub var cursor: Square? = none
 
+// A finger leaves the cursor behind so that its square can be read, but isn't aiming there.
+var is_aiming = false
+
 var gesture = Gesture.idle
 
 // The way that each sole faces while it's off the mat.
@@ -59,7 +62,7 @@ fn with_gesture(take sheet: Sheet) -> Sheet {
 }
 
 fn find_preview() -> Print? {
-  if game.stage is not :placing or @tool == :pencil { return none }
+  if game.stage is not :placing or @tool == :pencil or not @is_aiming { return none }
   if @draft.print_of(@chosen) is not none { return none }
   print_at(try @cursor)
 }
@@ -80,10 +83,11 @@ pub fn pick_up(new_tool: Tool) {
   @tool = new_tool
 }
 
-pub fn point_at(square: Square?) {
+pub fn point_at(square: Square?, can_hover: Bool = true) {
   if square is some(reached) and edit @gesture is :penciling(stroke) { stroke.squares.add(reached) }
   if square != @cursor and edit @gesture is :carrying(carry) { carry.is_tap = false }
   @cursor = square
+  @is_aiming = can_hover
 }
 
 // The first step puts the cursor in the middle of the mat.
@@ -115,7 +119,8 @@ pub fn press() {
 
 // Starts to place the chosen sole, or if that's on the mat already, grips the print that's here.
 fn start_carrying(square: Square) {
-  if @preview is some(print) {
+  if @draft.print_of(@chosen) is none {
+    print = print_at(square)
     @gesture = :carrying(Carry { print, grip: print.pivot })
     return
   }

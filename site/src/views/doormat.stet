@@ -11,7 +11,8 @@ fn is_another(event: PointerEvent) -> Bool { @presser is some(id) and id != even
 
 fn follow(event: PointerEvent) {
   if is_another(event) { return }
-  hand.point_at(geometry.square_under(Point { x: event.x, y: event.y }, event.width))
+  square = geometry.square_under(Point { x: event.x, y: event.y }, event.width)
+  hand.point_at(square, can_hover: not event.touch)
 }
 
 fn press(event: PointerEvent) {

@@ -28,7 +28,7 @@ fn press_card(visitor: Visitor, event: PointerEvent) {
 fn aim() {
   box = page.rect("#mat") else return
   point = Point { x: @drag.pointer.x - box.x, y: @drag.pointer.y - box.y }
-  hand.point_at(geometry.square_under(point, box.width))
+  hand.point_at(geometry.square_under(point, box.width), can_hover: false)
 }
 
 // A sole that never reaches the mat leaves its print where it was.
