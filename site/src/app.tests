@@ -1,6 +1,6 @@
 import test_tabs { css, role }
 import ./playing {
-  clue_colors, open_game, place, place_all_but_aunt, point, readout, red_frames, speech, tally,
+  clue_colors, mat, open_game, place, place_all_but_aunt, point, readout, red_frames, speech, tally,
 }
 
 with test_tabs
@@ -53,6 +53,12 @@ test "a phone shows the mat and its tools together, and a complaint doesn't move
   expect before.y + before.height <= 740.0 and not tab.overflows_horizontally(css("html"))
   place(tab, "Postie", "F2")
   expect speech(tab).contains("Postie’s red clay") and tab.bounding_box("Turn") == before
+}
+
+test "a phone on its side can show the whole mat" {
+  tab = open_game()
+  tab.resize(667, 375)
+  expect tab.bounding_box(mat()).height < 375.0
 }
 
 test "random clicks and keys break nothing" {
