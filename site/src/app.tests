@@ -61,6 +61,23 @@ test "a phone on its side can show the whole mat" {
   expect tab.bounding_box(mat()).height < 375.0
 }
 
+test "on any screen, either way up, the mat fits across and leaves a finger room to scroll by" {
+  set_time_limit(120s)
+  tab = open_game()
+  finger = 44.0
+  for (short, long) in [
+    (280, 568), (320, 568), (360, 640), (375, 667), (390, 844), (430, 932), (540, 720), (768, 1024),
+  ] {
+    for (width, height) in [(short, long), (long, short)] {
+      tab.resize(width, height)
+      box = tab.bounding_box(mat())
+      beside = F64(width) - box.x - box.width
+      expect box.x >= 0.0 and beside >= 0.0
+      expect beside >= finger or F64(height) - box.height >= finger
+    }
+  }
+}
+
 test "random clicks and keys break nothing" {
   set_time_limit(120s)
   tab = open_game()
