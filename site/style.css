@@ -135,8 +135,10 @@ main {
   .speech { min-height: calc(3lh + 16px); padding: 6px 10px; font-size: 0.85rem }
   .readout { min-height: 2lh; font-size: 0.8rem; line-height: 1.3 }
   .panel { padding: 12px 10px }
+
+  /* A finger on the mat doesn't scroll, so the mat mustn't fill a screen that's on its side. */
   main {
-    grid-template-columns: minmax(0, 640px);
+    grid-template-columns: minmax(0, clamp(344px, (100svh - 90px) * 1.23, 640px));
     padding: 10px 8px 24px;
   }
 }
