@@ -20,6 +20,14 @@ test "a sweep of the pencil marks each square, and one that starts on a mark rub
   expect goose_marks(tab) == bare_mat and tab.is_disabled("Erase marks")
 }
 
+test "a quick sweep marks the squares between one pointer event and the next" {
+  tab = open_game()
+  tab.click("Pencil")
+  tab.click("Goose")
+  drag(tab, "A3 D3 G3")
+  expect goose_marks(tab) == "....... ....... GGGGGGG ....... ......."
+}
+
 test "a square holds several visitors' marks, and marking doesn't move a print" {
   tab = open_game()
   place(tab, "Goose", "D3")
