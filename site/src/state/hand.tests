@@ -1,7 +1,10 @@
+import json
 import test_tabs { BrowserTab }
 import ../playing {
   bare_mat, colors, drag, mat, mud_colors, open_game, place, point, readout, tally, tap,
 }
+import ../rules/mat as grid { column_of, name_of, row_of, square_count, squares_where }
+import ../rules/notebook { Notebook }
 
 with test_tabs
 
@@ -26,6 +29,53 @@ test "a quick sweep marks the squares between one pointer event and the next" {
   tab.click("Goose")
   drag(tab, "A3 D3 G3")
   expect goose_marks(tab) == "....... ....... GGGGGGG ....... ......."
+}
+
+fn saved_marks(tab: BrowserTab) -> List<Square> {
+  saved = json.decode<Notebook>(tab.stored(:local, "doormat") else "")
+  sheet = saved.progress_in(saved.latest()).sheet
+  squares_where(square => not sheet.marks_on(square).is_empty())
+}
+
+fn offset(from: Square, to: Square) -> (Int, Int) {
+  (column_of(to) - column_of(from), row_of(to) - row_of(from))
+}
+
+fn king_moves(from: Square, to: Square) -> Int {
+  (right, down) = offset(from, to)
+  max(right.abs(), down.abs())
+}
+
+test "a sweep that jumps any way marks an unbroken, straight line from end to end" {
+  set_time_limit(120s)
+  tab = open_game()
+  tab.click("Pencil")
+  for from in each(0..3)..square_count by 3 {
+    to = square_count - 1 - from
+    drag(tab, "{name_of(from)} {name_of(to)}")
+    line = saved_marks(tab).sorted_by(square => king_moves(from, square))
+    expect line.first() == from and line.last() == to and line.size == king_moves(from, to) + 1
+    expect every i in 1..line.size { king_moves(line[i - 1], line[i]) == 1 }
+
+    // Each mark is within half a square of where the pointer went.
+    (right, down) = offset(from, to)
+    for (x, y) in line.map(square => offset(from, square)) {
+      expect 2 * (x * down - y * right).abs() <= king_moves(from, to)
+    }
+
+    tab.click("Erase marks")
+  }
+}
+
+test "a sweep that goes round the outside of the mat marks nothing in between" {
+  tab = open_game()
+  tab.click("Pencil")
+  point(tab, "A1")
+  tab.pointer_down()
+  tab.point_at(mat(), 20.0, 200.0)
+  point(tab, "A5")
+  tab.pointer_up()
+  expect saved_marks(tab).map(name_of) == ["A1", "A5"]
 }
 
 test "a square holds several visitors' marks, and marking doesn't move a print" {
