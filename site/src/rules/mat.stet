@@ -22,6 +22,17 @@ pub fn nearest_square(column: Int, row: Int) -> Square {
   row.clamp(0, rows - 1) * columns + column.clamp(0, columns - 1)
 }
 
+// The squares along a straight line, with both of its ends.
+pub fn line(from: Square, to: Square) -> List<Square> {
+  (right, down) = (column_of(to) - column_of(from), row_of(to) - row_of(from))
+  steps = max(right.abs(), down.abs())
+  if steps == 0 { return [from] }
+  List.filled_by(steps + 1, step => nearest_square(
+    column_of(from) + (right * step + steps / 2).floor_div(steps),
+    row_of(from) + (down * step + steps / 2).floor_div(steps),
+  ))
+}
+
 pub fn squares_where(is_wanted: fn(Square) -> Bool) -> List<Square> {
   claim every square: Square { result.has(square) == is_wanted(square) }
 

@@ -84,7 +84,11 @@ pub fn pick_up(new_tool: Tool) {
 }
 
 pub fn point_at(square: Square?, can_hover: Bool = true) {
-  if square is some(reached) and edit @gesture is :penciling(stroke) { stroke.squares.add(reached) }
+  if square is some(reached) and edit @gesture is :penciling(stroke) {
+    // A quick pointer crosses several squares between two events.
+    for crossed in mat.line(@cursor else reached, reached) { stroke.squares.add(crossed) }
+  }
+
   if square != @cursor and edit @gesture is :carrying(carry) { carry.is_tap = false }
   @cursor = square
   @is_aiming = can_hover
