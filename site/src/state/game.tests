@@ -163,3 +163,17 @@ test "the game can be played if its save is damaged, or there's no room for one"
   place(tab, "Goose", "F2")
   expect tally(tab) == "2 of 6 placed"
 }
+
+test "a save that's left behind when the room runs out isn't taken for another tab's" {
+  set_time_limit(120s)
+  tab = open_game()
+  place(tab, "Yeti", "C2")
+  tab.set_storage_full(true)
+  place(tab, "Goose", "F2")
+  place(tab, "Horse", "F4")
+  expect tally(tab) == "3 of 6 placed" and tab.is_enabled("Undo")
+  tab.set_storage_full(false)
+  place(tab, "Aunt", "A2")
+  tab.reload()
+  expect tally(tab) == "4 of 6 placed"
+}
