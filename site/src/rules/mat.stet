@@ -27,10 +27,13 @@ pub fn line(from: Square, to: Square) -> List<Square> {
   (right, down) = (column_of(to) - column_of(from), row_of(to) - row_of(from))
   steps = max(right.abs(), down.abs())
   if steps == 0 { return [from] }
-  List.filled_by(steps + 1, step => nearest_square(
-    column_of(from) + (right * step + steps / 2).floor_div(steps),
-    row_of(from) + (down * step + steps / 2).floor_div(steps),
-  ))
+  List.filled_by(
+    steps + 1,
+    step => nearest_square(
+      column_of(from) + (right * step + steps / 2).floor_div(steps),
+      row_of(from) + (down * step + steps / 2).floor_div(steps),
+    ),
+  )
 }
 
 pub fn squares_where(is_wanted: fn(Square) -> Bool) -> List<Square> {
