@@ -1,3 +1,4 @@
+import json
 import test_tabs { BrowserTab, css, open_blank_tab, wait }
 import ../playing { answer_all, clue_colors, open_game, place, place_all, tally }
 
@@ -63,4 +64,75 @@ test "an unreadable record of the last open case costs nothing, and isn't mentio
   tab = reopen(played, damaged)
   expect tab.count(css("article")) == 6 and notices(tab) == []
   expect tab.stored(:local, "doormat.unread") == damaged
+}
+
+// A case with something in each of its parts.
+const sample = `
+  {
+    "sheet": {
+      "prints": [["postie", {"visitor": "postie", "pivot": 14, "facing": "door"}]],
+      "marks": [{"square": 24, "visitor": "goose"}]
+    },
+    "answered": 2, "missed": [1], "hints_taken": 3, "hinted_sheet": {"prints": [], "marks": []}
+  }
+  `
+
+fn entry(name: Str) -> Text { "\"{name}\":{sample}" }
+
+fn save_of(entries: [Text]) -> Text {
+  "\{\"progress\":\{{entries.join(",")}\},\"bookmarks\":[\{\"weather\":\"shower\",\"number\":1\}]\}"
+}
+
+fn cases_in(save: Str) -> Text { json.normalize(json.parse(save).at("progress").json()) }
+
+fn word_starts(text: Str) -> List<Int> {
+  letters = ascii_set_where(c => c is 'a'..='z' | '0'..='9' | '_')
+  List
+    .filled_by(text.size, at => at)
+    .filter(at => at > 0 and letters.has(text[at]) and not letters.has(text[at - 1]))
+}
+
+test "whichever word or number of a case is damaged, just that case is lost, and the player is told" {
+  set_time_limit(120s)
+  tab = open_game()
+  (before, victim, after) = (entry("shower-1"), entry("drizzle-2"), entry("downpour-999"))
+  for at in word_starts(victim) {
+    // With another name, this optional field can't be told from one that a newer build added.
+    if victim[at..].starts_with("hinted_sheet") { continue }
+
+    // That misspells a word, or makes a number a fraction.
+    damaged = save_of([before, "{victim[..at]}0.5{victim[at..]}", after])
+    tab.store(:local, "doormat", damaged)
+    expect cases_in(saved_text(tab)) == cases_in(save_of([before, after]))
+    lost = if at <= "drizzle-2".size { "an unknown case" } else { "Drizzle 2" }
+    expect notices(tab) == ["Your progress in {lost} couldn’t be read, so it starts afresh."]
+    expect tab.stored(:local, "doormat.unread") == damaged
+    tab.click("Dismiss")
+    wait(1s)
+  }
+}
+
+test "however the page comes on the damage, it keeps the other cases and says so once" {
+  set_time_limit(120s)
+  sound = [entry("drizzle-1"), entry("shower-1")]
+  damaged = save_of(sound + [entry("drizzle-2").replace("14", "99")])
+  var tab = reopen(open_game(), save_of(sound + [entry("drizzle-2")]))
+  expect notices(tab) == []
+  match each("opening", "hearing", "reload", "Turn", "Drizzle") {
+    "opening" => tab = reopen(tab, damaged)
+    "hearing" => tab.store(:local, "doormat", damaged)
+    way => {
+      // A tab that's frozen doesn't hear of it.
+      tab.store(:local, "doormat", damaged, is_heard: false)
+      if way == "reload" { tab.reload() } else { tab.click(way) }
+    }
+  }
+
+  expect notices(tab) == ["Your progress in Drizzle 2 couldn’t be read, so it starts afresh."]
+  expect tab.stored(:local, "doormat.unread") == damaged
+  expect json.parse(saved_text(tab)).at("progress").at("drizzle-1").json()
+    == json.parse(sample).json()
+  expect tally(tab) == "1 of 6 placed"
+  tab.reload()
+  expect notices(tab) == [] and tally(tab) == "1 of 6 placed"
 }
