@@ -8,11 +8,16 @@ pub type Notebook {
   progress: Map<Text, Progress> = Map(),
   // The case that was last open in each weather, with the latest at the end.
   bookmarks: List<Case> = [],
+  // News of lost progress. It's saved until it's dismissed, since the tab that found the damage may
+  // be closed or reloaded unseen.
+  pub readonly notice: Text? = none,
 }
 
 pub Notebook is Json
 
 pub fn Notebook.new() -> Notebook { Notebook {} }
+
+pub fn Notebook.holding(take progress: Map<Text, Progress>) -> Notebook { Notebook { progress } }
 
 pub fn Notebook.progress_in(self, case: Case) -> Progress {
   @progress.get(case.name()) else Progress()
@@ -40,6 +45,20 @@ pub fn Notebook.bookmark(edit self, case: Case) {
 
   @bookmarks.retain(other => other.weather != case.weather)
   @bookmarks.push(case)
+}
+
+pub fn Notebook.add_notice(edit self, text: Str) {
+  claim identical(@progress, old @progress) and @notice is not none
+
+  @notice = if @notice is some(earlier) { "{earlier} {text}" } else { "{text}" }
+}
+
+// News that has come since the player saw the notice isn't dismissed with it.
+pub fn Notebook.dismiss_notice(edit self, seen: Str) {
+  claim identical(@progress, old @progress)
+  claim @notice == if old @notice == seen { none } else { old @notice }
+
+  if @notice == seen { @notice = none }
 }
 
 pub fn Notebook.latest(self) -> Case { @bookmarks.last() else Case {} }

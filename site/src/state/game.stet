@@ -1,18 +1,17 @@
 // The case that's open, and the player's progress with it.
 import router
-import storage
 import extra/undo { History }
 import ../rules/cases { Case, Weather }
 import ../rules/generator
-import ../rules/notebook { Notebook }
 import ../rules/progress { Progress }
 import ../rules/sheet { Sheet }
 import ../rules/visitors { Visitor }
+import ./save { notebook_slot }
 
-live saved = storage.slot("doormat", Notebook(), on.outside_change: hear_other_tab())
+live saved = notebook_slot(on.outside_change: hear_other_tab())
 
 // This is read once, so that another tab can't change which case this one shows.
-var resumed_case = @saved.value.latest()
+var resumed_case = @saved.first_value().latest()
 
 pub live case = Case.parse(router.query("case") else "") else @resumed_case
 pub live puzzle = generator.generate(@case)

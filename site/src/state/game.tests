@@ -3,6 +3,7 @@ import test_tabs { css, open_blank_tab }
 import ../playing {
   answer_all, clue_colors, open_game, place, place_all, point, readout, speech, tally, tap,
 }
+import ../rules/notebook { Notebook }
 
 with test_tabs
 

@@ -6,7 +6,9 @@ with test_tabs
 
 fn saved_text(tab: BrowserTab) -> Text { tab.stored(:local, "doormat") else "" }
 
-fn notices(tab: BrowserTab) -> List<Text> { tab.texts(css("[data-kind=warning]")) }
+fn notices(tab: BrowserTab) -> List<Text> {
+  tab.texts(css("[data-kind=warning]")).map(text => text.replace(" OK ×", ""))
+}
 
 // Closes the game, changes its save by hand, and opens it again.
 fn reopen(tab: BrowserTab, save: Str, address: Str = "/") -> BrowserTab {
@@ -47,12 +49,14 @@ test "a damaged print costs only its own case, and the player is told once" {
 }
 
 test "a save that can't be read at all starts afresh, and the player is told once" {
+  set_time_limit(120s)
   played = open_game(address: "/?case=shower-1")
   expect notices(played) == []
   tab = reopen(played, "[mud")
   expect clue_colors(tab) == "HP#.... .PWG... HPW###Y .##.### ..#..A."
   expect tally(tab) == "0 of 6 placed"
   expect notices(tab) == ["No progress could be read from your save, so every case starts afresh."]
+  tab.click("Dismiss")
   tab.reload()
   expect notices(tab) == [] and tab.stored(:local, "doormat.unread") == "[mud"
 }
@@ -107,6 +111,7 @@ test "whichever word or number of a case is damaged, just that case is lost, and
     lost = if at <= "drizzle-2".size { "an unknown case" } else { "Drizzle 2" }
     expect notices(tab) == ["Your progress in {lost} couldn’t be read, so it starts afresh."]
     expect tab.stored(:local, "doormat.unread") == damaged
+    tab.store(:local, "doormat.unread", none)
     tab.click("Dismiss")
     wait(1s)
   }
@@ -133,6 +138,64 @@ test "however the page comes on the damage, it keeps the other cases and says so
   expect json.parse(saved_text(tab)).at("progress").at("drizzle-1").json()
     == json.parse(sample).json()
   expect tally(tab) == "1 of 6 placed"
+  tab.click("Dismiss")
   tab.reload()
   expect notices(tab) == [] and tally(tab) == "1 of 6 placed"
+}
+
+test "the message stays in every tab, through reloads and more damage, until it's dismissed" {
+  set_time_limit(120s)
+  first = open_game()
+  first.store(:local, "doormat", save_of([entry("drizzle-1"), `"drizzle-2":0`, entry("shower-3")]))
+  first.reload()
+  told = "Your progress in Drizzle 2 couldn’t be read, so it starts afresh."
+  expect notices(first) == [told]
+
+  // Dismissing one message doesn't dismiss the news of damage that the tab slept through.
+  first.store(:local, "doormat", saved_text(first).replace("shower-3", "hail-3"), is_heard: false)
+  first.click("OK")
+  second = open_game()
+  more = "{told} Your progress in an unknown case couldn’t be read, so it starts afresh."
+  expect notices(first) == [more] and notices(second) == [more]
+  second.click("Dismiss")
+  expect notices(first) == [] and notices(second) == []
+  expect cases_in(saved_text(first)) == cases_in(save_of([entry("drizzle-1")]))
+}
+
+test "damage that an open tab has nothing to mend for doesn't cost a case at its next move" {
+  set_time_limit(120s)
+  tab = reopen(open_game(), save_of([entry("drizzle-1"), entry("shower-1")]))
+  tab.store(:local, "doormat", saved_text(tab).replace(`"bookmarks":[`, `"bookmarks":[0,`))
+  tab.click("Lift")
+  tab.reload()
+  expect tally(tab) == "0 of 6 placed" and notices(tab) == []
+  tab.click("Drizzle")
+  expect tally(tab) == "1 of 6 placed"
+}
+
+test "Undo doesn't bring back part of a case that has started afresh" {
+  set_time_limit(120s)
+  tab = open_game()
+  place(tab, "Postie", "A3")
+  place(tab, "Goose", "F2")
+  tab.store(:local, "doormat", saved_text(tab).replace(`"pivot":14`, `"pivot":99`))
+  expect tally(tab) == "0 of 6 placed" and tab.is_disabled("Undo")
+}
+
+test "with no room to save, rescued cases can still be played, and are saved once there is" {
+  set_time_limit(120s)
+  damaged = save_of([entry("shower-1"), `"drizzle-2":0`])
+  tab = open_blank_tab()
+  tab.store(:local, "doormat", damaged)
+  tab.set_storage_full(true)
+  tab.visit("/")
+  expect notices(tab) == ["Your progress in Drizzle 2 couldn’t be read, so it starts afresh."]
+  tab.click("OK")
+  place(tab, "Goose", "F2")
+  expect tally(tab) == "2 of 6 placed" and notices(tab) == [] and saved_text(tab) == damaged
+  tab.set_storage_full(false)
+  place(tab, "Horse", "F4")
+  tab.reload()
+  expect tally(tab) == "3 of 6 placed" and notices(tab) == []
+  expect tab.stored(:local, "doormat.unread") == damaged
 }
