@@ -1,6 +1,7 @@
 import test_tabs { css, role }
 import ./playing {
-  clue_colors, mat, open_game, place, place_all_but_aunt, point, readout, red_frames, speech, tally,
+  clue_colors, has_tick, mat, open_game, place, place_all_but_aunt, point, readout, red_frames,
+  speech, tally,
 }
 
 with test_tabs
@@ -24,6 +25,30 @@ test "with six prints down and one wrong, the mat speaks of a square that it fra
   place_all_but_aunt(tab)
   expect tally(tab) == "6 of 6 placed" and speech(tab).starts_with("C5 was trodden on once, and")
   expect red_frames(tab) == "....... ....... ....... ....... ..!.!!!"
+}
+
+test "two paradoxes are both red, and the mat speaks of one" {
+  set_time_limit(120s)
+  tab = open_game(address: "/?case=downpour-51")
+  place(tab, "Aunt", "C1", turns: 3)
+  place(tab, "Goose", "D1")
+  place(tab, "Postie", "C5", turns: 3)
+  place(tab, "Wizard", "E5", turns: 3)
+  expect red_frames(tab) == "..!.!.. ....... ....... ....... ...!!.."
+  expect speech(tab)
+    == "Impossible! E5 puts the Postie under the Wizard and D5 puts the Wizard under the Postie. Somebody had to be first."
+  tab.click("Lift")
+  expect red_frames(tab) == "..!.!.. ....... ....... ....... ......."
+}
+
+test "a square that repeats a paradox's step is red, and one that only leads out keeps its tick" {
+  set_time_limit(120s)
+  tab = open_game(address: "/?case=downpour-6")
+  place(tab, "Postie", "C4", turns: 1)
+  place(tab, "Goose", "C4", turns: 2)
+  place(tab, "Wizard", "B5", turns: 3)
+  expect red_frames(tab) == "....... ....... ....... .!!!... ......."
+  expect has_tick(tab, "C5") and not has_tick(tab, "C4")
 }
 
 test "pointing at a square puts its clue into words" {

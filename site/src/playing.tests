@@ -125,6 +125,12 @@ pub fn red_frames(tab: BrowserTab) -> Text {
   each_square(square => if color_on(tab, square, 0.0, -45.5) == "!" { "!" } else { "." })
 }
 
+pub fn has_tick(tab: BrowserTab, square: Str) -> Bool {
+  (x, y) = place_of(tab, square, right: 22.0, down: -18.0)
+  color = tab.color_at(mat(), x, y)
+  (color.r, color.g, color.b) == (0x1f, 0x7a, 0x45)
+}
+
 pub fn tally(tab: BrowserTab) -> Text { tab.texts(css(".tally")).join("") }
 
 pub fn speech(tab: BrowserTab) -> Text { tab.texts(css(".speech")).join("") }
