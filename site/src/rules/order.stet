@@ -68,6 +68,13 @@ pub spec fn precedes(links: [Link], first: Visitor, last: Visitor) -> Bool {
   any route: Route { is_chain(route.steps, links, first, last) }
 }
 
+// Whether the link is a step of a chain, of any length, from some visitor back to themselves.
+pub spec fn is_in_circle(link: Link, links: [Link]) -> Bool {
+  any visitor: Visitor {
+    any route: Route { is_chain(route.steps, links, visitor, visitor) and route.steps.has(link) }
+  }
+}
+
 // The shortest chain of links by which `first` came before `last`, or none if there isn't one. A
 // chain from a visitor to themselves is a paradox.
 pub fn chain(links: [Link], first: Visitor, last: Visitor) -> List<Link>? {

@@ -25,13 +25,14 @@ pub fn judge(sheet: Sheet, clues: Clues) -> List<Verdict> {
   // If six prints upset no square, they explain the clues in some order.
   claim if sheet.is_full() and not result.has(:upset) { has_explanation(sheet, clues) }
 
-  // Even with fewer, each square is upset whose clue is broken, and so are those of one paradox.
+  // Even with fewer, each square is upset whose clue is broken, and so is each that takes part in a
+  // paradox. No other is.
+  spec shown = order.find_links(clues, sheet.known())
   claim result.size == square_count
   claim every square: Square {
     (result[square] == :upset)
       == (objections.is_broken(clues[square], square, sheet.known())
-        or (objections.paradox(clues, sheet.known()) is some(links)
-          and links.any(link => link.square == square)))
+        or any link in shown { link.square == square and order.is_in_circle(link, shown) })
   }
 
   // That takes in a square with too many prints, and one whose mud's owner is placed elsewhere.

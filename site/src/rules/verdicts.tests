@@ -1,3 +1,4 @@
+import random
 import ./cases { Case, Weather }
 import ./generator
 import ./helpers {
@@ -22,6 +23,50 @@ test "a square waits until its count is made up, or its mud's owner is on it" {
 test "a paradox upsets each of its squares" {
   both = [print_at(:goose, "B1", :door), print_at(:horse, "B1", :door)]
   expect squares_judged(:upset, both, clues_from("G2H")) == "A1 C1"
+}
+
+// Whether `from` is under `to`, perhaps through these others, going by nothing but the colors.
+fn is_under(from: Visitor, to: Visitor, others: [Visitor], sheet: Sheet, clues: Clues) -> Bool {
+  overs = mat
+    .squares_where(square => clues[square] != :mud(from) and sheet.treaders(square).has(from))
+    .map(square => clues[square])
+  overs.has(:mud(to))
+    or others.any(
+      next => overs.has(:mud(next))
+        and is_under(next, to, others.filter(it => it != next), sheet, clues)
+    )
+}
+
+test "however the prints lie, just the colors that take part in a circle are upset" (seed: u32) {
+  var rng = random.new(seed), sheet = Sheet(), clues = clues_from("")
+  for visitor in Visitor.all {
+    choices = all_prints(visitor)
+    if rng.below(6) > 0 { sheet.place(choices[rng.below(choices.size)]) }
+  }
+
+  // Each color is that of a print that's there, so only the order can be wrong.
+  for square in 0..square_count {
+    treaders = sheet.treaders(square)
+    if treaders.size > 0 { clues[square] = :mud(treaders[rng.below(treaders.size)]) }
+  }
+
+  in_circles = mat.squares_where(
+    square => clues[square] is :mud(top)
+      and sheet.treaders(square)
+        .any(under => under != top and is_under(top, under, Visitor.all, sheet, clues))
+  )
+  expect squares_judged(:upset, sheet.placed(), clues) == names(in_circles)
+}
+
+test "a circle through all six visitors is upset, and nothing is if one step is missing" {
+  prints = [
+    print_at(:postie, "A2", :door), print_at(:aunt, "C1", :left), print_at(:yeti, "F2", :door),
+    print_at(:goose, "F3", :door), print_at(:horse, "E4", :door), print_at(:wizard, "C4", :left),
+  ]
+
+  circle = ".A..Y.. ....... .....G. .P.W.H."
+  expect squares_judged(:upset, prints, clues_from(circle)) == "B1 E1 F3 B4 D4 F4"
+  expect squares_judged(:upset, prints, clues_from(circle.replace("G", "Y"))) == ""
 }
 
 test "if any one print of six is wrong, some square is upset" {
