@@ -155,6 +155,21 @@ pub fn is_before(links: [Link], first: Visitor, last: Visitor) -> Bool {
   chain(links, first, last) is not none
 }
 
+// Every step of every paradox. A link that only leads into one, or out of it, has no way back.
+pub fn circling(links: [Link]) -> List<Link> {
+  claim every link: Link { result.has(link) == is_in_circle(link, links) }
+  claim every story: Story { if respects(story, links) { result.is_empty() } }
+
+  prove every link: Link {
+    is_in_circle(link, links) == (links.has(link) and precedes(links, link.later, link.earlier))
+  } by {
+    circle_has_way_back(links, link)
+    way_back_makes_circle(links, link)
+  }
+
+  links.filter(link => is_before(links, link.later, link.earlier))
+}
+
 // Those of a square's visitors whose mud could be on top, as far as the links say.
 pub fn could_be_last(links: [Link], treaders: [Visitor]) -> List<Visitor> {
   claim every visitor: Visitor {

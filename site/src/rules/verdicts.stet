@@ -41,9 +41,9 @@ pub fn judge(sheet: Sheet, clues: Clues) -> List<Verdict> {
   }
 
   known = sheet.known()
-  ring = objections.paradox(clues, known) else []
+  circling = order.circling(order.find_links(clues, known))
   verdicts = List.filled_by(square_count, square => {
-    if ring.any(link => link.square == square) {
+    if circling.any(link => link.square == square) {
       Verdict.upset
     } else {
       verdict_of(clues[square], square, known)
@@ -51,7 +51,7 @@ pub fn judge(sheet: Sheet, clues: Clues) -> List<Verdict> {
   })
 
   prove if sheet.is_full() and not verdicts.has(:upset) { has_explanation(sheet, clues) } by {
-    prove if ring.size > 0 { verdicts[ring[0].square] == :upset }
+    prove if circling.size > 0 { verdicts[circling[0].square] == :upset }
     is_explained(sheet, clues, known, order.find_links(clues, known))
   }
 

@@ -98,3 +98,42 @@ pub proof fn chain_is_true(
     chain_is_true(story, route[1..], links, route[0].later, last)
   }
 }
+
+// The rest of a circle leads from the end of any step back to its start.
+proof fn circle_has_way_back(links: [Link], link: Link) {
+  claim if is_in_circle(link, links) { links.has(link) and precedes(links, link.later, link.earlier) }
+
+  prove every visitor: Visitor {
+    every route: Route {
+      if is_chain(route.steps, links, visitor, visitor) and route.steps.has(link) {
+        precedes(links, link.later, link.earlier)
+      }
+    }
+  } by {
+    goes_round(route.steps, links, visitor, route.steps.find(link) else 0)
+  }
+}
+
+proof fn goes_round(route: [Link], links: [Link], visitor: Visitor, at: Int) {
+  require is_chain(route, links, visitor, visitor) and 0 <= at < route.size
+  claim precedes(links, route[at].later, route[at].earlier)
+
+  spec (start, end) = (route[at].earlier, route[at].later)
+  chain_precedes(Route { steps: route }, links, visitor, visitor)
+  if at + 1 < route.size { chain_precedes(Route { steps: route[at + 1..] }, links, end, visitor) }
+  if at > 0 { chain_precedes(Route { steps: route[..at] }, links, visitor, start) }
+  precedes_is_transitive(links, end, visitor, start)
+}
+
+proof fn way_back_makes_circle(links: [Link], link: Link) {
+  claim if links.has(link) and precedes(links, link.later, link.earlier) { is_in_circle(link, links) }
+
+  prove every back: Route {
+    if links.has(link) and is_chain(back.steps, links, link.later, link.earlier) {
+      is_in_circle(link, links)
+    }
+  } by {
+    spec circle = Route { steps: [link] + back.steps }
+    prove is_chain(circle.steps, links, link.earlier, link.earlier) and circle.steps.has(link)
+  }
+}
