@@ -178,3 +178,13 @@ test "a save that's left behind when the room runs out isn't taken for another t
   tab.reload()
   expect tally(tab) == "4 of 6 placed"
 }
+
+test "a reload stays on its case, whatever another tab has opened" {
+  set_time_limit(120s)
+  tab = open_game()
+  place(tab, "Postie", "B2")
+  _ = open_game(address: "/?case=shower-12")
+  tab.reload()
+  expect tab.texts(css(".case")) == ["Case 1"] and tally(tab) == "1 of 6 placed"
+  expect tab.address() == "/?case=drizzle-1"
+}
