@@ -188,3 +188,22 @@ test "a reload stays on its case, whatever another tab has opened" {
   expect tab.texts(css(".case")) == ["Case 1"] and tally(tab) == "1 of 6 placed"
   expect tab.address() == "/?case=drizzle-1"
 }
+
+test "whatever address opens a case, it comes to name that case, and adds no step for Back" {
+  set_time_limit(120s)
+  tab = open_game(address: "/?case=drizzle-5")
+  tab.visit("/?case=shower-12")
+  tab.visit(
+    each("/", "/?case=hail-3", "/?case=", "/?case=shower-1000", "/?case=shower-012", "/?mud=1")
+  )
+  expect tab.address() == "/?case=shower-12" and tab.texts(css(".case")) == ["Case 12"]
+  tab.click("Next case")
+  expect tab.address() == "/?case=shower-13"
+
+  // There's one step for each of the three visits.
+  for (name, number) in [("shower", 12), ("shower", 12), ("drizzle", 5)] {
+    tab.back()
+    expect tab.address() == "/?case={name}-{number}"
+      and tab.texts(css(".case")) == ["Case {number}"]
+  }
+}
