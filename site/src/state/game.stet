@@ -34,13 +34,22 @@ task open_case {
   @saved.change(it => it.bookmark(opened))
 }
 
+// An address that didn't name its case would reload as whichever one any tab had opened last.
+task name_case {
+  restart on router.url
+
+  if router.query("case") != @case.name() { router.replace(address_of(@case)) }
+}
+
 // Undo mustn't erase what another tab has done.
 fn hear_other_tab() {
   if @progress.sheet != @own_sheet { @history.clear() }
 }
 
+fn address_of(case: Case) -> Href { "?case={case.name()}" }
+
 fn go_to(next: Case) {
-  if next != @case { router.push("?case={next.name()}") }
+  if next != @case { router.push(address_of(next)) }
 }
 
 pub fn change_weather(weather: Weather) {
