@@ -46,3 +46,25 @@ test "a print can be turned while it's carried" {
   tab.pointer_up()
   expect mud_colors(tab) == "....... ....... .....YY ....YYY ......."
 }
+
+test "R, X and a right click leave a print alone while the pencil is in hand" {
+  set_time_limit(120s)
+  tab = open_game()
+  place(tab, "Postie", "B2")
+  tab.click("Pencil")
+  for input in ["r", "x", "right click"] {
+    point(tab, "D4")
+    if input == "right click" { tab.right_click(mat()) } else { tab.press(input) }
+    expect mud_colors(tab) == ".PP.... .PP.... .P..... .PP.... ......."
+    expect tab.is_disabled("Erase marks")
+  }
+
+  tab.click("Undo")
+  expect tally(tab) == "0 of 6 placed"
+  tab.hover("Goose")
+  tab.pointer_down()
+  point(tab, "F2")
+  tab.pointer_up()
+  expect mud_colors(tab) == "....... ....GGG .....G. ....... ......."
+  expect tab.attribute("Stamp", "aria-pressed") == "true"
+}
