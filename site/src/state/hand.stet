@@ -28,6 +28,9 @@ var is_aiming = false
 
 var gesture = Gesture.idle
 
+// No print is ever being carried while the pencil is in hand.
+tested claim @tool == :stamp or @gesture is not :carrying(_)
+
 // The way that each sole faces while it's off the mat.
 var spare_facings = [Facing.door; visitor_count]
 

@@ -1,5 +1,5 @@
 import json
-import test_tabs { BrowserTab }
+import test_tabs { BrowserTab, css }
 import ../playing {
   bare_mat, colors, drag, mat, mud_colors, open_game, place, point, readout, tally, tap,
 }
@@ -31,9 +31,13 @@ test "a quick sweep marks the squares between one pointer event and the next" {
   expect goose_marks(tab) == "....... ....... GGGGGGG ....... ......."
 }
 
-fn saved_marks(tab: BrowserTab) -> List<Square> {
+fn saved_sheet(tab: BrowserTab) -> Sheet {
   saved = json.decode<Notebook>(tab.stored(:local, "doormat") else "")
-  sheet = saved.progress_in(saved.latest()).sheet
+  saved.progress_in(saved.latest()).sheet
+}
+
+fn saved_marks(tab: BrowserTab) -> List<Square> {
+  sheet = saved_sheet(tab)
   squares_where(square => not sheet.marks_on(square).is_empty())
 }
 
@@ -117,4 +121,32 @@ test "sweeping, rubbing out and erasing a print's own marks leave it where it is
   tap(tab, "D3")
   tab.click("Erase marks")
   expect mud_colors(tab) == "....... ....... ..GGG.. ...G... ......."
+}
+
+test "whatever is done on the mat with the pencil, no sole moves or turns, and no stroke is lost" {
+  set_time_limit(120s)
+  tab = open_game()
+  place(tab, "Postie", "B2")
+  tab.click("Pencil")
+
+  // One of these is on the mat, and the other is still on its card.
+  tab.click(each("Postie", "Goose"))
+  before = saved_sheet(tab).placed()
+  for input in ["r", "x", "right click", "enter", "space", "left", "escape"] {
+    point(tab, "B2")
+    if input == "right click" { tab.right_click(mat()) } else { tab.press_in(mat(), input) }
+    expect saved_sheet(tab).placed() == before
+    expect tab.count(css(".portrait[style*=' 0deg']")) == 6
+  }
+
+  for (key, row) in [("r", 4), ("x", 5)] {
+    point(tab, "A{row}")
+    tab.pointer_down()
+    tab.press(key)
+    point(tab, "B{row}")
+    tab.pointer_up()
+  }
+
+  expect saved_marks(tab).map(name_of) == ["A4", "B4", "A5", "B5"]
+  expect saved_sheet(tab).placed() == before
 }
