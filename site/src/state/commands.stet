@@ -31,8 +31,9 @@ pub fn hear(event: KeyEvent) {
 }
 
 pub fn run(move: Move) {
-  // A print can be turned while it's carried, but anything else calls the gesture off.
-  if move != :turn { hand.cancel() }
+  // A print can be turned while it's carried, and a stroke of the pencil goes on through a turn or
+  // a lift. Anything else calls the gesture off.
+  if move is not :turn | :lift { hand.cancel() }
   match move {
     :choose(visitor) => hand.choose(visitor)
     :turn => hand.turn()

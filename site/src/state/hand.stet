@@ -141,6 +141,7 @@ fn start_carrying(square: Square) {
 
 // Starts to carry a sole from its card toward the mat.
 pub fn carry_in(visitor: Visitor) {
+  pick_up(:stamp)
   choose(visitor)
   print = print_at(mat.middle)
   @gesture = :carrying(Carry { print, grip: print.pivot })
@@ -160,6 +161,7 @@ pub fn release() {
 pub fn cancel() { @gesture = :idle }
 
 pub fn turn() {
+  if @tool == :pencil { return }
   if edit @gesture is :carrying(carry) {
     carry.print = carry.print.turned_about(carry.grip)
     carry.is_tap = false
@@ -172,6 +174,8 @@ pub fn turn() {
 }
 
 pub fn lift() {
+  if @tool == :pencil { return }
+  cancel()
   @spare_facings[Int(@chosen)] = facing_of(@chosen)
   change_sheet(sheet => sheet.lift(@chosen))
 }
