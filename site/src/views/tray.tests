@@ -1,5 +1,5 @@
 import test_tabs { BrowserTab, css }
-import ../playing { mud_colors, open_game, point, tally }
+import ../playing { drag, mud_colors, open_game, place, point, tally }
 
 with test_tabs
 
@@ -47,4 +47,20 @@ test "a sole can be dragged from its card, and one that's dropped short changes 
   expect tally(tab) == "1 of 6 placed"
   tab.drag("Goose", "Yeti")
   expect mud_colors(tab) == "....... ....GGG .....G. ....... ......."
+}
+
+fn card(title: Str) -> Text { css(".guest[aria-label={title}]") }
+
+test "on a phone, a card says that its sole is on the mat, whether it's right or wrong" {
+  set_time_limit(120s)
+  tab = open_game()
+  tab.resize(390, 800)
+  expect tab.texts(card("Postie")) == ["Postie"]
+  place(tab, "Postie", "F2")
+  expect tab.texts(card("Postie")) == ["Postie on the mat"]
+  when_wrong = tab.attribute(card("Postie"), "class")
+  drag(tab, "F2 B2")
+  expect mud_colors(tab) == ".PP.... .PP.... .P..... .PP.... ......."
+  expect tab.texts(card("Postie")) == ["Postie on the mat"]
+  expect tab.attribute(card("Postie"), "class") == when_wrong
 }
