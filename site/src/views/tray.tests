@@ -64,3 +64,18 @@ test "on a phone, a card says that its sole is on the mat, whether it's right or
   expect tab.texts(card("Postie")) == ["Postie on the mat"]
   expect tab.attribute(card("Postie"), "class") == when_wrong
 }
+
+test "on any screen, a placed sole's card has the same words, which fit and leave its name clear" {
+  set_time_limit(120s)
+  tab = open_game()
+  for visitor in Visitor.all { place(tab, visitor.title, "D3") }
+  for width in [280, 320, 390, 540, 900, 901, 1280] {
+    tab.resize(width, 800)
+    expect tab.texts(css(".guest .whereabouts")) == List.filled(6, "on the mat")
+    (cards, names) = (tab.bounding_boxes(css(".guest")), tab.bounding_boxes(css(".guest strong")))
+    for i, label in tab.bounding_boxes(css(".guest .whereabouts")) {
+      expect cards[i].x <= label.x and label.x + label.width <= cards[i].x + cards[i].width
+      expect cards[i].y <= label.y and not label.overlaps(names[i])
+    }
+  }
+}
