@@ -6,8 +6,7 @@
 
 .placed :global(.portrait) { opacity: 0.35 }
 
-.placed::after {
-  content: "on the mat";
+.whereabouts {
   position: absolute;
   top: 28%;
   padding: 1px 7px;
@@ -17,6 +16,8 @@
   background: color-mix(in srgb, var(--mud) 75%, black);
   border-radius: 4px;
   rotate: -8deg;
+  /* The label goes as a drag begins, and a touch that began on it would go with it. */
+  pointer-events: none;
 }
 
 .tools {
@@ -41,5 +42,16 @@
 
   .guest { padding: 4px 2px; font-size: 0.75rem }
   .guest small { display: none }
-  .placed::after { content: "✓"; padding: 0 6px }
+
+  /* The label is in ink, since red or green mud on something so small would look like a verdict. */
+  .whereabouts {
+    padding: 1px 2px;
+    font-size: 0.625rem;
+    font-weight: normal;
+    line-height: 1.1;
+    text-align: center;
+    white-space: normal;
+    background: var(--faded-ink);
+    rotate: none;
+  }
 }

@@ -100,9 +100,11 @@ view Tools() {
 }
 
 view Sole(visitor: Visitor) {
+  live is_placed = hand.draft.print_of(visitor) is not none
+
   <button
     class="plain guest"
-    class.placed={hand.draft.print_of(visitor) is not none}
+    class.placed={@is_placed}
     aria-label={visitor.title}
     aria-pressed={hand.chosen == visitor}
     style.--mud={mud.color_of(visitor)}
@@ -113,5 +115,6 @@ view Sole(visitor: Visitor) {
     <Portrait visitor={visitor} facing={hand.facing_of(visitor)}/>
     <strong>{visitor.title}</strong>
     <small>{visitor.footwear}</small>
+    if @is_placed { <span class="whereabouts">"on the mat"</span> }
   </button>
 }
