@@ -27,6 +27,18 @@ test "with six prints down and one wrong, the mat speaks of a square that it fra
   expect red_frames(tab) == "....... ....... ....... ....... ..!.!!!"
 }
 
+test "during a drag the red squares follow the print, and the words wait for the drop" {
+  set_time_limit(120s)
+  tab = open_game()
+  place(tab, "Goose", "D3", turns: 1)
+  tab.pointer_down()
+  point(tab, "F2")
+  expect red_frames(tab) == ".....!. ...!!!. ....... ....... ......."
+  expect speech(tab).ends_with("No objections so far.")
+  tab.pointer_up()
+  expect speech(tab).starts_with("Get off F1!")
+}
+
 test "two paradoxes are both red, and the mat speaks of one" {
   set_time_limit(120s)
   tab = open_game(address: "/?case=downpour-51")
