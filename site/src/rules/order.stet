@@ -71,7 +71,9 @@ pub spec fn precedes(links: [Link], first: Visitor, last: Visitor) -> Bool {
 // Whether the link is a step of a chain, of any length, from some visitor back to themselves.
 pub spec fn is_in_circle(link: Link, links: [Link]) -> Bool {
   any visitor: Visitor {
-    any route: Route { is_chain(route.steps, links, visitor, visitor) and route.steps.has(link) }
+    any route: Route {
+      is_chain(route.steps, links, visitor, visitor) and route.steps.has(link)
+    }
   }
 }
 
@@ -158,7 +160,9 @@ pub fn is_before(links: [Link], first: Visitor, last: Visitor) -> Bool {
 // Every step of every paradox. A link that only leads into one, or out of it, has no way back.
 pub fn circling(links: [Link]) -> List<Link> {
   claim every link: Link { result.has(link) == is_in_circle(link, links) }
-  claim every story: Story { if respects(story, links) { result.is_empty() } }
+  claim every story: Story {
+    if respects(story, links) { result.is_empty() }
+  }
 
   prove every link: Link {
     is_in_circle(link, links) == (links.has(link) and precedes(links, link.later, link.earlier))

@@ -101,7 +101,9 @@ pub proof fn chain_is_true(
 
 // The rest of a circle leads from the end of any step back to its start.
 proof fn circle_has_way_back(links: [Link], link: Link) {
-  claim if is_in_circle(link, links) { links.has(link) and precedes(links, link.later, link.earlier) }
+  claim if is_in_circle(link, links) {
+    links.has(link) and precedes(links, link.later, link.earlier)
+  }
 
   prove every visitor: Visitor {
     every route: Route {
@@ -120,13 +122,21 @@ proof fn goes_round(route: [Link], links: [Link], visitor: Visitor, at: Int) {
 
   spec (start, end) = (route[at].earlier, route[at].later)
   chain_precedes(Route { steps: route }, links, visitor, visitor)
-  if at + 1 < route.size { chain_precedes(Route { steps: route[at + 1..] }, links, end, visitor) }
-  if at > 0 { chain_precedes(Route { steps: route[..at] }, links, visitor, start) }
+  if at + 1 < route.size {
+    chain_precedes(Route { steps: route[at + 1..] }, links, end, visitor)
+  }
+
+  if at > 0 {
+    chain_precedes(Route { steps: route[..at] }, links, visitor, start)
+  }
+
   precedes_is_transitive(links, end, visitor, start)
 }
 
 proof fn way_back_makes_circle(links: [Link], link: Link) {
-  claim if links.has(link) and precedes(links, link.later, link.earlier) { is_in_circle(link, links) }
+  claim if links.has(link) and precedes(links, link.later, link.earlier) {
+    is_in_circle(link, links)
+  }
 
   prove every back: Route {
     if links.has(link) and is_chain(back.steps, links, link.later, link.earlier) {
