@@ -53,8 +53,14 @@ fn read_progress(saved: Node) -> Progress? {
   sheets = [saved.at("sheet"), saved.get("hinted_sheet") else saved.at("sheet")]
   is_complete = ["answered", "missed", "hints_taken"].all(field => saved.at(field).has_value())
     and sheets.all(sheet => sheet.at("prints").has_value() and sheet.at("marks").has_value())
+    and sheets.all(sheet => (sheet.at("marks").as_list() else json.no_items).all(is_whole_mark))
 
   saved.decode_strict<Progress>(ignores_unknown_names: is_complete) catch _ { return none }
+}
+
+// A mark from before there were kinds has just its square and its visitor.
+fn is_whole_mark(mark: Node) -> Bool {
+  mark.at("kind").has_value() or mark.as_object()?.list().size == 2
 }
 
 // Gives the progress to keep, by its case's name, and the cases that are lost.

@@ -40,6 +40,9 @@ test "a case is lost for any part that a player couldn't have saved" {
     `{"answered":1,"answered":2}`,
     `{"sheet":{"prints":null}}`,
     `{"sheet":{"prints":[["aunt",{"visitor":"postie","pivot":14,"facing":"door"}]]}}`,
+    `{"sheet":{"marks":[{"square":3,"visitor":"aunt","kind":"might"}]}}`,
+    `{"sheet":{"marks":[{"square":3,"visitor":"aunt","kind":null}]}}`,
+    `{"sheet":{"marks":[{"square":3,"visitor":"aunt"},{"square":3,"visitor":"aunt","kind":"cant"}]}}`,
     `{"hinted_sheet":{"prints":[["postie",{"visitor":"postie","pivot":0,"facing":"door"}]]}}`,
     "\{\"missed\":{"[".repeat(500)}{"]".repeat(500)}\}",
   )
@@ -60,6 +63,13 @@ test "a field that an older build lacked, or a newer one added, isn't damage" {
   newer = `{"sheet":{"prints":[],"marks":[],"x":0},"answered":1,"missed":[],"hints_taken":0,"y":0}`
   notebook = read_sound(save_with("\"drizzle-1\":{each(older, newer)}")) else panic("it's damaged")
   expect notebook.progress_in(Case {}).answered == 1
+}
+
+test "a newer build's field isn't damage beside marks, whether or not they have kinds" {
+  mark = each(`{"square":3,"visitor":"aunt"}`, `{"square":3,"visitor":"aunt","kind":"must","x":0}`)
+  newer = `{"sheet":{"prints":[],"marks":[MARK]},"answered":0,"missed":[],"hints_taken":0,"y":0}`
+  notebook = read_sound(save_with("\"drizzle-1\":{newer.replace("MARK", mark)}"))
+  expect notebook?.progress_in(Case {}).sheet.has_marks() == true
 }
 
 test "a save with no cases to be found in it is lost altogether" {

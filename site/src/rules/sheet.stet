@@ -6,13 +6,26 @@ import ./prints { Print }
 import ./story { Story }
 import ./visitors { Visitor }
 
-// A note that this visitor may have trodden on this square.
-pub data Mark { square: Square, visitor: Visitor }
+pub table Kind | title: Str {
+  maybe        | "Maybe"
+  must         | "Must"
+  cant         | "Can’t"
+}
+
+Kind is Json
+
+// A note that this visitor may, must or can't have trodden on this square. The first saves have no
+// kinds, and their marks are Maybes.
+pub data Mark { square: Square, visitor: Visitor, kind: Kind = :maybe }
 Mark is Json
 
 pub type Sheet { prints: Map<Visitor, Print> = Map(), marks: Set<Mark> = Set() }
   // No visitor has two prints.
   claim every visitor, print in @prints { print.visitor == visitor }
+  // No visitor has two marks on a square.
+  claim every mark in @marks {
+    every kind in Kind.all { kind == mark.kind or not @marks.has(Mark { ..mark, kind }) }
+  }
 
 pub Sheet is Json
 
@@ -55,21 +68,49 @@ pub fn Sheet.lift(edit self, visitor: Visitor) {
 
 pub fn Sheet.has_marks(self) -> Bool { @marks.size > 0 }
 
-pub fn Sheet.marks_on(self, square: Square) -> List<Visitor> {
-  claim every visitor: Visitor { result.has(visitor) == @marks.has(Mark { square, visitor }) }
+pub fn Sheet.has_mark(self, mark: Mark) -> Bool { @marks.has(mark) }
 
-  Visitor.all.filter(visitor => @marks.has(Mark { square, visitor }))
+pub fn Sheet.mark_of(self, visitor: Visitor, square: Square) -> Kind? {
+  claim every kind: Kind {
+    (result == kind) == @has_mark(Mark { square, visitor, kind })
+  }
+
+  Kind.all.first_where(kind => @has_mark(Mark { square, visitor, kind }))
 }
 
-pub fn Sheet.set_mark(edit self, mark: Mark, is_on: Bool) {
+// These are in the order of the cards.
+pub fn Sheet.marks_on(self, square: Square) -> List<Mark> {
+  claim every mark: Mark {
+    result.has(mark) == (mark.square == square and @has_mark(mark))
+  }
+
+  Visitor.all.filter_map(visitor => Mark { square, visitor, kind: try @mark_of(visitor, square) })
+}
+
+// Writes over any mark that the same visitor had on the square.
+pub fn Sheet.write(edit self, mark: Mark) {
   claim every other: Mark {
-    @marks.has(other) == if other == mark { is_on } else { old @marks.has(other) }
+    @has_mark(other)
+      == if other.square == mark.square and other.visitor == mark.visitor {
+        other == mark
+      } else {
+        old @has_mark(other)
+      }
   }
 
   // A mark never moves a print.
   claim identical(@prints, old @prints)
 
-  if is_on { @marks.add(mark) } else { @marks.swap_remove(mark) }
+  if @mark_of(mark.visitor, mark.square) is some(kind) { @rub_out(Mark { ..mark, kind }) }
+  @marks.add(mark)
+}
+
+// Leaves a mark of any other kind.
+pub fn Sheet.rub_out(edit self, mark: Mark) {
+  claim every other: Mark { @has_mark(other) == (other != mark and old @has_mark(other)) }
+  claim identical(@prints, old @prints)
+
+  @marks.swap_remove(mark)
 }
 
 pub fn Sheet.erase_marks(edit self) {

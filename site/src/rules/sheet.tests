@@ -8,17 +8,31 @@ test "placing a visitor again moves their print" {
   expect sheet.treaders(at("B1")) == [] and sheet.treaders(at("F5")) == [:goose]
 }
 
-test "erasing the marks leaves the prints" {
+test "erasing the marks leaves the prints" (kind: Kind) {
   var sheet = Sheet()
   sheet.place(print_at(:goose, "B1", :door))
   for visitor in [Visitor.wizard, Visitor.aunt, Visitor.yeti] {
-    sheet.set_mark(Mark { square: 3, visitor }, true)
+    sheet.write(Mark { square: 3, visitor, kind })
   }
 
-  sheet.set_mark(Mark { square: 3, visitor: :yeti }, false)
-  expect sheet.marks_on(3) == [:aunt, :wizard] and sheet.marks_on(4) == []
+  sheet.rub_out(Mark { square: 3, visitor: :yeti, kind })
+  expect sheet.marks_on(3).map(mark => mark.visitor) == [:aunt, :wizard] and sheet.marks_on(4) == []
   sheet.erase_marks()
   expect not sheet.has_marks() and sheet.placed().size == 1
+}
+
+test "a mark writes over any other kind, and rubs out only its own" (first: Mark, kind: Kind) {
+  second = Mark { ..first, kind }
+  var sheet = Sheet()
+  for mark in [first, second] { sheet.write(mark) }
+  expect sheet.marks_on(first.square) == [second]
+  sheet.rub_out(first)
+  expect sheet.marks_on(first.square) == if kind == first.kind { [] } else { [second] }
+}
+
+test "a mark that was saved without a kind is a Maybe" {
+  sheet = json.decode<Sheet>(`{"prints": [], "marks": [{"square": 24, "visitor": "goose"}]}`)
+  expect sheet.marks_on(24) == [Mark { square: 24, visitor: :goose, kind: :maybe }]
 }
 
 fn saved_goose(key: Str, pivot: Int) -> Sheet? {

@@ -52,7 +52,8 @@ fn with_gesture(take sheet: Sheet) -> Sheet {
   match @gesture {
     :idle => {}
     :penciling(stroke) => for square in stroke.squares {
-      sheet.set_mark(Mark { square, visitor: @chosen }, stroke.is_marking)
+      mark = Mark { square, visitor: @chosen }
+      if stroke.is_marking { sheet.write(mark) } else { sheet.rub_out(mark) }
     }
     :carrying(carry) => if @cursor is some(square) {
       sheet.place(carry.print.dragged(carry.grip, square))
@@ -119,7 +120,7 @@ pub fn press() {
     :stamp => start_carrying(square)
     :pencil => @gesture = :penciling(Stroke {
       squares: Set.of([square]),
-      is_marking: not @draft.marks_on(square).has(@chosen),
+      is_marking: not @draft.has_mark(Mark { square, visitor: @chosen }),
     })
   }
 }

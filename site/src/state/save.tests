@@ -75,7 +75,11 @@ const sample = `
   {
     "sheet": {
       "prints": [["postie", {"visitor": "postie", "pivot": 14, "facing": "door"}]],
-      "marks": [{"square": 24, "visitor": "goose"}]
+      "marks": [
+        {"square": 24, "visitor": "goose", "kind": "maybe"},
+        {"square": 24, "visitor": "yeti", "kind": "must"},
+        {"square": 25, "visitor": "goose", "kind": "cant"}
+      ]
     },
     "answered": 2, "missed": [1], "hints_taken": 3, "hinted_sheet": {"prints": [], "marks": []}
   }

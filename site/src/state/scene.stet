@@ -35,7 +35,7 @@ live ringed: List<Square> = match game.stage {
 
 // Pencil marks have done their job once the prints are right.
 fn marks_on(square: Square) -> List<Visitor> {
-  if game.stage is :placing { hand.draft.marks_on(square) } else { [] }
+  if game.stage is :placing { hand.draft.marks_on(square).map(mark => mark.visitor) } else { [] }
 }
 
 pub live current = Scene {

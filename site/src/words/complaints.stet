@@ -56,7 +56,7 @@ pub fn describe(square: Square, clue: Clue, sheet: Sheet) -> Text {
   if not treaders.is_empty() { text.add(" You have {phrases.titles(treaders)} here.") }
   marked = sheet.marks_on(square)
   if not marked.is_empty() {
-    text.add(" Penciled in: {marked.map(it => "{it.title}").join(", ")}.")
+    text.add(" Penciled in: {marked.map(it => "{it.visitor.title}").join(", ")}.")
   }
 
   text
