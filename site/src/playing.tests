@@ -7,6 +7,8 @@
 //    4  0 1 1 . 1 1 1     4      P   P     G   Y   Y   Y
 //    5  0 0 1 . 0 A 0     5          A     A       A
 import test_tabs { BrowserTab, css, open_tab, wait }
+import ./rules/mat as grid { name_of }
+import ./rules/visitors { Visitor }
 
 // No test needs smooth animation, and a low frame rate makes waiting much quicker.
 pub fn open_game(address: Str = "/") -> BrowserTab {
@@ -99,6 +101,41 @@ pub fn place(tab: BrowserTab, title: Str, square: Str, turns: Int = 0) {
   for _ in 0..turns { tab.click("Turn") }
   tap(tab, square)
 }
+
+// Sweeps one kind of mark over these squares, with the pencil that's already in hand.
+pub fn pencil(tab: BrowserTab, title: Str, kind: Str, squares: Str) {
+  for button in [title, kind] { tab.click(button) }
+  drag(tab, squares)
+}
+
+pub fn open_with_pencil(case: Str) -> BrowserTab {
+  tab = open_game(address: "/?case={case}")
+  tab.click("Pencil")
+  tab
+}
+
+// Reads a mark's kind from its shape. A circle has its visitor's color along its foot, a cross has
+// it at the corners, and a square has both. That visitor's own print mustn't be under it.
+pub fn mark_on(tab: BrowserTab, visitor: Visitor, square: Str) -> Str {
+  (x, y) = (F64(Int(visitor) % 3 - 1) * 32.0, if Int(visitor) < 3 { -35.5 } else { 35.5 })
+  foot = color_on(tab, square, x, y + 10.5) == visitor.initial
+  corner = color_on(tab, square, x - 10.5, y - 10.5) == visitor.initial
+  if foot and corner { "Must" } else if foot { "Maybe" } else if corner { "Can’t" } else { "" }
+}
+
+// All the marks that are drawn for a visitor, as in "Maybe B1 D1, Must C1".
+pub fn marks_of(tab: BrowserTab, visitor: Visitor) -> Text {
+  seen = square_names().map(square => (square, "{mark_on(tab, visitor, square)}"))
+  var found = List<Text>()
+  for kind in ["Maybe", "Must", "Can’t"] {
+    squares = seen.filter(it => it.1 == kind).map(it => it.0)
+    if not squares.is_empty() { found.push("{kind} {squares.join(" ")}") }
+  }
+
+  found.join(", ")
+}
+
+fn square_names() -> List<Text> { List.filled_by(35, square => name_of(square)) }
 
 pub fn place_all(tab: BrowserTab) {
   place(tab, "Aunt", "D5", turns: 3)

@@ -3,9 +3,9 @@ import browser
 import ../rules/mat { Square }
 import ../rules/order { Link }
 import ../rules/prints { Print }
+import ../rules/sheet { Mark }
 import ../rules/story { Clues }
 import ../rules/verdicts { Verdict }
-import ../rules/visitors { Visitor }
 import ./badges
 import ./face { Mood }
 import ./geometry { center_of, side }
@@ -18,7 +18,7 @@ pub data Scene {
   verdicts: List<Verdict>,
   prints: List<Print>,
   // The pencil marks on each square.
-  marks: List<List<Visitor>> = List.filled(mat.square_count, []),
+  marks: List<List<Mark>> = List.filled(mat.square_count, []),
   links: List<Link> = [],
   // These prints are outlined, so that their whole shapes show through the others.
   outlined: List<Print> = [],
@@ -52,7 +52,13 @@ fn draw_square(pen: Pen, scene: Scene, square: Square) {
   }
 
   badges.draw(pen, scene.clues[square], scene.verdicts[square])
-  for visitor in scene.marks[square] { badges.draw_mark(pen, visitor) }
+  for mark in scene.marks[square] {
+    draw_at(
+      pen,
+      badges.place_for(mark.visitor),
+      () => badges.draw_mark(pen, mark.visitor, mark.kind),
+    )
+  }
 }
 
 fn draw_frame(pen: Pen, size: F64, color: Str, width: F64) {

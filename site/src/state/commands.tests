@@ -9,7 +9,7 @@ test "a print can be placed, moved, marked and lifted by keys alone" {
   for key in ["3", "r", "up", "enter", "right", "right", "down", "enter"] { tab.press(key) }
   expect mud_colors(tab) == "....... ....... .....YY ....YYY ......."
   for key in ["x", "p", "space"] { tab.press(key) }
-  expect readout(tab) == "F4: “Trodden on once, which was plenty.” Penciled in: Yeti."
+  expect readout(tab) == "F4: “Trodden on once, which was plenty.” Maybe: Yeti."
 }
 
 test "a whole drag is one step to undo, and one that ends where it began is none" {

@@ -93,7 +93,7 @@ test "an old save resumes at its own question, with its misses, hints and marks"
   expect tab.texts(css(".yours .facts")) == ["Took 1 hint, and missed 2 questions."]
   tab.click("Previous case")
   point(tab, "D4")
-  expect readout(tab).ends_with("Penciled in: Goose.")
+  expect readout(tab).ends_with("Maybe: Goose.")
 }
 
 test "two tabs share a case, and one can't undo the other's work" {
@@ -113,7 +113,7 @@ test "erased marks can be brought back after a friend's link is opened in anothe
   _ = open_game(address: "/?case=shower-1")
   tab.press("ctrl+z")
   point(tab, "D4")
-  expect readout(tab).ends_with("Penciled in: Postie.")
+  expect readout(tab).ends_with("Maybe: Postie.")
 }
 
 test "another tab ends this one's Undo just when it changes this case's prints or marks" {

@@ -2,14 +2,15 @@
 // the game only when it ends, so one that's interrupted leaves nothing behind.
 import ../rules/mat { Square }
 import ../rules/prints { Facing, Print, print_near }
-import ../rules/sheet { Mark, Sheet }
+import ../rules/sheet { Kind, Mark, Sheet }
 import ../rules/visitors { Visitor, visitor_count }
 import ./game
 
 // The print is as it lay when it was gripped. If `is_tap` lasts until it's let go, it turns.
 data Carry { print: Print, grip: Square, is_tap: Bool = false }
 
-// A stroke of the pencil marks all its squares, or if it began on a mark, rubs them all out.
+// A stroke of the pencil marks all its squares, or if it began on a mark of the kind in hand, rubs
+// that kind out of them all.
 data Stroke { squares: Set<Square>, is_marking: Bool }
 
 type Gesture = idle | carrying(Carry) | penciling(Stroke)
@@ -17,6 +18,9 @@ type Gesture = idle | carrying(Carry) | penciling(Stroke)
 pub type Tool = stamp | pencil
 
 pub var tool = Tool.stamp
+
+// What the pencil writes.
+pub var kind = Kind.maybe
 
 pub var chosen = Visitor.postie
 
@@ -43,6 +47,7 @@ task start_afresh {
   restart on game.case
 
   pick_up(:stamp)
+  @kind = :maybe
   @chosen = :postie
   @cursor = none
   @spare_facings.fill(:door)
@@ -52,8 +57,7 @@ fn with_gesture(take sheet: Sheet) -> Sheet {
   match @gesture {
     :idle => {}
     :penciling(stroke) => for square in stroke.squares {
-      mark = Mark { square, visitor: @chosen }
-      if stroke.is_marking { sheet.write(mark) } else { sheet.rub_out(mark) }
+      if stroke.is_marking { sheet.write(mark_at(square)) } else { sheet.rub_out(mark_at(square)) }
     }
     :carrying(carry) => if @cursor is some(square) {
       sheet.place(carry.print.dragged(carry.grip, square))
@@ -73,6 +77,8 @@ fn find_preview() -> Print? {
 
 fn print_at(square: Square) -> Print { print_near(@chosen, square, facing_of(@chosen)) }
 
+fn mark_at(square: Square) -> Mark { Mark { square, visitor: @chosen, kind: @kind } }
+
 pub fn facing_of(visitor: Visitor) -> Facing {
   @draft.print_of(visitor)?.facing else @spare_facings[Int(visitor)]
 }
@@ -85,6 +91,15 @@ pub fn choose(visitor: Visitor) {
 pub fn pick_up(new_tool: Tool) {
   cancel()
   @tool = new_tool
+}
+
+pub fn choose_kind(new_kind: Kind) {
+  cancel()
+  @kind = new_kind
+}
+
+pub fn next_kind() {
+  if @tool == :pencil { choose_kind(Kind.all[(Int(@kind) + 1) % Kind.all.size]) }
 }
 
 pub fn point_at(square: Square?, can_hover: Bool = true) {
@@ -120,7 +135,7 @@ pub fn press() {
     :stamp => start_carrying(square)
     :pencil => @gesture = :penciling(Stroke {
       squares: Set.of([square]),
-      is_marking: not @draft.has_mark(Mark { square, visitor: @chosen }),
+      is_marking: not @draft.has_mark(mark_at(square)),
     })
   }
 }

@@ -1,7 +1,8 @@
 import json
 import test_tabs { BrowserTab, css }
 import ../playing {
-  bare_mat, colors, drag, mat, mud_colors, open_game, place, point, readout, tally, tap,
+  bare_mat, colors, drag, marks_of, mat, mud_colors, open_game, open_with_pencil, pencil, place,
+  point, readout, tally, tap,
 }
 import ../rules/mat as grid { column_of, name_of, row_of, square_count, squares_where }
 import ../rules/notebook { Notebook }
@@ -29,6 +30,71 @@ test "a quick sweep marks the squares between one pointer event and the next" {
   tab.click("Goose")
   drag(tab, "A3 D3 G3")
   expect goose_marks(tab) == "....... ....... GGGGGGG ....... ......."
+}
+
+test "a stroke writes over other kinds, and one that begins on its own kind rubs out that alone" {
+  set_time_limit(120s)
+  tab = open_with_pencil("drizzle-1")
+  pencil(tab, "Goose", "Maybe", "A4 B4 C4")
+  pencil(tab, "Goose", "Can’t", "B4 C4 D4")
+  expect marks_of(tab, :goose) == "Maybe A4, Can’t B4 C4 D4"
+  drag(tab, "C4 A4")
+  expect marks_of(tab, :goose) == "Maybe A4, Can’t D4"
+}
+
+fn kind_in_hand(tab: BrowserTab) -> Text { tab.texts(css(".kinds [aria-pressed=true]")).join("") }
+
+test "M takes the kinds in turn, but not with the stamp in hand, and each case opens on Maybe" {
+  set_time_limit(120s)
+  tab = open_with_pencil("drizzle-1")
+  for kind in ["Maybe", "Must", "Can’t", "Maybe"] {
+    expect kind_in_hand(tab) == kind
+    tab.press("m")
+  }
+
+  tab.click("Stamp")
+  point(tab, "B2")
+  tab.pointer_down()
+  tab.press("m")
+  tab.pointer_up()
+  tab.click("Pencil")
+  expect tally(tab) == "1 of 6 placed" and kind_in_hand(tab) == "Must"
+  for button in ["Next case", "Pencil"] { tab.click(button) }
+  expect kind_in_hand(tab) == "Maybe"
+}
+
+test "a stroke that M interrupts changes nothing" {
+  set_time_limit(120s)
+  tab = open_with_pencil("drizzle-1")
+  point(tab, "A4")
+  tab.pointer_down()
+  tab.press("m")
+  point(tab, "C4")
+  tab.pointer_up()
+  expect tab.is_disabled("Erase marks") and kind_in_hand(tab) == "Must"
+}
+
+test "Erase marks, Undo, Redo, another tab and Start over treat all three kinds alike" {
+  set_time_limit(120s)
+  (tab, other) = (open_with_pencil("drizzle-1"), open_game(address: "/?case=drizzle-1"))
+  for (kind, squares) in [("Maybe", "A4 C4"), ("Must", "B4 C4"), ("Can’t", "C4")] {
+    pencil(tab, "Goose", kind, squares)
+  }
+
+  all_three = "Maybe A4, Must B4, Can’t C4"
+  expect marks_of(other, :goose) == all_three
+  for (button, left) in [
+    ("Erase marks", ""),
+    ("Undo", all_three),
+    ("Undo", "Maybe A4, Must B4 C4"),
+    ("Redo", all_three),
+  ] {
+    tab.click(button)
+    expect marks_of(tab, :goose) == left
+  }
+
+  for button in ["Start over", "Shake it out"] { other.click(button) }
+  expect marks_of(tab, :goose) == "" and tab.is_disabled("Undo")
 }
 
 fn saved_sheet(tab: BrowserTab) -> Sheet {
@@ -91,7 +157,7 @@ test "a square holds several visitors' marks, and marking doesn't move a print" 
     tap(tab, "D4")
   }
 
-  expect readout(tab).ends_with("You have the Goose here. Penciled in: Aunt, Wizard.")
+  expect readout(tab).ends_with("You have the Goose here. Maybe: Aunt, Wizard.")
 }
 
 test "no way of placing, moving or lifting a print rubs out a mark" {

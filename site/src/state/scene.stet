@@ -1,6 +1,7 @@
 // Works out what the mat shows from the rest of the state.
 import ../draw/picture { Scene }
 import ../rules/mat { Square, square_count }
+import ../rules/sheet { Mark }
 import ../rules/story { Clue }
 import ../rules/verdicts { Verdict, judge }
 import ../rules/visitors { Visitor }
@@ -34,8 +35,8 @@ live ringed: List<Square> = match game.stage {
 }
 
 // Pencil marks have done their job once the prints are right.
-fn marks_on(square: Square) -> List<Visitor> {
-  if game.stage is :placing { hand.draft.marks_on(square).map(mark => mark.visitor) } else { [] }
+fn marks_on(square: Square) -> List<Mark> {
+  if game.stage is :placing { hand.draft.marks_on(square) } else { [] }
 }
 
 pub live current = Scene {

@@ -1,7 +1,9 @@
 import test_tabs { BrowserTab, open_blank_tab, wait }
 import ../playing {
-  bare_mat, color_on, colors, drag, mat, mud_colors, open_game, place, place_of, point, tally, tap,
+  bare_mat, color_on, colors, drag, mark_on, mat, mud_colors, open_game, open_with_pencil, pencil,
+  place, place_of, point, readout, tally, tap,
 }
+import ../rules/visitors { Visitor }
 
 with test_tabs
 
@@ -138,4 +140,14 @@ test "a mouse or the arrows show faintly where the sole would land, even after a
   tab.tap("Undo")
   if each("mouse", "arrows") == "mouse" { point(tab, "D2") } else { tab.press_in(mat(), "right") }
   expect mud_colors(tab) != bare_mat and tally(tab) == "0 of 6 placed"
+}
+
+test "on a phone, six marks on a square each show their visitor and kind, and are named below" {
+  set_time_limit(120s)
+  tab = open_with_pencil("shower-1")
+  tab.resize(390, 800)
+  kinds = ["Maybe", "Must", "Can’t", "Can’t", "Maybe", "Must"]
+  for i, visitor in Visitor.all { pencil(tab, visitor.title, kinds[i], "B1") }
+  for i, visitor in Visitor.all { expect mark_on(tab, visitor, "B1") == kinds[i] }
+  expect readout(tab).ends_with("Maybe: Postie, Horse. Must: Aunt, Wizard. Can’t: Yeti, Goose.")
 }

@@ -22,11 +22,13 @@
 
 .tools {
   display: flex;
+  flex-wrap: wrap;
   gap: 8px;
 }
 
 .tools button { padding-inline: 8px }
 .tools > button { flex: 1 }
+.kinds, .kinds button { flex: auto }
 
 .advice {
   min-height: 2lh;

@@ -4,6 +4,7 @@ import page
 import extra/sortable/dragging
 import ../draw/geometry { Point }
 import ../draw/mud
+import ../rules/sheet { Kind }
 import ../rules/visitors { Visitor }
 import ../state/commands
 import ../state/game
@@ -46,7 +47,8 @@ pub view Tray() {
       for visitor in Visitor.all { <Sole visitor={visitor}/> }
     </div>
     <Tools/>
-    <p class="advice">{advice(hand.tool, hand.chosen.title, @is_chosen_placed)}</p>
+    if hand.tool == :pencil { <PencilTools/> }
+    <p class="advice">{advice(hand.tool, hand.kind, hand.chosen.title, @is_chosen_placed)}</p>
     <div class="tools">
       <button disabled={not game.can_undo} on.click={commands.run(:undo)}>
         <Icon name={icons.undo_2}/>"Undo"
@@ -66,14 +68,20 @@ pub view Tray() {
 
 live is_chosen_placed = hand.draft.print_of(hand.chosen) is not none
 
-fn advice(tool: hand.Tool, title: Str, is_placed: Bool) -> Text {
+fn advice(tool: hand.Tool, kind: Kind, title: Str, is_placed: Bool) -> Text {
   match tool {
-    :pencil => "Press or sweep over the squares where the {title} may have trodden. Press a mark to rub it out."
+    :pencil => "Press or sweep over the squares where the {title} {verb_for(kind)} have trodden. Press a {kind.title} to rub it out."
     :stamp if is_placed =>
       "Drag the {title}’s print to move it, or tap it to turn it. Then choose another sole."
     :stamp =>
       "Press the mat to stamp the {title}’s print. It covers one square for each dot on the sole."
   }
+}
+
+table verb_for(kind: Kind) -> Str {
+  :maybe => "may"
+  :must  => "must"
+  :cant  => "can’t"
 }
 
 view Tools() {
@@ -96,6 +104,24 @@ view Tools() {
         <Icon name={icons.eraser}/>"Erase marks"
       </button>
     }
+  </div>
+}
+
+view PencilTools() {
+  <div class="tools">
+    <div class="segmented kinds" role="group" aria-label="Kind of mark">
+      for kind in Kind.all {
+        <button aria-pressed={hand.kind == kind} on.click={hand.choose_kind(kind)}>
+          // These are the shapes that the marks have on the mat.
+          match kind {
+            :maybe => <Icon name={icons.circle}/>
+            :must => <Icon name={icons.square}/>
+            :cant => <Icon name={icons.x}/>
+          }
+          {kind.title}
+        </button>
+      }
+    </div>
   </div>
 }
 

@@ -1,7 +1,7 @@
 // What the mat says while the prints are being placed.
 import ../rules/hints { Hint }
 import ../rules/mat { Square, name_of }
-import ../rules/sheet { Sheet }
+import ../rules/sheet { Kind, Sheet }
 import ../rules/story { Clue, Clues }
 import ../rules/verdicts
 import ./phrases { times }
@@ -54,9 +54,11 @@ pub fn describe(square: Square, clue: Clue, sheet: Sheet) -> Text {
   var text = "{name_of(square)}: {report(clue)}"
   treaders = sheet.treaders(square)
   if not treaders.is_empty() { text.add(" You have {phrases.titles(treaders)} here.") }
-  marked = sheet.marks_on(square)
-  if not marked.is_empty() {
-    text.add(" Penciled in: {marked.map(it => "{it.visitor.title}").join(", ")}.")
+  for kind in Kind.all {
+    marked = sheet.marks_on(square).filter(mark => mark.kind == kind)
+    if not marked.is_empty() {
+      text.add(" {kind.title}: {marked.map(it => "{it.visitor.title}").join(", ")}.")
+    }
   }
 
   text
