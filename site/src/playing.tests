@@ -28,7 +28,7 @@ pub fn place_of(tab: BrowserTab, square: Str, right: F64 = 0.0, down: F64 = 0.0)
 }
 
 // Reads a pixel as a visitor's initial, "!" for the red of a complaint, "*" for the gold of a ring,
-// "#" for a tag, "." for the bare mat or a 0 that's printed on it, or else "?".
+// "-" for a dash, "#" for a tag, "." for the bare mat or a 0 that's printed on it, or else "?".
 pub fn color_on(tab: BrowserTab, square: Str, right: F64, down: F64) -> Text {
   (x, y) = place_of(tab, square, right: right, down: down)
   color = tab.color_at(mat(), x, y)
@@ -43,6 +43,7 @@ pub fn color_on(tab: BrowserTab, square: Str, right: F64, down: F64) -> Text {
     "7450bd" => "W"
     "d81e1e" => "!"
     "ffd93d" => "*"
+    "1b2a6b" => "-"
     "fff6e2" => "#"
     "7a5628" => "."
     else => "?"
@@ -160,6 +161,14 @@ pub fn rings(tab: BrowserTab) -> Text {
 
 pub fn red_frames(tab: BrowserTab) -> Text {
   each_square(square => if color_on(tab, square, 0.0, -45.5) == "!" { "!" } else { "." })
+}
+
+// The squares whose left edge has a dash and a gap, as in "B2 C5".
+pub fn dashed(tab: BrowserTab) -> Text {
+  square_names().filter(square => {
+    edge = color_on(tab, square, -46.0, -3.4) + color_on(tab, square, -46.0, 5.3)
+    edge is "-#" | "#-"
+  }).join(" ")
 }
 
 pub fn has_tick(tab: BrowserTab, square: Str) -> Bool {

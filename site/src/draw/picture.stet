@@ -16,6 +16,8 @@ import ./trail
 pub data Scene {
   clues: Clues,
   verdicts: List<Verdict>,
+  // The squares that object to the pencil marks.
+  dashed: List<Square> = [],
   prints: List<Print>,
   // The pencil marks on each square.
   marks: List<List<Mark>> = List.filled(mat.square_count, []),
@@ -45,6 +47,7 @@ pub fn draw(pen: Pen, scene: Scene) {
 fn draw_square(pen: Pen, scene: Scene, square: Square) {
   if scene.cursor == square { draw_frame(pen, side - 2.0, pens.ink, 3.0) }
   if scene.verdicts[square] == :upset { draw_frame(pen, side - 9.0, pens.alarm, 5.0) }
+  if scene.dashed.has(square) { draw_dashes(pen) }
   if scene.ringed.has(square) {
     // This goes inside the red frame, since a square may have both.
     draw_frame(pen, side - 22.0, pens.ink, 8.0)
@@ -64,6 +67,18 @@ fn draw_square(pen: Pen, scene: Scene, square: Square) {
 fn draw_frame(pen: Pen, size: F64, color: Str, width: F64) {
   pens.tile(pen, size, 9.0)
   stroke(pen, color, width)
+}
+
+// This takes the red frame's place, since no square has both. The cream keeps it clear on any mud.
+fn draw_dashes(pen: Pen) {
+  draw_frame(pen, side - 9.0, pens.cream, 6.0)
+  pen.save()
+  pen.line_cap = :butt
+
+  // Twenty of these go once round.
+  pen.set_line_dash([10.0, 7.43])
+  draw_frame(pen, side - 9.0, "#1b2a6b", 6.0)
+  pen.restore()
 }
 
 fn draw_outline(pen: Pen, print: Print) {

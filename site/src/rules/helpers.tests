@@ -1,7 +1,8 @@
+import random
 import ./mat { Square }
 import ./prints { Facing, Print, all_prints }
 import ./puzzle { Puzzle }
-import ./sheet { Sheet }
+import ./sheet { Kind, Mark, Sheet }
 import ./story { Clue, Clues, Story }
 import ./visitors { Visitor }
 
@@ -60,6 +61,30 @@ pub fn sample_puzzle() -> Puzzle {
 pub fn sheet_of(prints: [Print]) -> Sheet {
   var sheet = Sheet()
   for print in prints { sheet.place(print) }
+
+  sheet
+}
+
+// Marks squares such as "B1 C2".
+pub fn mark(edit sheet: Sheet, visitor: Visitor, kind: Kind, squares: Str) {
+  for name in squares.words() { sheet.write(Mark { square: at(name), visitor, kind }) }
+}
+
+// A sheet with a few prints and marks, which are mostly true of the story, and often all are.
+pub fn random_sheet(seed: u32, story: Story) -> Sheet {
+  var rng = random.new(seed), sheet = Sheet()
+  (mark_count, slips) = (rng.below(120), [0, 1, 10][rng.below(3)])
+  for visitor in Visitor.all {
+    choices = if rng.below(30) < slips { all_prints(visitor) } else { [story.print_of(visitor)] }
+    if rng.below(3) == 0 { sheet.place(choices[rng.below(choices.size)]) }
+  }
+
+  for _ in 0..mark_count {
+    (visitor, square) = (Visitor.all[rng.below(6)], rng.below(mat.square_count))
+    is_slip = rng.below(30) < slips
+    sure = if story.trod_on(visitor, square) != is_slip { Kind.must } else { Kind.cant }
+    sheet.write(Mark { square, visitor, kind: if rng.below(4) == 0 { :maybe } else { sure } })
+  }
 
   sheet
 }

@@ -41,17 +41,8 @@ pub fn judge(sheet: Sheet, clues: Clues) -> List<Verdict> {
   }
 
   known = sheet.known()
-  circling = order.circling(order.find_links(clues, known))
-  verdicts = List.filled_by(square_count, square => {
-    if circling.any(link => link.square == square) {
-      Verdict.upset
-    } else {
-      verdict_of(clues[square], square, known)
-    }
-  })
-
+  verdicts = judge_by(known, clues)
   prove if sheet.is_full() and not verdicts.has(:upset) { has_explanation(sheet, clues) } by {
-    prove if circling.size > 0 { verdicts[circling[0].square] == :upset }
     is_explained(sheet, clues, known, order.find_links(clues, known))
   }
 
@@ -62,6 +53,26 @@ pub fn judge(sheet: Sheet, clues: Clues) -> List<Verdict> {
   }
 
   verdicts
+}
+
+// Judges any account of who trod where, such as one that takes in the pencil marks.
+pub fn judge_by(known: Knowledge, clues: Clues) -> List<Verdict> {
+  spec shown = order.find_links(clues, known)
+  claim result.size == square_count
+  claim every square: Square {
+    (result[square] == :upset)
+      == (objections.is_broken(clues[square], square, known)
+        or any link in shown { link.square == square and order.is_in_circle(link, shown) })
+  }
+
+  circling = order.circling(order.find_links(clues, known))
+  List.filled_by(square_count, square => {
+    if circling.any(link => link.square == square) {
+      Verdict.upset
+    } else {
+      verdict_of(clues[square], square, known)
+    }
+  })
 }
 
 spec fn is_contradicted(clue: Clue, square: Square, sheet: Sheet) -> Bool {
@@ -106,16 +117,15 @@ fn verdict_of(clue: Clue, square: Square, known: Knowledge) -> Verdict {
 pub type Objection = broken(Square) | paradox(List<Link>)
 
 // The one objection that the mat puts into words.
-pub fn first_objection(sheet: Sheet, clues: Clues) -> Objection? {
-  // There's one just when a square is red, and it's only about squares that are.
-  spec verdicts = judge(sheet, clues)
+pub fn first_objection(known: Knowledge, clues: Clues) -> Objection? {
+  // There's one just when a square is upset, and it's only about squares that are.
+  spec verdicts = judge_by(known, clues)
   claim match result {
     none => not verdicts.has(:upset)
     some(:broken(square)) => verdicts[square] == :upset and clues[square] != :silent
     some(:paradox(ring)) => ring.size > 0 and every link in ring { verdicts[link.square] == :upset }
   }
 
-  known = sheet.known()
   if objections.first_broken(clues, known) is some(square) { return :broken(square) }
   :paradox(try objections.paradox(clues, known))
 }

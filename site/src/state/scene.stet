@@ -1,6 +1,7 @@
 // Works out what the mat shows from the rest of the state.
 import ../draw/picture { Scene }
 import ../rules/mat { Square, square_count }
+import ../rules/pencil
 import ../rules/sheet { Mark }
 import ../rules/story { Clue }
 import ../rules/verdicts { Verdict, judge }
@@ -17,6 +18,8 @@ live verdicts = if game.stage is :placing {
 } else {
   List.filled(square_count, Verdict.waiting)
 }
+
+live dashed = pencil.dashed(hand.draft, game.puzzle.clues)
 
 live spotlit: List<Visitor> = match game.stage {
   :placing => [hand.chosen]
@@ -43,6 +46,7 @@ pub live current = Scene {
   // The finished picture is shown without its clues.
   clues: if game.stage is :solved { [Clue.silent; square_count] } else { game.puzzle.clues },
   verdicts: @verdicts,
+  dashed: @dashed,
   prints: hand.draft.placed().filter(print => replay.arrived?.has(print.visitor) else true),
   marks: List.filled_by(square_count, square => marks_on(square)),
   links: game.progress.links(game.puzzle),

@@ -1,4 +1,6 @@
-import ../rules/helpers { clues_from, print_at, sample_clues, sample_story, sheet_of }
+import ../rules/helpers {
+  clues_from, mark, print_at, random_sheet, sample_clues, sample_story, sheet_of,
+}
 import ../rules/prints { Facing, print_near }
 import ../rules/visitors { Visitor }
 
@@ -29,5 +31,37 @@ test "a complaint names a red square, and no other kind" (moves: [(Visitor, Squa
     named = mat.squares_where(square => said.contains(name_of(square)))
     expect named.all(square => judged[square] == :upset)
     expect named.is_empty() == not judged.has(:upset)
+  }
+}
+
+fn about_marks(drawing: Str) -> Text {
+  var sheet = sheet_of([print_at(:goose, "B1", :door)])
+  mark(edit sheet, :horse, :must, "A1 D1")
+  mark(edit sheet, :horse, :cant, "E1")
+  mark(edit sheet, :aunt, :must, "B1")
+  complaint(sheet, clues_from(drawing)) else ""
+}
+
+test "each kind of objection to the marks blames the pencil, unless a square is red" {
+  expect about_marks("...0").starts_with("Get your pencil off D1!")
+  expect about_marks("1").starts_with("A1 was trodden on once, and your pencil makes it twice.")
+  expect about_marks("....5")
+    .starts_with("E1 was trodden on 5 times, and your pencil leaves too few")
+  expect about_marks("....H").starts_with("That is the Horse’s brown peat on E1, and your pencil")
+  expect about_marks("G.H")
+    == "Your pencil asks the impossible! C1 puts the Goose under the Horse and A1 puts the Horse under the Goose."
+  expect about_marks("1.0").starts_with("Get off C1!")
+}
+
+test "a complaint names red squares if there are any, and otherwise dashed ones" (seed: u32) {
+  sheet = random_sheet(seed, sample_story())
+  for clues in [sample_clues(), clues_from(".P..... .PG.... ..HA... ..H.W.. ...A.W.")] {
+    judged = verdicts.judge(sheet, clues)
+    red = mat.squares_where(square => judged[square] == :upset)
+    framed = if red.is_empty() { pencil.dashed(sheet, clues) } else { copy red }
+    said = complaint(sheet, clues) else ""
+    named = mat.squares_where(square => said.contains(name_of(square)))
+    expect named.all(square => framed.has(square)) and named.is_empty() == framed.is_empty()
+    expect said.contains("our pencil") == (red.is_empty() and not framed.is_empty())
   }
 }

@@ -1,0 +1,79 @@
+// What the page makes of pencil marks. Most of these tests play shower-1, whose clues are these:
+//
+//       A B C D E F G
+//    1  . . W . 1 1 .
+//    2  . . 0 0 P H G
+//    3  0 1 . Y 1 1 H
+//    4  . 0 0 . Y . 0
+//    5  0 0 . A 1 1 1
+import test_tabs
+import ./playing {
+  bare_mat, dashed, has_tick, open_game, open_with_pencil, pencil, place, point, readout,
+  red_frames, speech,
+}
+
+with test_tabs
+
+test "two Musts on a 1 dash it, except while one of their visitors is placed" {
+  set_time_limit(120s)
+  tab = open_with_pencil("shower-1")
+  for title in ["Postie", "Yeti"] { pencil(tab, title, "Must", "E3") }
+  expect dashed(tab) == "E3" and red_frames(tab) == bare_mat and not has_tick(tab, "E3")
+  expect speech(tab).starts_with("E3 was trodden on once, and your pencil makes it twice.")
+
+  tab.click("Stamp")
+  place(tab, "Yeti", "D4", turns: 2)
+  expect dashed(tab) == ""
+  point(tab, "E3")
+  expect readout(tab).ends_with("Must: Postie, Yeti.")
+  tab.click("Lift")
+  expect dashed(tab) == "E3"
+}
+
+test "a Can't dashes its visitor's color, and a number that it leaves too few for" {
+  set_time_limit(120s)
+  tab = open_with_pencil("shower-1")
+  pencil(tab, "Wizard", "Can’t", "C1")
+  expect dashed(tab) == "C1"
+  tab.click("Erase marks")
+  for title in ["Postie", "Aunt", "Yeti", "Goose", "Horse"] { pencil(tab, title, "Can’t", "B3") }
+  expect dashed(tab) == ""
+  pencil(tab, "Wizard", "Can’t", "B3")
+  expect dashed(tab) == "B3"
+}
+
+test "Musts that make a paradox with a print dash each of its squares" {
+  set_time_limit(120s)
+  tab = open_game(address: "/?case=downpour-7")
+  place(tab, "Postie", "B4", turns: 2)
+  tab.click("Pencil")
+  for (title, square) in [("Yeti", "C5"), ("Goose", "B4"), ("Horse", "C4")] {
+    pencil(tab, title, "Must", square)
+  }
+
+  expect dashed(tab) == "B2 B4 C5" and red_frames(tab) == bare_mat
+  expect speech(tab)
+    == "Your pencil asks the impossible! B2 puts the Postie under the Yeti, C5 puts the Yeti under the Goose and B4 puts the Goose under the Postie."
+  pencil(tab, "Yeti", "Maybe", "C5")
+  expect dashed(tab) == ""
+}
+
+test "a Drizzle reads the marks too, during a stroke, and the words wait for its end" {
+  set_time_limit(120s)
+  tab = open_with_pencil("drizzle-1")
+  for button in ["Goose", "Must"] { tab.click(button) }
+  point(tab, "D1")
+  tab.pointer_down()
+  expect dashed(tab) == "D1" and speech(tab).starts_with("Six visitors")
+  tab.pointer_up()
+  expect dashed(tab) == "D1" and speech(tab).starts_with("Get your pencil off D1!")
+}
+
+test "a dashed square keeps the tick that the prints gave it" {
+  set_time_limit(120s)
+  tab = open_game()
+  place(tab, "Postie", "B2")
+  tab.click("Pencil")
+  pencil(tab, "Yeti", "Must", "C1")
+  expect dashed(tab) == "C1" and has_tick(tab, "C1")
+}

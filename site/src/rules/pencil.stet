@@ -1,0 +1,86 @@
+// What follows from the player's pencil marks. Like the verdicts, this goes by the clues and the
+// sheet alone, and is never shown the answer.
+import ./knowledge { Knowledge, Trod }
+import ./mat { Square, square_count }
+import ./sheet { Mark, Sheet }
+import ./story { Clues, Story }
+import ./verdicts { judge, judge_by }
+import ./visitors { Visitor }
+
+// Whether the sheet has this visitor on this square, by their print or else by a Must.
+spec fn puts_on(sheet: Sheet, visitor: Visitor, square: Square) -> Bool {
+  match sheet.print_of(visitor) {
+    some(print) => print.covers(square)
+    none => sheet.has_mark(Mark { square, visitor, kind: :must })
+  }
+}
+
+spec fn keeps_off(sheet: Sheet, visitor: Visitor, square: Square) -> Bool {
+  match sheet.print_of(visitor) {
+    some(print) => not print.covers(square)
+    none => sheet.has_mark(Mark { square, visitor, kind: :cant })
+  }
+}
+
+// Whether the story bears out every print, and every Must and Can't of a visitor who isn't placed.
+pub spec fn is_true(sheet: Sheet, story: Story) -> Bool {
+  sheet.agrees_with(story) and every visitor: Visitor {
+    every square: Square {
+      not if story.trod_on(visitor, square) {
+        keeps_off(sheet, visitor, square)
+      } else {
+        puts_on(sheet, visitor, square)
+      }
+    }
+  }
+}
+
+// Takes each Must as trodden and each Can't as not, beside the prints.
+pub fn known(sheet: Sheet) -> Knowledge {
+  // So Maybes never count, and nor do the marks of a visitor who is placed.
+  claim every visitor: Visitor {
+    every square: Square {
+      (result.trod(visitor, square) == :yes) == puts_on(sheet, visitor, square)
+        and (result.trod(visitor, square) == :no) == keeps_off(sheet, visitor, square)
+    }
+  }
+
+  claim every story: Story {
+    if is_true(sheet, story) { result.is_true_of(story) }
+  }
+
+  var found = Knowledge {}
+  for visitor in Visitor.all { found.treads[Int(visitor)] = treads_on(sheet, visitor) }
+
+  found
+}
+
+fn treads_on(sheet: Sheet, visitor: Visitor) -> knowledge.Treads {
+  if sheet.print_of(visitor) is some(print) { return knowledge.treads_of(print) }
+  var treads = knowledge.unknown
+  for square in 0..square_count {
+    treads[square] = match sheet.mark_of(visitor, square) {
+      some(:must) => Trod.yes
+      some(:cant) => Trod.no
+      else => Trod.maybe
+    }
+  }
+
+  treads
+}
+
+// The squares that the marks would turn red, and the prints alone don't.
+pub fn dashed(sheet: Sheet, clues: Clues) -> List<Square> {
+  claim every square: Square {
+    result.has(square)
+      == (judge_by(known(sheet), clues)[square] == :upset and judge(sheet, clues)[square] != :upset)
+  }
+
+  // The mat never talks a player out of marks that are right.
+  claim every story: Story {
+    if story.explains(clues) and is_true(sheet, story) { result.is_empty() }
+  }
+
+  (by_prints, with_marks) = (judge(sheet, clues), judge_by(known(sheet), clues))
+  mat.squares_where(square => with_marks[square] == :upset and by_prints[square] != :upset)
+}

@@ -1,0 +1,73 @@
+import ./cases { Case, Weather }
+import ./generator
+import ./helpers { clues_from, mark, names, print_at, random_sheet, sheet_of }
+import ./sheet { Kind }
+
+test "a square that's red already isn't dashed" {
+  var sheet = sheet_of([print_at(:goose, "B1", :door)])
+  mark(edit sheet, :horse, :must, "A1 B1 C1 D1")
+  expect names(dashed(sheet, clues_from("012 0"))) == "B1 D1"
+}
+
+test "a Must that closes a circle dashes all of it, and not a step that only leads in" {
+  var sheet = Sheet()
+  mark(edit sheet, :goose, :must, "A1")
+  mark(edit sheet, :aunt, :must, "C1")
+  expect dashed(sheet, clues_from("HGG")) == []
+  mark(edit sheet, :horse, :must, "B1")
+  expect names(dashed(sheet, clues_from("HGG"))) == "A1 B1"
+}
+
+// The rest of this file is a plain model, written from the ticket's words.
+
+fn on_square(sheet: Sheet, square: Square, kinds: [Kind?]) -> List<Visitor> {
+  Visitor.all.filter(visitor => match sheet.print_of(visitor) {
+    some(print) => print.squares().has(square)
+    none => kinds.has(sheet.mark_of(visitor, square))
+  })
+}
+
+fn surely_on(sheet: Sheet, square: Square) -> List<Visitor> { on_square(sheet, square, [:must]) }
+
+fn would_be_red(sheet: Sheet, clues: Clues) -> List<Square> {
+  // Each visitor is under those in their set, at first directly and then through the others.
+  var over = List.filled(6, Set<Visitor>())
+  for square, clue in clues {
+    :mud(top) = clue else continue
+    for under in surely_on(sheet, square) {
+      if under != top { over[Int(under)].add(top) }
+    }
+  }
+
+  for middle in Visitor.all {
+    for low in Visitor.all {
+      for high in Visitor.all {
+        if over[Int(low)].has(middle) and over[Int(middle)].has(high) { over[Int(low)].add(high) }
+      }
+    }
+  }
+
+  mat.squares_where(square => {
+    (sure, able) = (surely_on(sheet, square), on_square(sheet, square, [:must, :maybe, none]))
+    match clues[square] {
+      :trodden(times) => sure.size > times or able.size < times
+      :mud(top) => not able.has(top) or sure.any(it => it != top and over[Int(top)].has(it))
+      :silent => false
+    }
+  })
+}
+
+test "whatever is on the sheet, the dashed squares are the model's" {
+  made = generator.generate(Case {
+    weather: each(Weather.drizzle, Weather.shower, Weather.downpour),
+    number: each(1, 7),
+  })
+
+  for seed in 0..200 {
+    sheet = random_sheet(u32(seed), made.truth)
+    red = would_be_red(sheet_of(sheet.placed()), made.clues)
+    expect dashed(sheet, made.clues)
+      == would_be_red(sheet, made.clues).filter(it => not red.has(it))
+    expect judge(sheet, made.clues) == judge(sheet_of(sheet.placed()), made.clues)
+  }
+}
