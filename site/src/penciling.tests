@@ -6,13 +6,24 @@
 //    3  0 1 . Y 1 1 H
 //    4  . 0 0 . Y . 0
 //    5  0 0 . A 1 1 1
-import test_tabs
+import test_tabs { css }
 import ./playing {
   bare_mat, dashed, has_tick, open_game, open_with_pencil, pencil, place, point, readout,
-  red_frames, speech,
+  red_frames, speech, ways,
 }
 
 with test_tabs
+
+test "the cards count their ways just while the pencil is in hand, and never in a Drizzle" {
+  set_time_limit(120s)
+  tab = open_game(address: "/?case=shower-1")
+  expect ways(tab) == ""
+  tab.click("Pencil")
+  expect ways(tab) == "4 ways, 3 ways, 3 ways, 4 ways, 2 ways, 2 ways"
+  expect tab.attribute("Wizard", "aria-description") == "2 ways"
+  for button in ["Drizzle", "Pencil"] { tab.click(button) }
+  expect ways(tab) == "" and tab.attribute("Wizard", "aria-description") is none
+}
 
 test "two Musts on a 1 dash it, except while one of their visitors is placed" {
   set_time_limit(120s)
@@ -20,13 +31,16 @@ test "two Musts on a 1 dash it, except while one of their visitors is placed" {
   for title in ["Postie", "Yeti"] { pencil(tab, title, "Must", "E3") }
   expect dashed(tab) == "E3" and red_frames(tab) == bare_mat and not has_tick(tab, "E3")
   expect speech(tab).starts_with("E3 was trodden on once, and your pencil makes it twice.")
+  expect ways(tab) == "no way, 3 ways, no way, 4 ways, 1 way, 2 ways"
 
   tab.click("Stamp")
   place(tab, "Yeti", "D4", turns: 2)
   expect dashed(tab) == ""
   point(tab, "E3")
   expect readout(tab).ends_with("Must: Postie, Yeti.")
-  tab.click("Lift")
+  tab.click("Pencil")
+  expect ways(tab).starts_with("2 ways,") and tab.count(css(".ways")) == 5
+  for button in ["Stamp", "Lift"] { tab.click(button) }
   expect dashed(tab) == "E3"
 }
 
@@ -34,7 +48,7 @@ test "a Can't dashes its visitor's color, and a number that it leaves too few fo
   set_time_limit(120s)
   tab = open_with_pencil("shower-1")
   pencil(tab, "Wizard", "Can’t", "C1")
-  expect dashed(tab) == "C1"
+  expect dashed(tab) == "C1" and ways(tab).ends_with(", no way")
   tab.click("Erase marks")
   for title in ["Postie", "Aunt", "Yeti", "Goose", "Horse"] { pencil(tab, title, "Can’t", "B3") }
   expect dashed(tab) == ""
@@ -54,6 +68,7 @@ test "Musts that make a paradox with a print dash each of its squares" {
   expect dashed(tab) == "B2 B4 C5" and red_frames(tab) == bare_mat
   expect speech(tab)
     == "Your pencil asks the impossible! B2 puts the Postie under the Yeti, C5 puts the Yeti under the Goose and B4 puts the Goose under the Postie."
+  expect ways(tab) == "36 ways, no way, 3 ways, 9 ways, 1 way"
   pencil(tab, "Yeti", "Maybe", "C5")
   expect dashed(tab) == ""
 }

@@ -177,6 +177,9 @@ pub fn has_tick(tab: BrowserTab, square: Str) -> Bool {
   (color.r, color.g, color.b) == (0x1f, 0x7a, 0x45)
 }
 
+// What the cards say of their ways, in order.
+pub fn ways(tab: BrowserTab) -> Text { tab.texts(css(".ways")).join(", ") }
+
 pub fn tally(tab: BrowserTab) -> Text { tab.texts(css(".tally")).join("") }
 
 pub fn speech(tab: BrowserTab) -> Text { tab.texts(css(".speech")).join("") }

@@ -2,6 +2,7 @@
 // sheet alone, and is never shown the answer.
 import ./knowledge { Knowledge, Trod }
 import ./mat { Square, square_count }
+import ./prints { Print, all_prints }
 import ./sheet { Mark, Sheet }
 import ./story { Clues, Story }
 import ./verdicts { judge, judge_by }
@@ -83,4 +84,54 @@ pub fn dashed(sheet: Sheet, clues: Clues) -> List<Square> {
 
   (by_prints, with_marks) = (judge(sheet, clues), judge_by(known(sheet), clues))
   mat.squares_where(square => with_marks[square] == :upset and by_prints[square] != :upset)
+}
+
+// Whether the print is a way for its visitor to stand, going by each square in turn.
+spec fn is_way(print: Print, sheet: Sheet, clues: Clues) -> Bool {
+  every square: Square {
+    others = Visitor.all.count(other => other != print.visitor and puts_on(sheet, other, square))
+    if print.covers(square) {
+      not keeps_off(sheet, print.visitor, square)
+        and not (clues[square] is :trodden(times) and others >= times)
+    } else {
+      not puts_on(sheet, print.visitor, square) and clues[square] != :mud(print.visitor)
+    }
+  }
+}
+
+// The visitor's ways to stand, or none if they're placed. This is only bookkeeping, so it leaves
+// out the reasoning that the solver does.
+pub fn ways(sheet: Sheet, visitor: Visitor, clues: Clues) -> List<Print>? {
+  claim (result is none) == (sheet.print_of(visitor) is not none)
+  claim every print: Print {
+    if result is some(found) {
+      found.has(print) == (print.visitor == visitor and is_way(print, sheet, clues))
+    }
+  }
+
+  // The real print is never lost while the sheet is right.
+  claim every story: Story {
+    if result is some(found) and story.explains(clues) and is_true(sheet, story) {
+      found.has(story.print_of(visitor))
+    }
+  }
+
+  if sheet.print_of(visitor) is not none { return none }
+  marked = known(sheet)
+  needed = mat.squares_where(
+    square => clues[square] == :mud(visitor) or marked.trod(visitor, square) == :yes
+  )
+  barred = mat.squares_where(
+    square => marked.trod(visitor, square) == :no
+      or (clues[square] is :trodden(times) and others_on(marked, visitor, square) >= times)
+  )
+
+  all_prints(visitor).filter(
+    print => needed.all(square => print.covers(square))
+      and not barred.any(square => print.covers(square))
+  )
+}
+
+fn others_on(marked: Knowledge, visitor: Visitor, square: Square) -> Int {
+  Visitor.all.count(other => other != visitor and marked.trod(other, square) == :yes)
 }

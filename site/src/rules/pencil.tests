@@ -71,3 +71,29 @@ test "whatever is on the sheet, the dashed squares are the model's" {
     expect judge(sheet, made.clues) == judge(sheet_of(sheet.placed()), made.clues)
   }
 }
+
+fn could_stand(print: Print, sheet: Sheet, clues: Clues) -> Bool {
+  for square, clue in clues {
+    (is_covered, own_mark) = (print.squares().has(square), sheet.mark_of(print.visitor, square))
+    others = surely_on(sheet, square).filter(other => other != print.visitor)
+    if not is_covered and (clue == :mud(print.visitor) or own_mark == :must) { return false }
+    if is_covered and own_mark == :cant { return false }
+    if is_covered and clue is :trodden(times) and others.size >= times { return false }
+  }
+
+  true
+}
+
+test "whatever is on the sheet, the ways are the model's, and no two cover the same squares" {
+  made =
+    generator.generate(Case { weather: each(Weather.shower, Weather.downpour), number: each(1, 7) })
+  for seed in 0..60 {
+    sheet = random_sheet(u32(seed), made.truth)
+    for visitor in Visitor.all {
+      if sheet.print_of(visitor) is not none { continue }
+      found = ways(sheet, visitor, made.clues) else panic("they aren't placed")
+      expect found == all_prints(visitor).filter(print => could_stand(print, sheet, made.clues))
+      expect Set.of(found.map(print => print.squares())).size == found.size
+    }
+  }
+}

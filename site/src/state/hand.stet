@@ -1,6 +1,7 @@
 // What the player is holding, and what they're in the middle of doing with it. A gesture changes
 // the game only when it ends, so one that's interrupted leaves nothing behind.
 import ../rules/mat { Square }
+import ../rules/pencil
 import ../rules/prints { Facing, Print, print_near }
 import ../rules/sheet { Kind, Mark, Sheet }
 import ../rules/visitors { Visitor, visitor_count }
@@ -43,6 +44,9 @@ pub live draft = with_gesture(game.progress.sheet)
 
 pub live preview = find_preview()
 
+// Knowing the ways would give a Drizzle away.
+pub live shows_ways = @tool == :pencil and game.case.weather != :drizzle
+
 task start_afresh {
   restart on game.case
 
@@ -81,6 +85,11 @@ fn mark_at(square: Square) -> Mark { Mark { square, visitor: @chosen, kind: @kin
 
 pub fn facing_of(visitor: Visitor) -> Facing {
   @draft.print_of(visitor)?.facing else @spare_facings[Int(visitor)]
+}
+
+// Returns none unless the visitor's card counts their ways.
+pub fn way_count(visitor: Visitor) -> Int? {
+  if @shows_ways { pencil.ways(@draft, visitor, game.puzzle.clues)?.size } else { none }
 }
 
 pub fn choose(visitor: Visitor) {

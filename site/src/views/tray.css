@@ -4,6 +4,9 @@
   gap: 8px;
 }
 
+/* A card with no count of ways still lines up with those that have one. */
+.guest { align-content: start }
+
 .placed :global(.portrait) { opacity: 0.35 }
 
 .whereabouts {
@@ -19,6 +22,9 @@
   /* The label goes as a drag begins, and a touch that began on it would go with it. */
   pointer-events: none;
 }
+
+.ways { font-size: 0.8rem }
+.stuck { font-weight: bold; color: #1b2a6b }
 
 .tools {
   display: flex;
@@ -44,6 +50,7 @@
 
   .guest { padding: 4px 2px; font-size: 0.75rem }
   .guest small { display: none }
+  .ways { font-size: 0.6875rem; white-space: normal }
 
   /* The label is in ink, since red or green mud on something so small would look like a verdict. */
   .whereabouts {

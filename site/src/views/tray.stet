@@ -127,11 +127,13 @@ view PencilTools() {
 
 view Sole(visitor: Visitor) {
   live is_placed = hand.draft.print_of(visitor) is not none
+  live way_count = hand.way_count(visitor)
 
   <button
     class="plain guest"
     class.placed={@is_placed}
     aria-label={visitor.title}
+    aria-description={@way_count.map(count => in_words(count))}
     aria-pressed={hand.chosen == visitor}
     style.--mud={mud.color_of(visitor)}
     on.click={hand.choose(visitor)}
@@ -142,5 +144,10 @@ view Sole(visitor: Visitor) {
     <strong>{visitor.title}</strong>
     <small>{visitor.footwear}</small>
     if @is_placed { <span class="whereabouts">"on the mat"</span> }
+    if @way_count is some(count) { <span class="ways" class.stuck={count == 0}>{in_words(count)}</span> }
   </button>
+}
+
+fn in_words(way_count: Int) -> Text {
+  if way_count == 0 { "no way" } else { way_count.with_noun("way", "ways") }
 }
