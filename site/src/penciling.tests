@@ -8,8 +8,8 @@
 //    5  0 0 . A 1 1 1
 import test_tabs { css }
 import ./playing {
-  bare_mat, dashed, has_tick, open_game, open_with_pencil, pencil, place, point, readout,
-  red_frames, speech, ways,
+  bare_mat, dashed, has_tick, marks_of, progress_of, open_game, open_with_pencil, pencil, place,
+  point, readout, red_frames, speech, tally, ways,
 }
 
 with test_tabs
@@ -25,6 +25,51 @@ test "the cards count their ways just while the pencil is in hand, and never in 
   expect ways(tab) == "" and tab.attribute("Wizard", "aria-description") is none
 }
 
+test "Fill in writes Musts and Maybes, and is one step of Undo unless it changes nothing" {
+  set_time_limit(120s)
+  tab = open_with_pencil("shower-1")
+  pencil(tab, "Wizard", "Maybe", "G5")
+  tab.click("Fill in")
+  expect marks_of(tab, :wizard) == "Maybe B1 D1 E1 B2 E2 B3, Must C1"
+  pencil(tab, "Wizard", "Must", "B3")
+  expect ways(tab).ends_with(", 1 way")
+  tab.press("f")
+  tab.click("Fill in")
+  expect marks_of(tab, :wizard) == "Must B1 C1 B2 B3" and tally(tab) == "0 of 6 placed"
+  tab.click("Undo")
+  expect marks_of(tab, :wizard) == "Maybe B1 D1 E1 B2 E2, Must C1 B3"
+  expect progress_of(tab).hints_taken == 0
+}
+
+test "one visitor's Musts take ways from the others, and outlast a reload" {
+  set_time_limit(120s)
+  tab = open_with_pencil("shower-1")
+  pencil(tab, "Postie", "Must", "E3")
+  expect ways(tab) == "3 ways, 3 ways, 1 way, 4 ways, 1 way, 2 ways"
+  for button in ["Horse", "Fill in"] { tab.click(button) }
+  for _ in 0..2 {
+    expect marks_of(tab, :horse) == "Must F1 G1 F2 F3 G3" and dashed(tab) == ""
+    expect ways(tab) == "1 way, 3 ways, 1 way, 1 way, 1 way, 2 ways"
+    tab.reload()
+    tab.click("Pencil")
+  }
+}
+
+test "F does nothing in a Drizzle or with the stamp in hand, even to a gesture" {
+  set_time_limit(120s)
+  (case, tool) = each(("drizzle-1", "Pencil"), ("shower-1", "Stamp"))
+  tab = open_game(address: "/?case={case}")
+  tab.click(tool)
+  tab.press("f")
+  expect not tab.is_visible("Fill in") and tab.is_disabled("Undo")
+  point(tab, "B2")
+  tab.pointer_down()
+  tab.press("f")
+  tab.pointer_up()
+  tab.click("Undo")
+  expect tab.is_disabled("Undo")
+}
+
 test "two Musts on a 1 dash it, except while one of their visitors is placed" {
   set_time_limit(120s)
   tab = open_with_pencil("shower-1")
@@ -32,6 +77,10 @@ test "two Musts on a 1 dash it, except while one of their visitors is placed" {
   expect dashed(tab) == "E3" and red_frames(tab) == bare_mat and not has_tick(tab, "E3")
   expect speech(tab).starts_with("E3 was trodden on once, and your pencil makes it twice.")
   expect ways(tab) == "no way, 3 ways, no way, 4 ways, 1 way, 2 ways"
+  for title in ["Postie", "Aunt", "Yeti"] {
+    tab.click(title)
+    expect tab.is_disabled("Fill in") == (title != "Aunt")
+  }
 
   tab.click("Stamp")
   place(tab, "Yeti", "D4", turns: 2)
@@ -40,6 +89,7 @@ test "two Musts on a 1 dash it, except while one of their visitors is placed" {
   expect readout(tab).ends_with("Must: Postie, Yeti.")
   tab.click("Pencil")
   expect ways(tab).starts_with("2 ways,") and tab.count(css(".ways")) == 5
+  expect tab.is_disabled("Fill in")
   for button in ["Stamp", "Lift"] { tab.click(button) }
   expect dashed(tab) == "E3"
 }

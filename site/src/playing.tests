@@ -6,8 +6,11 @@
 //    3  H P W 2 1 1 Y     3  H   HP  GW    GW  W   Y   Y
 //    4  0 1 1 . 1 1 1     4      P   P     G   Y   Y   Y
 //    5  0 0 1 . 0 A 0     5          A     A       A
+import json
 import test_tabs { BrowserTab, css, open_tab, wait }
 import ./rules/mat as grid { name_of }
+import ./rules/notebook { Notebook }
+import ./rules/progress { Progress }
 import ./rules/visitors { Visitor }
 
 // No test needs smooth animation, and a low frame rate makes waiting much quicker.
@@ -185,3 +188,9 @@ pub fn tally(tab: BrowserTab) -> Text { tab.texts(css(".tally")).join("") }
 pub fn speech(tab: BrowserTab) -> Text { tab.texts(css(".speech")).join("") }
 
 pub fn readout(tab: BrowserTab) -> Text { tab.texts(css(".readout")).join("") }
+
+// What's saved of the case that was opened last.
+pub fn progress_of(tab: BrowserTab) -> Progress {
+  saved = json.decode<Notebook>(tab.stored(:local, "doormat") else "")
+  saved.progress_in(saved.latest())
+}

@@ -3,7 +3,7 @@
 import ./knowledge { Knowledge, Trod }
 import ./mat { Square, square_count }
 import ./prints { Print, all_prints }
-import ./sheet { Mark, Sheet }
+import ./sheet { Kind, Mark, Sheet }
 import ./story { Clues, Story }
 import ./verdicts { judge, judge_by }
 import ./visitors { Visitor }
@@ -134,4 +134,44 @@ pub fn ways(sheet: Sheet, visitor: Visitor, clues: Clues) -> List<Print>? {
 
 fn others_on(marked: Knowledge, visitor: Visitor, square: Square) -> Int {
   Visitor.all.count(other => other != visitor and marked.trod(other, square) == :yes)
+}
+
+// What Fill in leaves on a square, for a visitor who has these ways and had this mark.
+spec fn filled_in(found: [Print], square: Square, had: Kind?) -> Kind? {
+  if found.all(print => print.covers(square)) { return :must }
+  if found.any(print => print.covers(square)) { return :maybe }
+  if had == :cant { :cant } else { none }
+}
+
+// Pencils in the visitor's ways. It does nothing if they're placed or have none.
+pub fn fill_in(edit sheet: Sheet, visitor: Visitor, clues: Clues) {
+  claim every other: Visitor { sheet.print_of(other) == (old sheet).print_of(other) }
+  claim every other: Visitor {
+    every square: Square {
+      had = (old sheet).mark_of(other, square)
+      sheet.mark_of(other, square) == match ways(old sheet, visitor, clues) {
+        some(found) if other == visitor and not found.is_empty() => filled_in(found, square, had)
+        else => had
+      }
+    }
+  }
+
+  // It never takes back a Must or a Can't, and writes nothing false on a sheet that's right.
+  claim every mark: Mark {
+    if mark.kind != :maybe and (old sheet).has_mark(mark) { sheet.has_mark(mark) }
+  }
+
+  claim every story: Story {
+    if story.explains(clues) and is_true(old sheet, story) { is_true(sheet, story) }
+  }
+
+  found = ways(sheet, visitor, clues) else return
+  if found.is_empty() { return }
+  for square, trod in knowledge.treads_of_any(found) {
+    match trod {
+      :yes => sheet.write(Mark { square, visitor, kind: :must })
+      :maybe => sheet.write(Mark { square, visitor, kind: :maybe })
+      :no => sheet.rub_out(Mark { square, visitor, kind: :maybe })
+    }
+  }
 }

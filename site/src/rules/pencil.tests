@@ -1,7 +1,6 @@
 import ./cases { Case, Weather }
 import ./generator
-import ./helpers { clues_from, mark, names, print_at, random_sheet, sheet_of }
-import ./sheet { Kind }
+import ./helpers { at, clues_from, mark, names, print_at, random_sheet, sheet_of }
 
 test "a square that's red already isn't dashed" {
   var sheet = sheet_of([print_at(:goose, "B1", :door)])
@@ -16,6 +15,47 @@ test "a Must that closes a circle dashes all of it, and not a step that only lea
   expect dashed(sheet, clues_from("HGG")) == []
   mark(edit sheet, :horse, :must, "B1")
   expect names(dashed(sheet, clues_from("HGG"))) == "A1 B1"
+}
+
+test "Fill in leaves Can'ts and others' marks, and does nothing for one who is placed or has no way" {
+  clues = clues_from(".G..... 0.0....")
+  var sheet = Sheet()
+  mark(edit sheet, :goose, :maybe, "A1 B1 G5")
+  mark(edit sheet, :goose, :cant, "G4")
+  mark(edit sheet, :aunt, :maybe, "B1 G5")
+
+  // Every other way of covering B1 treads on a 0.
+  var filled = copy sheet, expected = copy sheet
+  fill_in(edit filled, :goose, clues)
+  mark(edit expected, :goose, :must, "A1 B1 C1 B2")
+  expected.rub_out(Mark { square: at("G5"), visitor: :goose })
+  expect filled == expected
+
+  if each(true, false) {
+    sheet.place(print_at(:goose, "B1", :door))
+  } else {
+    mark(edit sheet, :goose, :cant, "C1")
+  }
+
+  filled = copy sheet
+  fill_in(edit filled, :goose, clues)
+  expect filled == sheet
+}
+
+test "however often everyone is filled in, their real prints are kept and nothing is dashed" {
+  made = generator.generate(Case {
+    weather: each(Weather.shower, Weather.downpour),
+    number: each(1..=5),
+  })
+
+  var sheet = Sheet()
+  for _ in 0..4 {
+    for visitor in Visitor.all {
+      fill_in(edit sheet, visitor, made.clues)
+      expect ways(sheet, visitor, made.clues)?.has(made.truth.print_of(visitor)) == true
+      expect dashed(sheet, made.clues) == []
+    }
+  }
 }
 
 // The rest of this file is a plain model, written from the ticket's words.

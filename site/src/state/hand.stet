@@ -47,6 +47,8 @@ pub live preview = find_preview()
 // Knowing the ways would give a Drizzle away.
 pub live shows_ways = @tool == :pencil and game.case.weather != :drizzle
 
+pub live can_fill_in = (way_count(@chosen) else 0) > 0
+
 task start_afresh {
   restart on game.case
 
@@ -203,6 +205,12 @@ pub fn lift() {
   cancel()
   @spare_facings[Int(@chosen)] = facing_of(@chosen)
   change_sheet(sheet => sheet.lift(@chosen))
+}
+
+pub fn fill_in() {
+  if @can_fill_in {
+    change_sheet(sheet => pencil.fill_in(edit sheet, @chosen, game.puzzle.clues))
+  }
 }
 
 pub fn erase_marks() { change_sheet(sheet => sheet.erase_marks()) }

@@ -1,11 +1,9 @@
-import json
 import test_tabs { BrowserTab, css }
 import ../playing {
   bare_mat, colors, drag, marks_of, mat, mud_colors, open_game, open_with_pencil, pencil, place,
-  point, readout, tally, tap,
+  point, progress_of, readout, tally, tap,
 }
 import ../rules/mat as grid { column_of, name_of, row_of, square_count, squares_where }
-import ../rules/notebook { Notebook }
 
 with test_tabs
 
@@ -97,10 +95,7 @@ test "Erase marks, Undo, Redo, another tab and Start over treat all three kinds 
   expect marks_of(tab, :goose) == "" and tab.is_disabled("Undo")
 }
 
-fn saved_sheet(tab: BrowserTab) -> Sheet {
-  saved = json.decode<Notebook>(tab.stored(:local, "doormat") else "")
-  saved.progress_in(saved.latest()).sheet
-}
+fn saved_sheet(tab: BrowserTab) -> Sheet { progress_of(tab).sheet }
 
 fn saved_marks(tab: BrowserTab) -> List<Square> {
   sheet = saved_sheet(tab)

@@ -23,17 +23,17 @@
   pointer-events: none;
 }
 
-.ways { font-size: 0.8rem }
-.stuck { font-weight: bold; color: #1b2a6b }
+.guest .ways { color: var(--ink) }
+.guest .stuck { font-weight: bold; color: #1b2a6b }
 
 .tools {
   display: flex;
-  flex-wrap: wrap;
   gap: 8px;
 }
 
 .tools button { padding-inline: 8px }
 .tools > button { flex: 1 }
+.tools:has(.kinds) { flex-wrap: wrap }
 .kinds, .kinds button { flex: auto }
 
 .advice {
@@ -50,7 +50,7 @@
 
   .guest { padding: 4px 2px; font-size: 0.75rem }
   .guest small { display: none }
-  .ways { font-size: 0.6875rem; white-space: normal }
+  .guest .ways { display: block; margin-inline: -4px; font-size: 0.6875rem; white-space: nowrap }
 
   /* The label is in ink, since red or green mud on something so small would look like a verdict. */
   .whereabouts {
@@ -63,4 +63,10 @@
     background: var(--faded-ink);
     rotate: none;
   }
+}
+
+/* The narrowest screens have no room for a row of six counts, or for a row of tools. */
+@media (max-width: 319px) {
+  .soles { grid-template-columns: repeat(3, minmax(0, 1fr)) }
+  .tools { flex-wrap: wrap }
 }

@@ -122,6 +122,11 @@ view PencilTools() {
         </button>
       }
     </div>
+    if hand.shows_ways {
+      <button disabled={not hand.can_fill_in} on.click={hand.fill_in()}>
+        <Icon name={icons.pencil_line}/>"Fill in"
+      </button>
+    }
   </div>
 }
 
@@ -142,9 +147,13 @@ view Sole(visitor: Visitor) {
   >
     <Portrait visitor={visitor} facing={hand.facing_of(visitor)}/>
     <strong>{visitor.title}</strong>
-    <small>{visitor.footwear}</small>
+    // The count takes the footwear's line, so that Pencil doesn't move out from under the mouse.
+    if @way_count is some(count) {
+      <small class="ways" class.stuck={count == 0}>{in_words(count)}</small>
+    } else {
+      <small>{visitor.footwear}</small>
+    }
     if @is_placed { <span class="whereabouts">"on the mat"</span> }
-    if @way_count is some(count) { <span class="ways" class.stuck={count == 0}>{in_words(count)}</span> }
   </button>
 }
 

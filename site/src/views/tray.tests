@@ -1,5 +1,5 @@
 import test_tabs { BrowserTab, css }
-import ../playing { drag, mud_colors, open_game, place, point, tally }
+import ../playing { drag, mud_colors, open_game, open_with_pencil, place, point, tally }
 
 with test_tabs
 
@@ -78,4 +78,33 @@ test "on any screen, a placed sole's card has the same words, which fit and leav
       expect cards[i].y <= label.y and not label.overlaps(names[i])
     }
   }
+}
+
+test "on any screen, the pencil's buttons and the counts of ways fit, and none covers another" {
+  set_time_limit(120s)
+  tab = open_with_pencil("downpour-7")
+  for width in [280, 320, 360, 390, 540, 900, 901, 1280] {
+    tab.resize(width, 800)
+    (panel, buttons) = (tab.bounding_box(css(".panel")), tab.bounding_boxes(css(".panel button")))
+    expect buttons.size == 16 and not tab.overflows_horizontally(css("html"))
+    for i, button in buttons {
+      expect panel.x <= button.x and button.x + button.width <= panel.x + panel.width
+      expect buttons[..i].all(other => not other.overlaps(button))
+    }
+
+    (counts, names) = (tab.bounding_boxes(css(".ways")), tab.bounding_boxes(css(".guest strong")))
+    for i, card in tab.bounding_boxes(css(".guest")) {
+      expect card.x <= counts[i].x and counts[i].x + counts[i].width <= card.x + card.width
+      expect counts[i].y + counts[i].height <= card.y + card.height
+        and not counts[i].overlaps(names[i])
+    }
+  }
+}
+
+test "taking the pencil doesn't move its button out from under the mouse" {
+  set_time_limit(120s)
+  tab = open_game(address: "/?case=shower-1")
+  before = tab.bounding_box("Pencil")
+  tab.click("Pencil")
+  expect tab.bounding_box("Pencil").y == before.y
 }
