@@ -168,10 +168,12 @@ pub fn red_frames(tab: BrowserTab) -> Text {
 
 // The squares whose left edge has a dash and a gap, as in "B2 C5".
 pub fn dashed(tab: BrowserTab) -> Text {
-  square_names().filter(square => {
-    edge = color_on(tab, square, -46.0, -3.4) + color_on(tab, square, -46.0, 5.3)
-    edge is "-#" | "#-"
-  }).join(" ")
+  square_names()
+    .filter(square => {
+      edge = color_on(tab, square, -46.0, -3.4) + color_on(tab, square, -46.0, 5.3)
+      edge is "-#" | "#-"
+    })
+    .join(" ")
 }
 
 pub fn has_tick(tab: BrowserTab, square: Str) -> Bool {

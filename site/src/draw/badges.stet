@@ -88,4 +88,3 @@ pub fn draw_mark(pen: Pen, visitor: Visitor, kind: Kind) {
 
   write(pen, visitor.initial, 0.0, 0.0, 19, if kind == :cant { ink } else { "white" })
 }
-

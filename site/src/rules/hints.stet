@@ -1,9 +1,10 @@
 // Finds the next thing that a player could work out.
 import ./knowledge { Knowledge }
-import ./mat { Square }
+import ./mat { Square, square_count }
+import ./pencil
 import ./prints { Print, all_prints }
 import ./puzzle { Puzzle }
-import ./sheet { Sheet }
+import ./sheet { Mark, Sheet }
 import ./solver { Options, Wits }
 import ./story { Clues, Story }
 import ./visitors { Visitor }
@@ -27,12 +28,40 @@ spec fn Lead.is_enough(self, clues: Clues) -> Bool {
   }
 }
 
-pub type Hint = misplaced(Print) | lead(Lead)
+pub type Hint = misplaced(Print) | false_mark(Mark) | lead(Lead)
 
 pub fn Hint.visitor(self) -> Visitor {
   match self {
     :misplaced(print) => print.visitor
+    :false_mark(mark) => mark.visitor
     :lead(lead) => lead.visitor
+  }
+}
+
+pub fn Hint.gold_squares(self) -> List<Square> {
+  match self {
+    :misplaced(_) => []
+    :false_mark(mark) => [mark.square]
+    :lead(lead) => lead.squares
+  }
+}
+
+// Whether this is a Must or a Can't that counts, and that the story doesn't bear out.
+spec fn is_false(mark: Mark, sheet: Sheet, story: Story) -> Bool {
+  sheet.has_mark(mark) and sheet.print_of(mark.visitor) is none and match mark.kind {
+    :maybe => false
+    :must => not story.trod_on(mark.visitor, mark.square)
+    :cant => story.trod_on(mark.visitor, mark.square)
+  }
+}
+
+// Squares are numbered by row and then column, and visitors by their cards.
+spec fn is_first_false(mark: Mark, sheet: Sheet, story: Story) -> Bool {
+  is_false(mark, sheet, story) and every other: Mark {
+    if is_false(other, sheet, story) {
+      mark.square < other.square
+        or (mark.square == other.square and Int(mark.visitor) <= Int(other.visitor))
+    }
   }
 }
 
@@ -43,6 +72,14 @@ pub fn find(sheet: Sheet, puzzle: Puzzle) -> Hint? {
     sheet.print_of(print.visitor) == print and print != puzzle.truth.print_of(print.visitor)
   }
 
+  // If no print is wrong, a false mark comes before anything else.
+  claim (result is some(:false_mark(_)))
+    == (sheet.agrees_with(puzzle.truth) and any mark: Mark { is_false(mark, sheet, puzzle.truth) })
+  claim if result is some(:false_mark(mark)) { is_first_false(mark, sheet, puzzle.truth) }
+
+  // So a player is never led on while the sheet has anything false on it.
+  claim if result is some(:lead(_)) { pencil.is_true(sheet, puzzle.truth) }
+
   // A lead of any kind leaves a visitor who isn't placed yet their true print, and no other.
   claim if result is some(:lead(lead)) {
     sheet.print_of(lead.visitor) is none
@@ -52,8 +89,30 @@ pub fn find(sheet: Sheet, puzzle: Puzzle) -> Hint? {
 
   wrong = sheet.placed().first_where(print => print != puzzle.truth.print_of(print.visitor))
   if wrong is some(print) { return :misplaced(print) }
+  if find_false_mark(sheet, puzzle.truth) is some(mark) { return :false_mark(mark) }
   for wits in Wits.all {
     if find_lead(sheet, puzzle.clues, wits) is some(lead) { return :lead(lead) }
+  }
+
+  none
+}
+
+fn find_false_mark(sheet: Sheet, truth: Story) -> Mark? {
+  claim match result {
+    some(mark) => is_first_false(mark, sheet, truth)
+    none => every mark: Mark { not is_false(mark, sheet, truth) }
+  }
+
+  for square in 0..square_count {
+    for visitor in Visitor.all {
+      mark = Mark {
+        square,
+        visitor,
+        kind: if truth.trod_on(visitor, square) { :cant } else { :must },
+      }
+
+      if sheet.has_mark(mark) and sheet.print_of(visitor) is none { return mark }
+    }
   }
 
   none
@@ -134,6 +193,7 @@ fn lead_for(visitor: Visitor, known: Knowledge, clues: Clues, wits: Wits) -> Lea
 pub fn Hint.still_applies(self, then: Sheet, now: Sheet, puzzle: Puzzle) -> Bool {
   match self {
     :misplaced(print) => now.placed().has(print)
+    :false_mark(mark) => now.has_mark(mark) and now.print_of(mark.visitor) is none
     :lead(lead) => then.placed().all(print => now.placed().has(print))
       and now.print_of(lead.visitor) != puzzle.truth.print_of(lead.visitor)
   }

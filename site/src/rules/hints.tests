@@ -1,6 +1,6 @@
 import ./cases { Case, Weather }
 import ./generator
-import ./helpers { sheet_of }
+import ./helpers { at, mark, print_at, sample_puzzle, sheet_of }
 import ./knowledge { Trod }
 import ./story { Clue }
 
@@ -27,6 +27,31 @@ test "there's always a lead, and a simple one's squares are enough by themselves
   }
 
   expect sheet.placed().size == 6 and find(sheet, made) is none
+}
+
+test "false marks are hinted by row, then column, then card, and after any wrong print" {
+  var sheet = sheet_of([sample_puzzle().truth.print_of(:postie)])
+  mark(edit sheet, :wizard, :must, "A2 G1 E4")
+  mark(edit sheet, :yeti, :cant, "G1 A1")
+  mark(edit sheet, :horse, :must, "F1")
+  mark(edit sheet, :goose, :maybe, "A1")
+  mark(edit sheet, :postie, :cant, "A1")
+
+  var misplaced = copy sheet
+  misplaced.place(print_at(:aunt, "A2", :door))
+  expect find(misplaced, sample_puzzle()) is some(:misplaced(_))
+
+  for expected in [
+    Mark { square: at("F1"), visitor: :horse, kind: :must },
+    Mark { square: at("G1"), visitor: :yeti, kind: :cant },
+    Mark { square: at("G1"), visitor: :wizard, kind: :must },
+    Mark { square: at("A2"), visitor: :wizard, kind: :must },
+  ] {
+    expect find(sheet, sample_puzzle()) == some(:false_mark(expected))
+    sheet.rub_out(expected)
+  }
+
+  expect find(sheet, sample_puzzle()) == find(sheet_of(sheet.placed()), sample_puzzle())
 }
 
 // The rest of this file is a player with a pencil, who uses nothing of the solver's. Their marks

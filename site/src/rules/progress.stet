@@ -77,7 +77,7 @@ pub fn Progress.count_hint(edit self) {
   @hinted_sheet = @sheet
 }
 
-// Being shown a hint's print counts as another hint, and ends the first.
+// Being shown a hint's answer counts as another hint, and ends the first.
 pub fn Progress.count_giveaway(edit self) {
   claim identical(self, Progress { ..old self, hints_taken: @hints_taken, hinted_sheet: none })
   claim @hints_taken == old @hints_taken + 1

@@ -5,7 +5,16 @@ import ./game
 import ./hand
 import ./hinting
 
-pub type Move = choose(Visitor) | turn | lift | switch_tool | next_kind | fill_in | undo | redo | hint
+pub type Move =
+  | choose(Visitor)
+  | turn
+  | lift
+  | switch_tool
+  | next_kind
+  | fill_in
+  | undo
+  | redo
+  | hint
 
 pub const for_tools: List<Command<Move>> = [
   Command { id: :turn, label: "Turn the chosen sole", keys: "r" },

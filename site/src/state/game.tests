@@ -1,7 +1,8 @@
 import json
 import test_tabs { css, open_blank_tab }
 import ../playing {
-  answer_all, clue_colors, open_game, place, place_all, point, readout, speech, tally, tap,
+  answer_all, clue_colors, marks_of, open_game, place, place_all, point, readout, rings, speech,
+  tally, tap, ways,
 }
 import ../rules/notebook { Notebook }
 
@@ -94,6 +95,32 @@ test "an old save resumes at its own question, with its misses, hints and marks"
   tab.click("Previous case")
   point(tab, "D4")
   expect readout(tab).ends_with("Maybe: Goose.")
+}
+
+// This is in the form that was saved just before marks had kinds.
+const kindless_save = `
+  {
+    "progress": {
+      "shower-1": {
+        "sheet": {"prints": [], "marks": MARKS},
+        "answered": 0, "missed": [], "hints_taken": 1,
+        "hinted_sheet": {"prints": [], "marks": MARKS}
+      }
+    },
+    "bookmarks": [{"weather": "shower", "number": 1}]
+  }
+  `
+
+test "marks from before there were kinds open as Maybes, with their hint and no message" {
+  set_time_limit(120s)
+  marks = [1, 8, 15].map(square => json.fill(`{"square": ?, "visitor": "wizard"}`, square))
+  tab = open_blank_tab()
+  tab.store(:local, "doormat", kindless_save.replace("MARKS", "[{marks.join(",")}]"))
+  tab.visit("/")
+  tab.click("Pencil")
+  expect marks_of(tab, :wizard) == "Maybe B1 B2 B3" and ways(tab).ends_with(", 2 ways")
+  expect rings(tab) == "..*.... ..**... .*..... ....... ......."
+  expect tab.count(css("[data-kind=warning]")) == 0 and tab.stored(:local, "doormat.unread") is none
 }
 
 test "two tabs share a case, and one can't undo the other's work" {

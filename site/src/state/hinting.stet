@@ -14,7 +14,8 @@ fn current_hint() -> Hint? {
   if found.still_applies(then, game.progress.sheet, game.puzzle) { found } else { none }
 }
 
-// The first request points the way, and a second puts that visitor's print down.
+// The first request points the way, and a second puts that visitor's print down, or rubs out
+// their false mark.
 pub fn ask() {
   if @hint is some(showing) { return give_away(showing) }
   found = hints.find(game.progress.sheet, game.puzzle) else return
@@ -23,7 +24,12 @@ pub fn ask() {
 
 fn give_away(showing: Hint) {
   var sheet = copy game.progress.sheet
-  sheet.place(game.puzzle.truth.print_of(showing.visitor()))
+  if showing is :false_mark(mark) {
+    sheet.rub_out(mark)
+  } else {
+    sheet.place(game.puzzle.truth.print_of(showing.visitor()))
+  }
+
   hand.choose(showing.visitor())
   if game.count_giveaway() { game.revise(sheet) }
 }

@@ -1,8 +1,9 @@
 import test_tabs { BrowserTab, css }
 import ../playing {
-  answer_all, bare_mat, mud_colors, open_game, place, place_all, red_frames, rings, speech, tally,
-  tap,
+  answer_all, bare_mat, dashed, marks_of, mud_colors, open_game, open_with_pencil, pencil, place,
+  place_all, progress_of, red_frames, rings, speech, tally, tap,
 }
+import ../rules/visitors { Visitor }
 
 with test_tabs
 
@@ -119,4 +120,69 @@ test "a double click takes one hint, which costs one star" {
   answer_all(tab)
   expect tab.texts(css(".yours .stars")) == ["★★★★☆"]
   expect tab.texts(css(".yours .facts")) == ["Took 1 hint, and missed 0 questions."]
+}
+
+test "false marks are hinted first, and Show me rubs out one at a time" {
+  set_time_limit(120s)
+  tab = open_with_pencil("shower-1")
+  for (title, kind, square) in [
+    ("Horse", "Must", "E3"), ("Wizard", "Can’t", "B3"), ("Aunt", "Must", "D5"),
+    ("Goose", "Maybe", "A1"),
+  ] {
+    pencil(tab, title, kind, square)
+  }
+
+  expect dashed(tab) == ""
+  tab.click("Hint")
+  expect tab.attribute("Wizard", "aria-pressed") == "true"
+  for _ in 0..2 {
+    expect speech(tab) == "Since you ask, the Wizard’s Can’t on B3 is wrong."
+    expect rings(tab) == "....... ....... .*..... ....... ......."
+    tab.reload()
+  }
+
+  tab.click("Show me")
+  expect [Visitor.aunt, Visitor.goose, Visitor.horse, Visitor.wizard].map(it => marks_of(tab, it))
+    == ["Must D5", "Maybe A1", "Must E3", ""]
+  expect tally(tab) == "0 of 6 placed"
+
+  tab.click("Hint")
+  expect speech(tab) == "Since you ask, the Horse’s Must on E3 is wrong."
+  expect rings(tab) == "....... ....... ....*.. ....... ......."
+  for button in ["Show me", "Hint"] { tab.click(button) }
+  expect speech(tab).ends_with("leave the Wizard only one way to stand.")
+  expect rings(tab) == "..*.... ..**... .*..... ....... ......."
+  expect progress_of(tab).hints_taken == 5
+}
+
+test "a hint about a mark is heard over complaints until the mark changes or its visitor is placed" {
+  set_time_limit(120s)
+  tab = open_with_pencil("drizzle-1")
+  pencil(tab, "Goose", "Must", "D1")
+  for button in ["Hint", "Stamp"] { tab.click(button) }
+  place(tab, "Yeti", "F2")
+  expect speech(tab) == "Since you ask, the Goose’s Must on D1 is wrong."
+  if each("placed", "changed") == "placed" {
+    place(tab, "Goose", "D3")
+  } else {
+    tab.click("Pencil")
+    pencil(tab, "Goose", "Can’t", "D1")
+  }
+
+  expect speech(tab).starts_with("Get off F1!")
+    and rings(tab) == bare_mat
+    and tab.is_visible("Hint")
+  tab.click("Undo")
+  expect speech(tab).starts_with("Since you ask") and progress_of(tab).hints_taken == 1
+}
+
+test "a lead that's showing keeps its gold squares through a false mark, and gives way in words" {
+  set_time_limit(120s)
+  tab = open_with_pencil("drizzle-1")
+  tab.click("Hint")
+  pencil(tab, "Goose", "Must", "D1")
+  expect speech(tab).starts_with("Get your pencil off D1!")
+  expect rings(tab) == "*...... *...... *...... ....... ......."
+  tab.click("Show me")
+  expect tally(tab) == "1 of 6 placed" and marks_of(tab, :goose) == "Must D1"
 }

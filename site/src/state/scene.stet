@@ -33,7 +33,7 @@ live spotlit: List<Visitor> = match game.stage {
 
 live ringed: List<Square> = match game.stage {
   :asking(question) if game.progress.has_just_missed() => question.chain.map(link => link.square)
-  :placing => if hinting.hint is some(:lead(lead)) { lead.squares } else { [] }
+  :placing => hinting.hint?.gold_squares() else []
   else => []
 }
 

@@ -36,9 +36,8 @@ pub live readout =
 fn while_placing() -> Remark {
   sheet = game.progress.sheet
 
-  // A hint that names a wrong print is an objection already, and has no gold squares to show for
-  // it.
-  if hinting.hint is not some(:misplaced(_))
+  // A hint that names a wrong print or a false mark is an objection already.
+  if hinting.hint is not some(:misplaced(_) | :false_mark(_))
       and complaints.complaint(sheet, game.puzzle.clues) is some(text) {
     return Remark { text, mood: :cross }
   }

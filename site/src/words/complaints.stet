@@ -61,6 +61,10 @@ pub table small_talk(placed: Int) -> Str {
 }
 
 pub fn advice(hint: Hint) -> Text {
+  if hint is :false_mark(mark) {
+    return "Since you ask, the {mark.visitor.title}’s {mark.kind.title} on {name_of(mark.square)} is wrong."
+  }
+
   :lead(lead) = hint else return "Since you ask, that is not how the {hint.visitor().title} stood."
   opening = match lead.wits {
     :one_by_one => "Must I do everything? The"
