@@ -83,6 +83,17 @@ test "keys don't reach the mat while the rules are open" {
   expect tab.count(role(:dialog)) == 0 and tab.is_enabled("Lift")
 }
 
+test "the rules explain the pencil, and list its keys" {
+  tab = open_game()
+  for button in ["How to play", "Keys"] { tab.click(button) }
+  for words in [
+    "Maybe.", "Must.", "Can’t.", "Ways to stand", "Fill in gives", "dashed frame", "false Must",
+    "next kind of mark", "Fill in the chosen",
+  ] {
+    expect tab.has_text(role(:dialog), words)
+  }
+}
+
 test "a phone shows the mat and its tools together, and a complaint doesn't move them" {
   tab = open_game()
   tab.resize(375, 740)

@@ -8,6 +8,8 @@ header {
 
 h2 { margin: 0; font: bold 1.3rem var(--font-heading) }
 
+h3 { margin: 0 0 12px; font: bold 1.1rem var(--font-heading) }
+
 .sample {
   display: flex;
   align-items: center;

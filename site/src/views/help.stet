@@ -4,6 +4,7 @@ import widgets/dialog
 import widgets/shortcuts
 import ../draw/badges
 import ../draw/pens
+import ../rules/sheet { Kind }
 import ../rules/story { Clue }
 import ../state/commands
 
@@ -24,19 +25,61 @@ pub view Help(on.close) {
     <Sample clue={:silent}>"The mat isn’t saying. It could be anything."</Sample>
     <p>
       <b>"First, place the prints."</b>
-      " Use the pencil to note who might be where. A square turns red when your prints contradict it."
+      " A square turns red when your prints contradict it."
     </p>
     <p>
       <b>"Then say who came first."</b>
       " Overlaps are striped until you do. Nobody can be both over and under someone else, "
       "and in a Downpour that will help you place them too."
     </p>
+    <PencilHelp/>
     <details>
       <summary>"Keys"</summary>
       <p>"1 to 6 choose a visitor. On the mat, the arrows move and Enter stamps or marks."</p>
       <shortcuts.Sheet commands={commands.for_tools}/>
     </details>
   </dialog.Dialog>
+}
+
+view PencilHelp() {
+  <h3>"The pencil"</h3>
+  <MarkSample kind={:maybe}>"They may have trodden here. It’s only a note."</MarkSample>
+  <MarkSample kind={:must}>"You’re sure that they trod here."</MarkSample>
+  <MarkSample kind={:cant}>"You’re sure that they didn’t."</MarkSample>
+  <p>
+    "A visitor has one mark to a square. Start a stroke on their mark of the kind in hand to rub "
+    "that kind out. Any other stroke writes over what they had. "
+    "Once they’re placed, their marks stay but don’t count."
+  </p>
+  <p>
+    <b>"Ways to stand."</b>
+    " With the pencil in hand, a card counts the prints that cover all of that visitor’s colors and "
+    "Musts, none of their Can’ts, and no number that the others’ prints and Musts have already reached."
+  </p>
+  <p>
+    <b>"Fill in"</b>
+    " gives the chosen visitor a Must where all their ways go and a Maybe where only some do, and "
+    "clears their other Maybes. It costs no star. A Drizzle has neither ways nor Fill in."
+  </p>
+  <p>
+    <b>"A dashed frame"</b>
+    " means that the square would be red if your Musts and Can’ts were true. "
+    "If no print is wrong, a hint rings a false Must or Can’t first, and Show me rubs it out. "
+    "Each costs a star."
+  </p>
+}
+
+view MarkSample(kind: Kind, children: view()) {
+  <div class="sample">
+    <canvas width="80" height="80" aria-hidden="true" on.mount={draw_mark(element, kind)}></canvas>
+    <span><b>"{kind.title}. "</b>children()</span>
+  </div>
+}
+
+fn draw_mark(canvas: HTMLCanvasElement, kind: Kind) {
+  pen = pens.pen_of(canvas) else return
+  pen.translate(20, 20)
+  badges.draw_mark(pen, :goose, kind)
 }
 
 view Sample(clue: Clue, children: view()) {
