@@ -39,6 +39,11 @@ pub fn treads_of(print: Print) -> Treads {
 // What's certain if a visitor left one of these prints.
 pub fn treads_of_any(options: [Print]) -> Treads {
   claim every print in options { allows(result, print) }
+  claim every square: Square {
+    (result[square] == :no) == options.all(print => not print.covers(square))
+      and (result[square] == :yes)
+        == (not options.is_empty() and options.all(print => print.covers(square)))
+  }
 
   var treads = unknown
   for square in 0..square_count {

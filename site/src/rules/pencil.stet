@@ -8,6 +8,8 @@ import ./story { Clues, Story }
 import ./verdicts { judge, judge_by }
 import ./visitors { Visitor }
 
+part proofs/pencil
+
 // Whether the sheet has this visitor on this square, by their print or else by a Must.
 spec fn puts_on(sheet: Sheet, visitor: Visitor, square: Square) -> Bool {
   match sheet.print_of(visitor) {
@@ -51,12 +53,23 @@ pub fn known(sheet: Sheet) -> Knowledge {
   }
 
   var found = Knowledge {}
-  for visitor in Visitor.all { found.treads[Int(visitor)] = treads_on(sheet, visitor) }
+  for done, visitor in Visitor.all {
+    invariant every other: Visitor {
+      if Int(other) < done { found.treads[Int(other)] == treads_on(sheet, other) }
+    }
+
+    found.treads[Int(visitor)] = treads_on(sheet, visitor)
+  }
 
   found
 }
 
 fn treads_on(sheet: Sheet, visitor: Visitor) -> knowledge.Treads {
+  claim every square: Square {
+    (result[square] == :yes) == puts_on(sheet, visitor, square)
+      and (result[square] == :no) == keeps_off(sheet, visitor, square)
+  }
+
   if sheet.print_of(visitor) is some(print) { return knowledge.treads_of(print) }
   var treads = knowledge.unknown
   for square in 0..square_count {
@@ -117,7 +130,20 @@ pub fn ways(sheet: Sheet, visitor: Visitor, clues: Clues) -> List<Print>? {
   }
 
   if sheet.print_of(visitor) is not none { return none }
+  prove every story: Story {
+    if story.explains(clues) and is_true(sheet, story) {
+      is_way(story.print_of(visitor), sheet, clues)
+    }
+  } by {
+    real_print_is_way(sheet, visitor, clues, story)
+  }
+
   marked = known(sheet)
+  prove every square: Square {
+    others_on(marked, visitor, square)
+      == Visitor.all.count(other => other != visitor and puts_on(sheet, other, square))
+  }
+
   needed = mat.squares_where(
     square => clues[square] == :mud(visitor) or marked.trod(visitor, square) == :yes
   )
@@ -168,6 +194,14 @@ pub fn fill_in(edit sheet: Sheet, visitor: Visitor, clues: Clues) {
   found = ways(sheet, visitor, clues) else return
   if found.is_empty() { return }
   for square, trod in knowledge.treads_of_any(found) {
+    invariant every other: Visitor {
+      every place: Square {
+        had = (old sheet).mark_of(other, place)
+        sheet.mark_of(other, place)
+          == if other == visitor and place < square { filled_in(found, place, had) } else { had }
+      }
+    }
+
     match trod {
       :yes => sheet.write(Mark { square, visitor, kind: :must })
       :maybe => sheet.write(Mark { square, visitor, kind: :maybe })

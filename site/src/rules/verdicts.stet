@@ -43,6 +43,8 @@ pub fn judge(sheet: Sheet, clues: Clues) -> List<Verdict> {
   known = sheet.known()
   verdicts = judge_by(known, clues)
   prove if sheet.is_full() and not verdicts.has(:upset) { has_explanation(sheet, clues) } by {
+    spec circling = order.circling(order.find_links(clues, known))
+    prove if circling.size > 0 { verdicts[circling[0].square] == :upset }
     is_explained(sheet, clues, known, order.find_links(clues, known))
   }
 
@@ -101,6 +103,15 @@ pub proof fn is_never_stuck(progress: Progress, puzzle: Puzzle) {
       progress.sheet.print_of(visitor) == puzzle.truth.print_of(visitor)
     }
   }
+}
+
+// No mark changes a red frame or a tick.
+pub proof fn ignores_marks(sheet: Sheet, other: Sheet, clues: Clues) {
+  require every visitor: Visitor { sheet.print_of(visitor) == other.print_of(visitor) }
+
+  claim judge(sheet, clues) == judge(other, clues)
+
+  prove sheet.placed() == other.placed()
 }
 
 fn verdict_of(clue: Clue, square: Square, known: Knowledge) -> Verdict {

@@ -32,6 +32,12 @@ fn grievance(clue: Clue, place: Str, prints_there: Int) -> Text? {
 }
 
 fn blame_pencil(sheet: Sheet, clues: Clues) -> Text? {
+  proved require not verdicts.judge(sheet, clues).has(:upset)
+
+  claim (result is none) == pencil.dashed(sheet, clues).is_empty()
+
+  spec dashed = pencil.dashed(sheet, clues)
+  prove dashed.is_empty() or dashed.has(dashed[0])
   known = pencil.known(sheet)
   match try verdicts.first_objection(known, clues) {
     :broken(square) => pencil_grievance(clues[square], name_of(square), known.fewest_on(square))
