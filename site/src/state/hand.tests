@@ -1,7 +1,7 @@
 import test_tabs { BrowserTab, css }
 import ../playing {
-  bare_mat, colors, drag, marks_of, mat, mud_colors, open_game, open_with_pencil, pencil, place,
-  point, progress_of, readout, tally, tap,
+  bare_mat, colors, dashed, drag, marks_of, mat, mud_colors, open_game, open_with_pencil, pencil,
+  place, point, progress_of, readout, tally, tap,
 }
 import ../rules/mat as grid { column_of, name_of, row_of, square_count, squares_where }
 
@@ -38,6 +38,8 @@ test "a stroke writes over other kinds, and one that begins on its own kind rubs
   expect marks_of(tab, :goose) == "Maybe A4, Can’t B4 C4 D4"
   drag(tab, "C4 A4")
   expect marks_of(tab, :goose) == "Maybe A4, Can’t D4"
+  pencil(tab, "Goose", "Must", "D1")
+  expect dashed(tab) == "D1"
 }
 
 fn kind_in_hand(tab: BrowserTab) -> Text { tab.texts(css(".kinds [aria-pressed=true]")).join("") }
