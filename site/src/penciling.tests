@@ -8,8 +8,8 @@
 //    5  0 0 . A 1 1 1
 import test_tabs { css }
 import ./playing {
-  bare_mat, dashed, has_tick, marks_of, progress_of, open_game, open_with_pencil, pencil, place,
-  point, readout, red_frames, speech, tally, ways,
+  all_marks, bare_mat, dashed, has_tick, marks_of, progress_of, open_game, open_with_pencil, pencil,
+  place, point, readout, red_frames, speech, tally, ways,
 }
 
 with test_tabs
@@ -86,12 +86,14 @@ test "two Musts on a 1 dash it, except while one of their visitors is placed" {
   place(tab, "Yeti", "D4", turns: 2)
   expect dashed(tab) == ""
   point(tab, "E3")
-  expect readout(tab).ends_with("Must: Postie, Yeti.")
+  expect all_marks(tab) == "Postie: Must E3" and readout(tab).ends_with("” Must: Postie.")
   tab.click("Pencil")
   expect ways(tab).starts_with("2 ways,") and tab.count(css(".ways")) == 5
   expect tab.is_disabled("Fill in")
   for button in ["Stamp", "Lift"] { tab.click(button) }
-  expect dashed(tab) == "E3"
+  expect dashed(tab) == "E3" and all_marks(tab) == "Postie: Must E3; Yeti: Must E3"
+  point(tab, "E3")
+  expect readout(tab).ends_with("Must: Postie, Yeti.")
 }
 
 test "a Can't dashes its visitor's color, and a number that it leaves too few for" {

@@ -31,7 +31,8 @@ pub fn place_of(tab: BrowserTab, square: Str, right: F64 = 0.0, down: F64 = 0.0)
 }
 
 // Reads a pixel as a visitor's initial, "!" for the red of a complaint, "*" for the gold of a ring,
-// "-" for a dash, "#" for a tag, "." for the bare mat or a 0 that's printed on it, or else "?".
+// "-" for a dash, "#" for a tag, "@" for ink, "." for the bare mat or a 0 that's printed on it, or
+// else "?".
 pub fn color_on(tab: BrowserTab, square: Str, right: F64, down: F64) -> Text {
   (x, y) = place_of(tab, square, right: right, down: down)
   color = tab.color_at(mat(), x, y)
@@ -48,6 +49,7 @@ pub fn color_on(tab: BrowserTab, square: Str, right: F64, down: F64) -> Text {
     "ffd93d" => "*"
     "1b2a6b" => "-"
     "fff6e2" => "#"
+    "2b1d14" => "@"
     "7a5628" => "."
     else => "?"
   }
@@ -75,7 +77,7 @@ pub fn mud_colors(tab: BrowserTab) -> Text {
 pub fn mud_on(tab: BrowserTab, square: Str) -> Text {
   for (right, down) in [(-30.0, 0.0), (0.0, 31.0), (0.0, -31.0), (29.0, 10.0), (-22.0, 23.0)] {
     color = color_on(tab, square, right, down)
-    if color is not "?" | "#" { return color }
+    if color is not "?" | "#" | "@" { return color }
   }
 
   "?"
@@ -119,12 +121,17 @@ pub fn open_with_pencil(case: Str) -> BrowserTab {
 }
 
 // Reads a mark's kind from its shape. A circle has its visitor's color along its foot, a cross has
-// it at the corners, and a square has both. That visitor's own print mustn't be under it.
+// it at the corners, and a square has both. So may that visitor's own print, but it has no cream or
+// ink.
 pub fn mark_on(tab: BrowserTab, visitor: Visitor, square: Str) -> Str {
   (x, y) = (F64(Int(visitor) % 3 - 1) * 32.0, if Int(visitor) < 3 { -35.5 } else { 35.5 })
   foot = color_on(tab, square, x, y + 10.5) == visitor.initial
   corner = color_on(tab, square, x - 10.5, y - 10.5) == visitor.initial
-  if foot and corner { "Must" } else if foot { "Maybe" } else if corner { "Can’t" } else { "" }
+  if not foot and not corner { return "" }
+  edge = color_on(tab, square, if x > 0.0 { x - 13.1 } else { x + 13.1 }, y)
+  if foot and corner and edge == "@" { return "Must" }
+  if corner and color_on(tab, square, x, y - 8.0) == "#" { return "Can’t" }
+  if foot and edge == "#" { "Maybe" } else { "" }
 }
 
 // All the marks that are drawn for a visitor, as in "Maybe B1 D1, Must C1".
@@ -137,6 +144,15 @@ pub fn marks_of(tab: BrowserTab, visitor: Visitor) -> Text {
   }
 
   found.join(", ")
+}
+
+// Every mark that's drawn, as in "Yeti: Can’t A4; Goose: Maybe A4, Must D1".
+pub fn all_marks(tab: BrowserTab) -> Text {
+  Visitor.all
+    .map(visitor => (visitor, marks_of(tab, visitor)))
+    .filter(it => not it.1.is_empty())
+    .map(it => "{it.0.title}: {it.1}")
+    .join("; ")
 }
 
 fn square_names() -> List<Text> { List.filled_by(35, square => name_of(square)) }

@@ -66,7 +66,11 @@ pub fn Sheet.lift(edit self, visitor: Visitor) {
   @prints.swap_remove(visitor)
 }
 
-pub fn Sheet.has_marks(self) -> Bool { @marks.size > 0 }
+pub fn Sheet.has_marks(self) -> Bool {
+  claim result == any mark: Mark { @has_mark(mark) }
+
+  @marks.size > 0
+}
 
 pub fn Sheet.has_mark(self, mark: Mark) -> Bool { @marks.has(mark) }
 
@@ -118,6 +122,21 @@ pub fn Sheet.erase_marks(edit self) {
   claim identical(@prints, old @prints)
 
   @marks = Set()
+}
+
+// What the mat shows of this sheet. `stamped` is the sheet as it was before any gesture that's
+// still going on, so that a visitor's marks can be aimed by until their sole is let go.
+pub fn Sheet.in_sight(self, stamped: Sheet) -> Sheet {
+  // No mark of a stamped visitor shows, and every mark of anyone else does.
+  claim every mark: Mark {
+    result.has_mark(mark) == (@has_mark(mark) and stamped.print_of(mark.visitor) is none)
+  }
+
+  claim identical(result.prints, @prints)
+
+  var marks = copy @marks
+  marks.retain(mark => stamped.print_of(mark.visitor) is none)
+  Sheet { prints: @prints, marks }
 }
 
 // Whether every print that has been placed is where the story has it.

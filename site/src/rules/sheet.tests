@@ -21,6 +21,18 @@ test "erasing the marks leaves the prints" (kind: Kind) {
   expect not sheet.has_marks() and sheet.placed().size == 1
 }
 
+test "a visitor's marks are in sight until they're stamped, wherever a gesture has their print" {
+  var lifted = Sheet()
+  for visitor in [Visitor.aunt, Visitor.goose] { lifted.write(Mark { square: 3, visitor }) }
+  var placed = copy lifted
+  placed.place(print_at(:goose, "F4", :door))
+
+  draft = each(lifted, placed)
+  expect draft.in_sight(lifted) == draft
+  expect draft.in_sight(placed).marks_on(3) == [Mark { square: 3, visitor: :aunt }]
+  expect draft.in_sight(placed).placed() == draft.placed()
+}
+
 test "a mark writes over any other kind, and rubs out only its own" (first: Mark, kind: Kind) {
   second = Mark { ..first, kind }
   var sheet = Sheet()

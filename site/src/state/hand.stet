@@ -42,6 +42,9 @@ var spare_facings = [Facing.door; visitor_count]
 // The sheet as it would be if the gesture ended now.
 pub live draft = with_gesture(game.progress.sheet)
 
+// The draft without the marks of anyone who has been stamped. It's for showing, and is never saved.
+pub live in_sight = @draft.in_sight(game.progress.sheet)
+
 pub live preview = find_preview()
 
 // Knowing the ways would give a Drizzle away.

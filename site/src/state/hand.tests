@@ -176,12 +176,16 @@ test "no way of placing, moving or lifting a print rubs out a mark" {
   expect goose_marks(tab) == "....... ...G... ...GGG. ....... ......."
 }
 
-test "sweeping, rubbing out and erasing a print's own marks leave it where it is" {
+test "sweeping, rubbing out and erasing marks on a print leave it where it is" {
   tab = open_game()
   place(tab, "Goose", "D3")
   tab.click("Pencil")
-  drag(tab, "D3 E3 F3")
-  tap(tab, "D3")
+  for title in ["Goose", "Yeti"] {
+    tab.click(title)
+    drag(tab, "D3 E3 F3")
+    tap(tab, "D3")
+  }
+
   tab.click("Erase marks")
   expect mud_colors(tab) == "....... ....... ..GGG.. ...G... ......."
 }

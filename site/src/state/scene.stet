@@ -2,7 +2,6 @@
 import ../draw/picture { Scene }
 import ../rules/mat { Square, square_count }
 import ../rules/pencil
-import ../rules/sheet { Mark }
 import ../rules/story { Clue }
 import ../rules/verdicts { Verdict, judge }
 import ../rules/visitors { Visitor }
@@ -37,18 +36,13 @@ live ringed: List<Square> = match game.stage {
   else => []
 }
 
-// Pencil marks have done their job once the prints are right.
-fn marks_on(square: Square) -> List<Mark> {
-  if game.stage is :placing { hand.draft.marks_on(square) } else { [] }
-}
-
 pub live current = Scene {
   // The finished picture is shown without its clues.
   clues: if game.stage is :solved { [Clue.silent; square_count] } else { game.puzzle.clues },
   verdicts: @verdicts,
   dashed: @dashed,
   prints: hand.draft.placed().filter(print => replay.arrived?.has(print.visitor) else true),
-  marks: List.filled_by(square_count, square => marks_on(square)),
+  marks: List.filled_by(square_count, square => hand.in_sight.marks_on(square)),
   links: game.progress.links(game.puzzle),
   ringed: @ringed,
   outlined: hand.draft.placed().filter(print => @spotlit.has(print.visitor)),

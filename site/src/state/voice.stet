@@ -31,7 +31,7 @@ pub live remark = match game.stage {
 
 // The words for the square under the cursor.
 pub live readout =
-  hand.cursor.map(square => complaints.describe(square, game.puzzle.clues[square], hand.draft))
+  hand.cursor.map(square => complaints.describe(square, game.puzzle.clues[square], hand.in_sight))
 
 fn while_placing() -> Remark {
   sheet = game.progress.sheet

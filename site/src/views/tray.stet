@@ -100,7 +100,7 @@ view Tools() {
         <Icon name={icons.arrow_up_from_line}/>"Lift"
       </button>
     } else {
-      <button disabled={not hand.draft.has_marks()} on.click={hand.erase_marks()}>
+      <button disabled={not hand.in_sight.has_marks()} on.click={hand.erase_marks()}>
         <Icon name={icons.eraser}/>"Erase marks"
       </button>
     }

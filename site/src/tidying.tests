@@ -1,0 +1,174 @@
+// What becomes of a visitor's marks when they're stamped.
+import test_tabs { BrowserTab, css, open_blank_tab }
+import ./playing {
+  all_marks, bare_mat, dashed, drag, mat, mud_colors, open_game, open_with_pencil, pencil, place,
+  point, progress_of, readout, red_frames, rings, tally, tap,
+}
+import ./rules/visitors { Visitor }
+
+with test_tabs
+
+const horse_ways = "Horse: Maybe F1 G1 E2 G2 E3 F3, Must F2 G3"
+const wizard_ways = "Wizard: Maybe B1 D1 E1 B2 E2 B3, Must C1"
+
+fn fill_in(tab: BrowserTab, title: Str) {
+  for button in [title, "Fill in"] { tab.click(button) }
+}
+
+test "stamping four visitors leaves just the other two's marks, even after a reload" {
+  set_time_limit(120s)
+  tab = open_with_pencil("shower-1")
+  for visitor in Visitor.all { fill_in(tab, visitor.title) }
+
+  // Each square's name has one digit.
+  expect all_marks(tab).bytes.count(byte => byte.is_digit()) == 47
+  tab.click("Stamp")
+  for (title, square, turns) in [
+    ("Postie", "E3", 2), ("Aunt", "F5", 1), ("Yeti", "D4", 2), ("Goose", "G2", 1),
+  ] {
+    place(tab, title, square, turns: turns)
+  }
+
+  for _ in 0..2 {
+    expect all_marks(tab) == "{horse_ways}; {wizard_ways}"
+    point(tab, "G2")
+    expect readout(tab).ends_with("You have the Goose here. Maybe: Horse.")
+    tab.reload()
+  }
+}
+
+test "a wrong print clears its visitor's marks too" {
+  set_time_limit(120s)
+  tab = open_with_pencil("shower-1")
+  for title in ["Horse", "Wizard"] { fill_in(tab, title) }
+  tab.click("Stamp")
+  place(tab, "Wizard", "F2")
+  expect red_frames(tab) == "..!.... ....... ....... ....... ......."
+  expect all_marks(tab) == horse_ways
+}
+
+test "marks stay while a sole is aimed and held, and go when it's let go" {
+  set_time_limit(120s)
+  tab = open_with_pencil("drizzle-1")
+  for (title, kind, square) in [
+    ("Goose", "Maybe", "A4"), ("Goose", "Must", "D1"), ("Goose", "Can’t", "G5"),
+    ("Yeti", "Can’t", "A4"),
+  ] {
+    pencil(tab, title, kind, square)
+  }
+
+  all_four = "Yeti: Can’t A4; Goose: Maybe A4, Must D1, Can’t G5"
+  for button in ["Stamp", "Goose", "Turn"] { tab.click(button) }
+  point(tab, "D3")
+  expect all_marks(tab) == all_four
+  tab.pointer_down()
+  expect all_marks(tab) == all_four
+  tab.pointer_up()
+  expect all_marks(tab) == "Yeti: Can’t A4" and red_frames(tab) == bare_mat and dashed(tab) == ""
+}
+
+// The Goose has a mark of each kind under the print that D3 gives, and one beside it.
+const goose_marks = "Goose: Maybe C3 A4, Must D3, Can’t E3"
+
+fn open_with_goose_marks(case: Str) -> BrowserTab {
+  tab = open_with_pencil(case)
+  for (kind, squares) in [("Maybe", "A4"), ("Maybe", "C3"), ("Must", "D3"), ("Can’t", "E3")] {
+    pencil(tab, "Goose", kind, squares)
+  }
+
+  tab.click("Stamp")
+  tab
+}
+
+test "marks stay while a sole is carried in from its card, and go with it in one step of Undo" {
+  set_time_limit(120s)
+  tab = open_with_goose_marks("downpour-1")
+  tab.hover("Goose")
+  tab.pointer_down()
+  point(tab, "D3")
+  expect all_marks(tab) == goose_marks
+    and readout(tab).ends_with("You have the Goose here. Must: Goose.")
+  tab.pointer_up()
+  expect all_marks(tab) == "" and readout(tab).ends_with("You have the Goose here.")
+  tab.click("Undo")
+  expect all_marks(tab) == goose_marks and tally(tab) == "0 of 6 placed"
+  tab.click("Redo")
+  expect all_marks(tab) == "" and tally(tab) == "1 of 6 placed"
+}
+
+test "Enter clears the marks in every tab, and lifting the print brings them back" {
+  set_time_limit(120s)
+  tab = open_with_goose_marks("drizzle-1")
+  point(tab, "D3")
+  tab.press_in(mat(), "enter")
+  other = open_game(address: "/?case=drizzle-1")
+  expect all_marks(tab) == "" and all_marks(other) == ""
+  tab.click("Lift")
+  expect all_marks(tab) == goose_marks and all_marks(other) == goose_marks
+}
+
+test "marks stay away while a print is dragged, until it's let go off the mat" {
+  set_time_limit(120s)
+  tab = open_with_goose_marks("drizzle-1")
+  tap(tab, "D3")
+  tab.pointer_down()
+  point(tab, "F2")
+  expect all_marks(tab) == ""
+  tab.point_at(mat(), 20.0, 200.0)
+  expect all_marks(tab) == ""
+  tab.pointer_up()
+  expect all_marks(tab) == goose_marks
+}
+
+test "Show me clears the marks, and leaves none to erase" {
+  set_time_limit(120s)
+  tab = open_with_pencil("shower-1")
+  fill_in(tab, "Wizard")
+  tab.click("Hint")
+  expect rings(tab) == "..*.... ..**... .*..... ....... ......." and tab.is_enabled("Erase marks")
+  tab.click("Show me")
+  expect mud_colors(tab) == ".WW.... .W..... .W..... ....... ......."
+  expect all_marks(tab) == "" and tab.is_disabled("Erase marks")
+  expect progress_of(tab).hints_taken == 2
+}
+
+test "Erase marks takes those that are out of sight too" {
+  set_time_limit(120s)
+  tab = open_with_goose_marks("drizzle-1")
+  tap(tab, "D3")
+  tab.click("Pencil")
+  pencil(tab, "Yeti", "Maybe", "A1")
+  for button in ["Erase marks", "Goose", "Stamp", "Lift"] { tab.click(button) }
+  expect all_marks(tab) == "" and tally(tab) == "0 of 6 placed"
+}
+
+// This was saved while a stamped visitor's marks stayed on the mat.
+const untidy_save = `
+  {
+    "progress": {
+      "shower-1": {
+        "sheet": {
+          "prints": [["wizard", {"visitor": "wizard", "pivot": 8, "facing": "door"}]],
+          "marks": [
+            {"square": 1, "visitor": "wizard", "kind": "maybe"},
+            {"square": 3, "visitor": "wizard", "kind": "maybe"},
+            {"square": 12, "visitor": "horse", "kind": "must"}
+          ]
+        },
+        "answered": 0, "missed": [], "hints_taken": 0
+      }
+    },
+    "bookmarks": [{"weather": "shower", "number": 1}]
+  }
+  `
+
+test "an older save opens with its stamped visitors' marks cleared, and no message" {
+  set_time_limit(120s)
+  tab = open_blank_tab()
+  tab.store(:local, "doormat", untidy_save)
+  tab.set_frame_rate(10)
+  tab.visit("/")
+  expect mud_colors(tab) == ".WW.... .W..... .W..... ....... ......."
+  expect all_marks(tab) == "Horse: Must F2"
+  expect tab.count(css("[data-kind=warning]")) == 0 and tab.stored(:local, "doormat.unread") is none
+}
