@@ -142,6 +142,49 @@ test "Erase marks takes those that are out of sight too" {
   expect all_marks(tab) == "" and tally(tab) == "0 of 6 placed"
 }
 
+fn advice(tab: BrowserTab) -> Text { tab.texts(css(".advice")).join("") }
+
+test "the pencil does nothing for a stamped visitor, and the panel says why" {
+  set_time_limit(120s)
+  tab = open_game(address: "/?case=shower-1")
+  place(tab, "Wizard", "B2")
+  tab.reload()
+  for button in ["Pencil", "Wizard"] { tab.click(button) }
+  expect advice(tab) == "The Wizard is already on the mat. Choose another visitor to pencil in."
+  pencil(tab, "Wizard", "Must", "A1 A2")
+  tab.press_in(mat(), "enter")
+  expect all_marks(tab) == "" and tab.is_disabled("Undo")
+  pencil(tab, "Horse", "Must", "A1 A2")
+  expect all_marks(tab) == "Horse: Must A1 A2" and advice(tab).starts_with("Press or sweep")
+}
+
+test "the pencil neither rubs out nor writes over marks that are out of sight" {
+  set_time_limit(120s)
+  tab = open_with_goose_marks("drizzle-1")
+  tap(tab, "D3")
+  tab.click("Pencil")
+  for kind in ["Maybe", "Must"] {
+    pencil(tab, "Goose", kind, "C3 E3")
+    tab.press_in(mat(), "enter")
+  }
+
+  for button in ["Stamp", "Lift"] { tab.click(button) }
+  expect all_marks(tab) == goose_marks
+}
+
+test "a stroke comes to nothing if another tab stamps its visitor meanwhile" {
+  set_time_limit(120s)
+  (tab, other) = (open_with_pencil("drizzle-1"), open_game(address: "/?case=drizzle-1"))
+  point(tab, "A4")
+  tab.pointer_down()
+  expect all_marks(tab) == "Postie: Maybe A4"
+  place(other, "Postie", "B2")
+  point(tab, "C4")
+  tab.pointer_up()
+  expect not progress_of(tab).sheet.has_marks() and tally(tab) == "1 of 6 placed"
+  expect tab.is_disabled("Undo")
+}
+
 // This was saved while a stamped visitor's marks stayed on the mat.
 const untidy_save = `
   {

@@ -65,6 +65,8 @@ task start_afresh {
 fn with_gesture(take sheet: Sheet) -> Sheet {
   match @gesture {
     :idle => {}
+    // A stamped visitor's marks are out of sight, so a stroke would change them unseen.
+    :penciling(_) if sheet.print_of(@chosen) is not none => {}
     :penciling(stroke) => for square in stroke.squares {
       if stroke.is_marking { sheet.write(mark_at(square)) } else { sheet.rub_out(mark_at(square)) }
     }

@@ -197,7 +197,8 @@ test "whatever is done on the mat with the pencil, no sole moves or turns, and n
   tab.click("Pencil")
 
   // One of these is on the mat, and the other is still on its card.
-  tab.click(each("Postie", "Goose"))
+  (title, marked) = each(("Postie", ""), ("Goose", "A4 B4 A5 B5"))
+  tab.click(title)
   before = saved_sheet(tab).placed()
   for input in ["r", "x", "right click", "enter", "space", "left", "escape"] {
     point(tab, "B2")
@@ -214,6 +215,6 @@ test "whatever is done on the mat with the pencil, no sole moves or turns, and n
     tab.pointer_up()
   }
 
-  expect saved_marks(tab).map(name_of) == ["A4", "B4", "A5", "B5"]
+  expect saved_marks(tab).map(name_of).join(" ") == marked
   expect saved_sheet(tab).placed() == before
 }
