@@ -88,7 +88,7 @@ test "the rules explain the pencil, and list its keys" {
   for button in ["How to play", "Keys"] { tab.click(button) }
   for words in [
     "Maybe.", "Must.", "Can’t.", "Ways to stand", "Fill in gives", "dashed frame", "false Must",
-    "next kind of mark", "Fill in the chosen",
+    "next kind of mark", "Fill in the chosen", "clears their marks off the mat",
   ] {
     expect tab.has_text(role(:dialog), words)
   }

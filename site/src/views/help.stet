@@ -48,8 +48,12 @@ view PencilHelp() {
   <MarkSample kind={:cant}>"You’re sure that they didn’t."</MarkSample>
   <p>
     "A visitor has one mark to a square. Start a stroke on their mark of the kind in hand to rub "
-    "that kind out. Any other stroke writes over what they had. "
-    "Once they’re placed, their marks stay but don’t count."
+    "that kind out. Any other stroke writes over what they had."
+  </p>
+  <p>
+    <b>"Stamping a visitor"</b>
+    " clears their marks off the mat, and the pencil then does nothing for them. "
+    "Lift the print and their marks come back, unless you’ve used Erase marks since."
   </p>
   <p>
     <b>"Ways to stand."</b>
