@@ -130,7 +130,12 @@ pub fn mark_on(tab: BrowserTab, visitor: Visitor, square: Str) -> Str {
   if not foot and not corner { return "" }
   edge = color_on(tab, square, if x > 0.0 { x - 13.1 } else { x + 13.1 }, y)
   if foot and corner and edge == "@" { return "Must" }
-  if corner and color_on(tab, square, x, y - 8.0) == "#" { return "Can’t" }
+
+  // A clue's rim or a dashed frame could account for the cream on one side of the initial.
+  if corner and [-8.0, 8.0].all(down => color_on(tab, square, x, y + down) == "#") {
+    return "Can’t"
+  }
+
   if foot and edge == "#" { "Maybe" } else { "" }
 }
 

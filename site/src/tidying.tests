@@ -2,7 +2,7 @@
 import test_tabs { BrowserTab, css, open_blank_tab }
 import ./playing {
   all_marks, bare_mat, dashed, drag, mat, mud_colors, open_game, open_with_pencil, pencil, place,
-  point, progress_of, readout, red_frames, rings, tally, tap,
+  place_all, point, progress_of, readout, red_frames, rings, tally, tap,
 }
 import ./rules/visitors { Visitor }
 
@@ -130,6 +130,28 @@ test "Show me clears the marks, and leaves none to erase" {
   expect mud_colors(tab) == ".WW.... .W..... .W..... ....... ......."
   expect all_marks(tab) == "" and tab.is_disabled("Erase marks")
   expect progress_of(tab).hints_taken == 2
+}
+
+test "a hint about a cleared mark comes back with it, at no cost, when the print is lifted" {
+  set_time_limit(120s)
+  tab = open_with_pencil("drizzle-1")
+  pencil(tab, "Goose", "Must", "D1")
+  for button in ["Hint", "Stamp"] { tab.click(button) }
+  place(tab, "Goose", "D3")
+  tab.reload()
+  expect all_marks(tab) == "" and rings(tab) == bare_mat
+  for button in ["Goose", "Lift"] { tab.click(button) }
+  expect all_marks(tab) == "Goose: Must D1" and progress_of(tab).hints_taken == 1
+  expect rings(tab) == "...*... ....... ....... ....... ......."
+}
+
+test "no mark is drawn or named while the mat asks who came first" {
+  set_time_limit(120s)
+  tab = open_with_goose_marks("drizzle-1")
+  place_all(tab)
+  point(tab, "A4")
+  expect tally(tab).starts_with("Question 1") and all_marks(tab) == ""
+  expect readout(tab) == "A4: “Never trodden on, thank goodness.”"
 }
 
 test "Erase marks takes those that are out of sight too" {

@@ -70,7 +70,8 @@ live is_chosen_placed = hand.draft.print_of(hand.chosen) is not none
 
 fn advice(tool: hand.Tool, kind: Kind, title: Str, is_placed: Bool) -> Text {
   match tool {
-    :pencil if is_placed => "The {title} is already on the mat. Choose another visitor to pencil in."
+    :pencil if is_placed =>
+      "The {title} is already on the mat. Choose another visitor to pencil in."
     :pencil => "Press or sweep over the squares where the {title} {verb_for(kind)} have trodden. Press a {kind.title} to rub it out."
     :stamp if is_placed =>
       "Drag the {title}’s print to move it, or tap it to turn it. Then choose another sole."
