@@ -54,3 +54,70 @@ README.md names each of these. I tried them, and each could hurt a player.
   but a player has no way to get the cases back from it.
 - **Damage that still reads as a case goes unnoticed.** With `hinted_sheet` misspelled, a hint that
   was paid for vanishes. With `answered` changed from 0 to 9, the questions are skipped.
+
+## 2027-01-08, second review, of 224d6e4
+
+I played the built site in Chromium, looking where the review above didn't. Touch was emulated, and
+not tried on a real phone. The code hasn't changed since that review, so its two bugs still stand.
+
+- I tried scrolled pages in windows from 320 to 1536 pixels wide, slow taps and unsteady clicks, keys
+  and a second mouse button during a drag, keys under a dialog, leaving a case during its replay,
+  dark mode, forced colors, and a restart of the browser's graphics.
+- Cases 2 to 999 of each weather were opened in the browser. The slowest took 0.54 seconds.
+- `stet test --js site/src/rules/cases.tests` passes, so as JavaScript, too, all 2,997 cases are the
+  published ones and can be played through. I found no fault in the rules.
+
+### Bugs
+
+**1. After the browser's graphics restart, the game can't be played until a reload.** A browser does
+that by itself, as after a fault in a graphics driver. I forced it, and don't know how often players
+will meet it. No progress is lost.
+
+- Input: start Chromium with its canvases on the GPU. Without one, use `--enable-gpu
+  --use-angle=swiftshader --enable-unsafe-swiftshader --ignore-gpu-blocklist
+  --enable-gpu-rasterization`. In a 1280 by 800 window, open shower-1 and stamp the Wizard on B2.
+  Send the DevTools command `Browser.crashGpuProcess`, and wait until the mat's canvas has had
+  `contextlost` and `contextrestored`. Choose the Horse, and press his color where F2 is now drawn,
+  at (332, 257).
+- Right answer: the mat and the soles are drawn as before, since the browser has given the canvases
+  back. The Horse lands on the square that's seen under the pointer.
+- What it did: the mat and all six soles went blank, with no message. At the next move, the clues and
+  prints came back at half size in the top left quarter, with no grid or lettering. The press on F2
+  stamped and saved the Horse on C1. The cards stayed blank, so no unplaced sole's shape showed on
+  them. Next case was just as broken. A reload mended it.
+
+**2. On a narrow phone, a slow tap on a card stamps a print, though the finger never moved.**
+
+- Input: on a 360 by 800 touch screen with no save, open shower-1. Tap Pencil, Yeti and Fill in, which
+  writes 7 marks. With the page scrolled to its end, rest a finger for 0.3 seconds on the Yeti's card,
+  10 pixels below its top edge, and lift it.
+- Right answer: no print, and the 7 marks still in sight. README.md has a sole stamped by pressing the
+  mat or by dragging it from its card, and the player did neither.
+- What it did: the page jumped down 145 pixels, which put the mat under the finger. It stamped and
+  saved a wrong Yeti on C4, which puts his marks out of sight. Undo or Lift takes the print off.
+- The top 14 pixels of the card do this, also at 360 by 640, 360 by 740 and 320 by 568. From 375 to
+  412 pixels wide, the page jumps 71 to 94 pixels, and nothing is stamped. This isn't the first bug of
+  the review above: it needs no third line of words under the mat.
+
+**3. On a phone, a double tap on "More visitors" stamps a print in the next case.** This is minor, and
+is like the double click on "Shake it out" above.
+
+- Input: on a 390 by 844 touch screen, solve shower-1. Scroll down 200 pixels to read the reviews, and
+  double-tap "More visitors".
+- Right answer: shower-2 with a bare mat, as after one tap, or after a double tap with no scrolling.
+- What it did: shower-2 opened with "1 of 6 placed", and a Postie saved on F3. Scrolling 120 or 300
+  pixels does it too, as do screens 360 and 412 pixels wide.
+
+### For the owner to decide
+
+- **A slow tap on any card swaps the pencil for the stamp.** Resting for 0.26 seconds is enough, and
+  so is a mouse that slips 5 pixels in a click. The sweep that was meant to mark A1 and A2 then stamps
+  the Horse on B2. README.md says that dragging a sole switches to the stamp, but these don't feel
+  like drags.
+- **On a short phone, the mat's words are off the screen when they matter.** At 390 by 664, scrolling
+  to Hint hides them. A hint about a wrong print rings no square, so it costs a star and shows nothing
+  new on the mat. The reason for a missed question is hidden too, until the player scrolls up.
+- **A screen reader can't follow a hint.** The mat says that the arrow keys read its squares, but no
+  words say which are gold. In shower-1 the hint rings C2, whose line gives only its clue.
+- **Undo keeps only the last 1,000 moves,** which README.md doesn't say. After 1,005 it couldn't take
+  off the first print. Few players will make so many in one case.
