@@ -7,7 +7,7 @@
 //    4  0 1 1 . 1 1 1     4      P   P     G   Y   Y   Y
 //    5  0 0 1 . 0 A 0     5          A     A       A
 import json
-import test_tabs { BrowserTab, css, open_tab, wait }
+import test_tabs { BrowserTab, css, open_blank_tab, open_tab, wait }
 import ./rules/mat as grid { name_of }
 import ./rules/notebook { Notebook }
 import ./rules/progress { Progress }
@@ -20,7 +20,18 @@ pub fn open_game(address: Str = "/") -> BrowserTab {
   tab
 }
 
+pub fn open_phone(case: Str, width: Int, height: Int) -> BrowserTab {
+  tab = open_blank_tab()
+  tab.add_touch_screen()
+  tab.resize(width, height)
+  tab.visit("/?case={case}")
+  tab.set_frame_rate(10)
+  tab
+}
+
 pub fn mat() -> Text { css("#mat") }
+
+pub fn card(title: Str) -> Text { css(".guest[aria-label={title}]") }
 
 // Where a square such as "C2" is on the screen. The offsets are in hundredths of a square.
 pub fn place_of(tab: BrowserTab, square: Str, right: F64 = 0.0, down: F64 = 0.0) -> (F64, F64) {
@@ -101,6 +112,12 @@ pub fn drag(tab: BrowserTab, squares: Str) {
 }
 
 pub fn tap(tab: BrowserTab, square: Str) { drag(tab, square) }
+
+pub fn touch(tab: BrowserTab, square: Str) {
+  (x, y) = place_of(tab, square)
+  tab.finger_down(mat(), x, y)
+  tab.finger_up()
+}
 
 pub fn place(tab: BrowserTab, title: Str, square: Str, turns: Int = 0) {
   tab.click(title)
@@ -205,6 +222,11 @@ pub fn has_tick(tab: BrowserTab, square: Str) -> Bool {
 
 // What the cards say of their ways, in order.
 pub fn ways(tab: BrowserTab) -> Text { tab.texts(css(".ways")).join(", ") }
+
+// The chosen visitor and the tool, as in "Horse, Pencil".
+pub fn in_hand(tab: BrowserTab) -> Text {
+  tab.texts(css(".guest[aria-pressed=true] strong, [aria-label=Tool] [aria-pressed=true]")).join(", ")
+}
 
 pub fn tally(tab: BrowserTab) -> Text { tab.texts(css(".tally")).join("") }
 

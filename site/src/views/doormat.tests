@@ -1,7 +1,7 @@
 import test_tabs { BrowserTab, open_blank_tab, wait }
 import ../playing {
   bare_mat, color_on, colors, drag, mark_on, mat, mud_colors, open_game, open_with_pencil, pencil,
-  place, place_of, point, readout, tally, tap,
+  place, place_of, point, readout, tally, tap, touch,
 }
 import ../rules/visitors { Visitor }
 
@@ -12,12 +12,6 @@ fn open_touch_screen() -> BrowserTab {
   tab.add_touch_screen()
   tab.visit("/")
   tab
-}
-
-fn touch(tab: BrowserTab, square: Str) {
-  (x, y) = place_of(tab, square)
-  tab.finger_down(mat(), x, y)
-  tab.finger_up()
 }
 
 test "a sole is stamped, dragged by any of its squares, and dragged off the mat" {

@@ -1,5 +1,5 @@
 import test_tabs { BrowserTab, css }
-import ../playing { drag, mud_colors, open_game, open_with_pencil, place, point, tally }
+import ../playing { card, drag, mud_colors, open_game, open_with_pencil, place, point, tally }
 
 with test_tabs
 
@@ -48,8 +48,6 @@ test "a sole can be dragged from its card, and one that's dropped short changes 
   tab.drag("Goose", "Yeti")
   expect mud_colors(tab) == "....... ....GGG .....G. ....... ......."
 }
-
-fn card(title: Str) -> Text { css(".guest[aria-label={title}]") }
 
 test "on a phone, a card says that its sole is on the mat, whether it's right or wrong" {
   set_time_limit(120s)
