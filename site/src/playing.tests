@@ -8,9 +8,13 @@
 //    5  0 0 1 . 0 A 0     5          A     A       A
 import json
 import test_tabs { BrowserTab, css, open_blank_tab, open_tab, wait }
+import ./rules/cases { Case }
+import ./rules/generator
+import ./rules/helpers { sheet_of }
 import ./rules/mat as grid { name_of }
 import ./rules/notebook { Notebook }
 import ./rules/progress { Progress }
+import ./rules/sheet { Sheet }
 import ./rules/visitors { Visitor }
 
 // No test needs smooth animation, and a low frame rate makes waiting much quicker.
@@ -30,6 +34,18 @@ pub fn open_phone(case: Str, width: Int, height: Int) -> BrowserTab {
 }
 
 pub fn mat() -> Text { css("#mat") }
+
+pub fn scroll_to_end(tab: BrowserTab) { tab.scroll_by(css(".panel"), 0.0, 5000.0) }
+
+// Gives the first case this sheet, as another tab would.
+pub fn store_sheet(tab: BrowserTab, sheet: Sheet) {
+  var notebook = Notebook(), progress = Progress()
+  progress.revise(sheet, generator.generate(Case {}))
+  _ = notebook.record(Case {}, Progress(), progress)
+  tab.store(:local, "doormat", json.encode(notebook))
+}
+
+pub fn right_sheet() -> Sheet { sheet_of(generator.generate(Case {}).truth.prints) }
 
 pub fn card(title: Str) -> Text { css(".guest[aria-label={title}]") }
 

@@ -1,7 +1,13 @@
 // A press acts on what was under it when it began, and that stays put until it's let go.
-import test_tabs { BrowserTab }
-import ./playing { card, in_hand, open_phone, place, progress_of, readout, touch }
+import test_tabs { BoundingBox, BrowserTab, css, wait }
+import ./playing {
+  answer_all, card, in_hand, mat, open_phone, place, place_of, progress_of, readout, right_sheet,
+  scroll_to_end, store_sheet, tally, touch,
+}
+import ./rules/helpers { mark, print_at, sheet_of }
 import ./rules/mat as grid { square_count }
+import ./rules/sheet { Sheet }
+import ./rules/visitors { Visitor }
 
 with test_tabs
 
@@ -27,4 +33,93 @@ test "a tap at the foot of a card chooses its visitor, while the line under the 
   tab.finger_up()
   expect mark_count(tab) == 24
   expect in_hand(tab) == "Horse, Pencil"
+}
+
+// Everyone is on C2, whose words are then about the longest that there are.
+fn crowded_sheet() -> Sheet {
+  var sheet = sheet_of([Visitor.postie, :aunt, :yeti].map(it => print_at(it, "C2", :door)))
+  mark(edit sheet, :goose, :maybe, "C2")
+  mark(edit sheet, :horse, :must, "C2")
+  mark(edit sheet, :wizard, :cant, "C2")
+  sheet
+}
+
+// Where the mat, the cards and the panel's last row of buttons are.
+fn layout(tab: BrowserTab) -> List<BoundingBox> {
+  tab.bounding_boxes(css("#mat, .guest, .panel > :last-child button"))
+}
+
+// A spot is a square, the mat's border, or the middle of a visitor's card.
+fn locate(tab: BrowserTab, spot: Str) -> (Text, F64, F64) {
+  if spot == "border" { return (mat(), 100.0, 10.0) }
+  if spot.size > 2 {
+    box = tab.bounding_box(card(spot))
+    return (card(spot), box.width / 2.0, box.height / 2.0)
+  }
+
+  (x, y) = place_of(tab, spot)
+  (mat(), x, y)
+}
+
+fn put_finger(tab: BrowserTab, spot: Str) {
+  (target, x, y) = locate(tab, spot)
+  tab.finger_down(target, x, y)
+}
+
+fn slide_finger(tab: BrowserTab, spot: Str) {
+  (target, x, y) = locate(tab, spot)
+  tab.finger_move(target, x, y)
+}
+
+test "on any screen, nothing moves while a finger is down, wherever it begins and goes" {
+  set_time_limit(480s)
+
+  // Each of these shows the whole mat at the page's end, where a shorter page would scroll.
+  (width, height) = each((280, 900), (320, 860), (390, 800), (920, 520))
+  tab = open_phone("drizzle-1", width, height)
+  store_sheet(tab, crowded_sheet())
+  for (tool, start) in [("Stamp", "C2"), ("Stamp", "Aunt"), ("Pencil", "G5"), ("Pencil", "Goose")] {
+    for button in ["Goose", tool] { tab.tap(button) }
+    scroll_to_end(tab)
+    before = layout(tab)
+    put_finger(tab, start)
+    wait(400ms)
+    expect layout(tab) == before
+    for spot in ["C2", "border", "Wizard"] {
+      slide_finger(tab, spot)
+      expect layout(tab) == before
+    }
+
+    tab.cancel_touch()
+  }
+}
+
+test "a button stays under the finger while the replay changes the mat's words" {
+  set_time_limit(240s)
+  tab = open_phone("drizzle-1", 901, 640)
+  store_sheet(tab, right_sheet())
+  answer_all(tab)
+  before = tab.bounding_box("replay the arrivals")
+  tab.finger_down("replay the arrivals", 20.0, 5.0)
+  for _ in 0..8 {
+    wait(750ms)
+    expect tab.bounding_box("replay the arrivals") == before
+  }
+}
+
+test "a button that comes under a finger isn't pressed by it" {
+  set_time_limit(240s)
+  tab = open_phone("drizzle-1", 390, 844)
+  if each("a key", "another tab") == "a key" {
+    store_sheet(tab, crowded_sheet())
+    tab.finger_down("Lift", 20.0, 20.0)
+    tab.press("p")
+    tab.finger_up()
+    expect mark_count(tab) == 3 and tally(tab) == "3 of 6 placed"
+  } else {
+    put_finger(tab, "Aunt")
+    store_sheet(tab, right_sheet())
+    tab.finger_up()
+    expect tally(tab) == "Question 1 of 4" and progress_of(tab).missed.size == 0
+  }
 }
