@@ -73,6 +73,14 @@ main {
 .mood-cross { --edge: #d81e1e; background: #fff1ea }
 .mood-pleased { --edge: #1f7a45; background: #f3fbef }
 
+/* These words change during a drag, so they take the room that their longest would. */
+.roomy { display: grid }
+.roomy > span, .roomy::after { grid-area: 1 / 1 }
+.roomy::after { content: attr(data-longest); visibility: hidden }
+
+/* Stet's look shrinks a pressed button, which takes its edge out from under the pointer. */
+button:active { scale: none; transform: none }
+
 .readout {
   margin: 0;
   color: var(--faded-ink);
@@ -81,6 +89,7 @@ main {
 
 .panel {
   display: grid;
+  grid-template-columns: minmax(0, 1fr);
   gap: 12px;
   padding: 16px;
   background: var(--paper);

@@ -10,14 +10,16 @@ import ./views/doormat { Doormat }
 import ./views/guestbook { Guestbook }
 import ./views/help { Help }
 import ./views/inquiry { Inquiry }
+import ./views/presses
 import ./views/tray { Tray }
+import ./words/complaints
 
 const legend = "A number counts the prints on its square. A color shows who stepped there last. A blank could be anything."
 
 view Page() {
   var shows_help = false
 
-  <div class="porch light" on.keydown={commands.hear(event)}>
+  <div class="porch light" on.keydown={commands.hear(event)} on.mount={presses.watch()}>
     <Door on.help={@shows_help = true}/>
     <main>
       <section class="step">
@@ -45,6 +47,8 @@ view Caption() {
       <button class="link" on.click={replay.play()}>"replay the arrivals"</button>"."
     </p>
   } else {
-    <p class="readout" aria-live="polite">{voice.readout else legend}</p>
+    <p class="readout roomy" data-longest={complaints.longest_description} aria-live="polite">
+      <span>{voice.readout else legend}</span>
+    </p>
   }
 }

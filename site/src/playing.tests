@@ -241,7 +241,8 @@ pub fn ways(tab: BrowserTab) -> Text { tab.texts(css(".ways")).join(", ") }
 
 // The chosen visitor and the tool, as in "Horse, Pencil".
 pub fn in_hand(tab: BrowserTab) -> Text {
-  tab.texts(css(".guest[aria-pressed=true] strong, [aria-label=Tool] [aria-pressed=true]")).join(", ")
+  tab.texts(css(".guest[aria-pressed=true] strong, [aria-label=Tool] [aria-pressed=true]"))
+    .join(", ")
 }
 
 pub fn tally(tab: BrowserTab) -> Text { tab.texts(css(".tally")).join("") }

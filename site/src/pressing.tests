@@ -74,8 +74,8 @@ fn slide_finger(tab: BrowserTab, spot: Str) {
 test "on any screen, nothing moves while a finger is down, wherever it begins and goes" {
   set_time_limit(480s)
 
-  // Each of these shows the whole mat at the page's end, where a shorter page would scroll.
-  (width, height) = each((280, 900), (320, 860), (390, 800), (920, 520))
+  // Each shows the mat and the cards whole at the page's end, where a shorter page would scroll.
+  (width, height) = each((280, 980), (320, 860), (390, 800), (920, 600))
   tab = open_phone("drizzle-1", width, height)
   store_sheet(tab, crowded_sheet())
   for (tool, start) in [("Stamp", "C2"), ("Stamp", "Aunt"), ("Pencil", "G5"), ("Pencil", "Goose")] {

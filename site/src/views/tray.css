@@ -7,6 +7,9 @@
 /* A card with no count of ways still lines up with those that have one. */
 .guest { align-content: start }
 
+/* A label or a count goes as a drag begins, and a touch that began on it would go with it. */
+.guest > * { pointer-events: none }
+
 .placed :global(.portrait) { opacity: 0.35 }
 
 .whereabouts {
@@ -19,12 +22,17 @@
   background: color-mix(in srgb, var(--mud) 75%, black);
   border-radius: 4px;
   rotate: -8deg;
-  /* The label goes as a drag begins, and a touch that began on it would go with it. */
-  pointer-events: none;
 }
 
 .guest .ways { color: var(--ink) }
 .guest .stuck { font-weight: bold; color: #1b2a6b }
+
+.toolbox {
+  display: grid;
+  grid-template-columns: minmax(0, 1fr);
+  align-content: start;
+  gap: 12px;
+}
 
 .tools {
   display: flex;

@@ -46,9 +46,13 @@ pub view Tray() {
     <div class="soles" role="group" aria-label="Visitors">
       for visitor in Visitor.all { <Sole visitor={visitor}/> }
     </div>
-    <Tools/>
-    if hand.tool == :pencil { <PencilTools/> }
-    <p class="advice">{advice(hand.tool, hand.kind, hand.chosen.title, @is_chosen_placed)}</p>
+    <div class="toolbox">
+      <Tools/>
+      if hand.tool == :pencil { <PencilTools/> }
+    </div>
+    <p class="advice roomy" data-longest={longest_while_carrying}>
+      <span>{advice(hand.tool, hand.kind, hand.chosen.title, @is_chosen_placed)}</span>
+    </p>
     <div class="tools">
       <button disabled={not game.can_undo} on.click={commands.run(:undo)}>
         <Icon name={icons.undo_2}/>"Undo"
@@ -67,6 +71,8 @@ pub view Tray() {
 }
 
 live is_chosen_placed = hand.draft.print_of(hand.chosen) is not none
+
+const longest_while_carrying = advice(:stamp, :maybe, Visitor.wizard.title, false)
 
 fn advice(tool: hand.Tool, kind: Kind, title: Str, is_placed: Bool) -> Text {
   match tool {

@@ -96,6 +96,9 @@ pub fn describe(square: Square, clue: Clue, sheet: Sheet) -> Text {
   text
 }
 
+// The page leaves room for this. A sole that's being carried in still has its marks.
+pub const longest_description = "C2: “The Wizard was here last. Look at this purple bog ooze!” You have the Aunt, the Yeti, the Goose and the Wizard here. Maybe: Postie. Must: Horse. Can’t: Wizard."
+
 fn report(clue: Clue) -> Text {
   match clue {
     :trodden(0) => "“Never trodden on, thank goodness.”"
