@@ -1,10 +1,10 @@
 // A press acts on what was under it when it began, and that stays put until it's let go.
 import test_tabs { BoundingBox, BrowserTab, css, wait }
 import ./playing {
-  answer_all, card, in_hand, mat, open_phone, place, place_of, progress_of, readout, right_sheet,
-  scroll_to_end, store_sheet, tally, touch,
+  answer_all, card, drag, marks_of, open_with_pencil, in_hand, mat, open_phone, place, place_of,
+  progress_of, readout, right_sheet, scroll_to_end, store_sheet, tally, touch,
 }
-import ./rules/helpers { mark, print_at, sheet_of }
+import ./rules/helpers { mark, names, print_at, sheet_of }
 import ./rules/mat as grid { square_count }
 import ./rules/sheet { Sheet }
 import ./rules/visitors { Visitor }
@@ -122,4 +122,64 @@ test "a button that comes under a finger isn't pressed by it" {
     tab.finger_up()
     expect tally(tab) == "Question 1 of 4" and progress_of(tab).missed.size == 0
   }
+}
+
+test "a slow tap on a card leaves the page, the pencil and the marks as they were" {
+  set_time_limit(240s)
+  tab = open_phone("shower-1", 360, 800)
+  for button in ["Pencil", "Yeti", "Fill in"] { tab.tap(button) }
+  scroll_to_end(tab)
+  before = layout(tab)
+  for rest in [300ms, 1s] {
+    tab.finger_down(card("Yeti"), 25.0, 10.0)
+    wait(rest)
+    tab.finger_up()
+    wait(1s)
+    expect in_hand(tab) == "Yeti, Pencil" and layout(tab) == before
+    expect mark_count(tab) == 7 and tally(tab) == "0 of 6 placed"
+  }
+
+  expect marks_of(tab, :yeti).words().list().count(word => word[1].is_digit()) == 7
+}
+
+test "a mouse that slips on a card chooses its visitor, and the next sweep still marks" {
+  set_time_limit(240s)
+  tab = open_with_pencil("shower-1")
+  (horse, x, y) = locate(tab, "Horse")
+  tab.point_at(horse, x, y)
+  tab.pointer_down()
+  tab.point_at(horse, x + each(5.0, 20.0), y)
+  tab.pointer_up()
+  drag(tab, "A1 A2")
+  expect tally(tab) == "0 of 6 placed" and marks_of(tab, :horse) == "Maybe A1 A2"
+}
+
+test "a sole that's dragged from its card lands where the mat was when the finger went down" {
+  set_time_limit(240s)
+  tab = open_phone("shower-1", 360, 800)
+  tab.tap("Pencil")
+  scroll_to_end(tab)
+  before = tab.bounding_box(mat())
+
+  // The count of ways goes once the stamp is in hand.
+  tab.finger_down(card("Wizard"), 25.0, each(30.0, tab.bounding_box(card("Wizard")).height - 12.0))
+  wait(400ms)
+  slide_finger(tab, "B2")
+  expect tab.bounding_box(mat()) == before
+  tab.finger_up()
+  expect in_hand(tab) == "Wizard, Stamp"
+  expect progress_of(tab).sheet.placed().map(print => names(print.squares().sorted()))
+    == ["B1 C1 B2 B3"]
+}
+
+test "a quick swipe from a card scrolls, and does nothing else" {
+  set_time_limit(240s)
+  tab = open_phone("shower-1", 360, 800)
+  tab.tap("Pencil")
+  scroll_to_end(tab)
+  before = tab.bounding_box(mat())
+  tab.finger_down(card("Wizard"), 25.0, 20.0)
+  tab.finger_move(card("Wizard"), 25.0, 120.0)
+  tab.finger_up()
+  expect tab.bounding_box(mat()).y > before.y and in_hand(tab) == "Postie, Pencil"
 }
