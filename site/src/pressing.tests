@@ -1,4 +1,5 @@
 // A press acts on what was under it when it began, and that stays put until it's let go.
+import random
 import test_tabs { BoundingBox, BrowserTab, css, wait }
 import ./playing {
   answer_all, card, drag, marks_of, open_with_pencil, in_hand, mat, open_phone, place, place_of,
@@ -182,4 +183,40 @@ test "a quick swipe from a card scrolls, and does nothing else" {
   tab.finger_move(card("Wizard"), 25.0, 120.0)
   tab.finger_up()
   expect tab.bounding_box(mat()).y > before.y and in_hand(tab) == "Postie, Pencil"
+}
+
+test "any press that stays on a card chooses its visitor, and changes nothing else" {
+  set_time_limit(480s)
+  is_finger = each(true, false)
+  tab = open_phone("drizzle-1", 390, 844)
+  store_sheet(tab, crowded_sheet())
+  var rng = random.new(1)
+  for round in 0..18 {
+    tool = if round < 12 { "Pencil" } else { "Stamp" }
+    if round % 12 == 0 { tab.tap(tool) }
+    title = Visitor.all[(round + 1) % 6].title
+    box = tab.bounding_box(card(title))
+
+    // The card's corners are rounded off.
+    (x, y) = (4.0 + rng.float() * (box.width - 8.0), 4.0 + rng.float() * (box.height - 8.0))
+    rest = [0ms, 300ms, 2s][rng.below(3)]
+
+    // A finger that goes up or down at once is scrolling.
+    end_x = box.width - x
+    end_y = if is_finger and rest == 0ms { y } else { box.height - y }
+    if is_finger {
+      tab.finger_down(card(title), x, y)
+      wait(rest)
+      tab.finger_move(card(title), end_x, end_y)
+      tab.finger_up()
+    } else {
+      tab.point_at(card(title), x, y)
+      tab.pointer_down()
+      wait(rest)
+      tab.point_at(card(title), end_x, end_y)
+      tab.pointer_up()
+    }
+
+    expect in_hand(tab) == "{title}, {tool}" and progress_of(tab).sheet == crowded_sheet()
+  }
 }
