@@ -7,6 +7,9 @@
 /* A card with no count of ways still lines up with those that have one. */
 .guest { align-content: start }
 
+/* There's nothing to scroll to sideways, so a finger that slips that way is still tapping. */
+.guest { touch-action: pan-y pinch-zoom }
+
 /* A label or a count goes as a drag begins, and a touch that began on it would go with it. */
 .guest > * { pointer-events: none }
 

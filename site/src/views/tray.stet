@@ -12,21 +12,56 @@ import ../state/hand
 import ../state/hinting
 import ./portrait { Portrait }
 
+// A browser gives a card the touches that just miss it. So a press hasn't left its card while it's
+// within this many pixels of where it began.
+const near_miss = 8.0
+
+data Tap { visitor: Visitor, pointer: Int, start: Point }
+
+// The latest press of a card, unless it has left that card. Leaving is what makes it a drag, and
+// the helper's lift only means that it isn't a swipe.
+var tap: Tap? = none
+
 live drag = dragging.drag<Visitor>(
-  on.lift: hand.carry_in(value),
-  on.follow: aim(),
+  on.lift: follow(),
+  on.follow: follow(),
   on.drop: drop(),
   on.cancel: hand.cancel(),
 )
+
+fn Tap.covers(self, x: F64, y: F64) -> Bool {
+  // If another tab has finished the placing, there's no card to drag a sole from.
+  card = page.rect("#card-{@visitor.name}") else return true
+  is_inside = card.x <= x <= card.x + card.width and card.y <= y <= card.y + card.height
+  is_inside or (x - @start.x).hypot(y - @start.y) < near_miss
+}
 
 fn press_card(visitor: Visitor, event: PointerEvent) {
   // A finger leaves the cursor where it last touched the mat, and the new sole would appear there.
   hand.cancel()
   hand.point_at(none)
-  @drag.begin(visitor, event.handle)
+  if @drag.begin(visitor, event.handle) {
+    @tap = Tap { visitor, pointer: event.id, start: Point { x: event.client_x, y: event.client_y } }
+  }
 }
 
-fn aim() {
+// A finger that slips before the helper lifts sends neither a drop nor a click.
+fn release_card(event: PointerEvent) {
+  if event.touch
+      and @tap is some(tap)
+      and tap.pointer == event.id
+      and tap.covers(event.client_x, event.client_y) {
+    hand.choose(tap.visitor)
+  }
+}
+
+fn follow() {
+  if @tap is some(tap) {
+    if tap.covers(@drag.pointer.x, @drag.pointer.y) { return }
+    hand.carry_in(tap.visitor)
+    @tap = none
+  }
+
   box = page.rect("#mat") else return
   point = Point { x: @drag.pointer.x - box.x, y: @drag.pointer.y - box.y }
   hand.point_at(geometry.square_under(point, box.width), can_hover: false)
@@ -34,7 +69,8 @@ fn aim() {
 
 // A sole that never reaches the mat leaves its print where it was.
 fn drop() {
-  aim()
+  follow()
+  if @tap is some(tap) { return hand.choose(tap.visitor) }
   if hand.cursor is none { hand.cancel() } else { hand.release() }
 }
 
@@ -143,6 +179,7 @@ view Sole(visitor: Visitor) {
   live way_count = hand.way_count(visitor)
 
   <button
+    id="card-{visitor.name}"
     class="plain guest"
     class.placed={@is_placed}
     aria-label={visitor.title}
@@ -151,6 +188,7 @@ view Sole(visitor: Visitor) {
     style.--mud={mud.color_of(visitor)}
     on.click={hand.choose(visitor)}
     on.pointerdown={press_card(visitor, event)}
+    on.pointerup={release_card(event)}
     on.touchmove={if @drag.is_lifted { event.prevent_default() }}
   >
     <Portrait visitor={visitor} facing={hand.facing_of(visitor)}/>
