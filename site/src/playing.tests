@@ -37,12 +37,28 @@ pub fn mat() -> Text { css("#mat") }
 
 pub fn scroll_to_end(tab: BrowserTab) { tab.scroll_by(css(".panel"), 0.0, 5000.0) }
 
-// Gives the first case this sheet, as another tab would.
-pub fn store_sheet(tab: BrowserTab, sheet: Sheet) {
-  var notebook = Notebook(), progress = Progress()
-  progress.revise(sheet, generator.generate(Case {}))
-  _ = notebook.record(Case {}, Progress(), progress)
+// Saves a case's progress, as another tab would.
+fn store_progress(tab: BrowserTab, case: Case, progress: Progress) {
+  var notebook = Notebook()
+  notebook.bookmark(case)
+  _ = notebook.record(case, Progress(), progress)
   tab.store(:local, "doormat", json.encode(notebook))
+}
+
+// Gives the first case this sheet.
+pub fn store_sheet(tab: BrowserTab, sheet: Sheet) {
+  var progress = Progress()
+  progress.revise(sheet, generator.generate(Case {}))
+  store_progress(tab, Case {}, progress)
+}
+
+pub fn store_solved(tab: BrowserTab, name: Str) {
+  case = Case.parse(name) else panic("there's no such case")
+  puzzle = generator.generate(case)
+  var progress = Progress()
+  progress.revise(sheet_of(puzzle.truth.prints), puzzle)
+  for question in puzzle.questions() { progress.answer(question.earlier, puzzle) }
+  store_progress(tab, case, progress)
 }
 
 pub fn right_sheet() -> Sheet { sheet_of(generator.generate(Case {}).truth.prints) }
