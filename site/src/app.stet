@@ -7,6 +7,7 @@ import ./state/replay
 import ./state/voice
 import ./views/door { Door }
 import ./views/doormat { Doormat }
+import ./views/doubles
 import ./views/guestbook { Guestbook }
 import ./views/help { Help }
 import ./views/inquiry { Inquiry }
@@ -16,10 +17,15 @@ import ./words/complaints
 
 const legend = "A number counts the prints on its square. A color shows who stepped there last. A blank could be anything."
 
+fn watch_pointers() {
+  presses.watch()
+  doubles.watch()
+}
+
 view Page() {
   var shows_help = false
 
-  <div class="porch light" on.keydown={commands.hear(event)} on.mount={presses.watch()}>
+  <div class="porch light" on.keydown={commands.hear(event)} on.mount={watch_pointers()}>
     <Door on.help={@shows_help = true}/>
     <main>
       <section class="step">

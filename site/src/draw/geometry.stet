@@ -14,6 +14,8 @@ pub const density = 2.0
 
 pub data Point { x: F64, y: F64 }
 
+pub fn Point.distance_to(self, other: Point) -> F64 { (@x - other.x).hypot(@y - other.y) }
+
 pub fn center_of(square: Square) -> Point {
   Point {
     x: grid_left + (F64(mat.column_of(square)) + 0.5) * side,

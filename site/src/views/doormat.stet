@@ -2,6 +2,7 @@ import browser
 import ../draw/coir
 import ../draw/geometry { Point, density, height, width }
 import ../state/hand
+import ./doubles
 import ./painter { keep_drawn, keep_splashing }
 
 // The pointer that's pressing the mat. Any other, such as a second finger, is ignored meanwhile.
@@ -10,18 +11,18 @@ var presser: Int? = none
 fn is_another(event: PointerEvent) -> Bool { @presser is some(id) and id != event.id }
 
 fn follow(event: PointerEvent) {
-  if is_another(event) { return }
+  // A finger can't hover, so if it isn't the presser, its press was ignored.
+  if is_another(event) or (event.touch and @presser is none) { return }
   square = geometry.square_under(Point { x: event.x, y: event.y }, event.width)
   hand.point_at(square, can_hover: not event.touch)
 }
 
 fn press(event: PointerEvent) {
-  if is_another(event) { return }
+  if is_another(event) or doubles.goes_through(event) { return }
+  if event.button == 0 { @presser = event.id }
   follow(event)
+  if event.button == 0 { hand.press() }
   if event.button == 2 { hand.turn() }
-  if event.button != 0 { return }
-  @presser = event.id
-  hand.press()
 }
 
 fn release(event: PointerEvent, is_canceled: Bool = false) {

@@ -10,6 +10,7 @@ import ../state/commands
 import ../state/game
 import ../state/hand
 import ../state/hinting
+import ./doubles
 import ./portrait { Portrait }
 
 // A browser gives a card the touches that just miss it. So a press hasn't left its card while it's
@@ -33,10 +34,12 @@ fn Tap.covers(self, x: F64, y: F64) -> Bool {
   // If another tab has finished the placing, there's no card to drag a sole from.
   card = page.rect("#card-{@visitor.name}") else return true
   is_inside = card.x <= x <= card.x + card.width and card.y <= y <= card.y + card.height
-  is_inside or (x - @start.x).hypot(y - @start.y) < near_miss
+  is_inside or @start.distance_to(Point { x, y }) < near_miss
 }
 
 fn press_card(visitor: Visitor, event: PointerEvent) {
+  if doubles.goes_through(event) { return }
+
   // A finger leaves the cursor where it last touched the mat, and the new sole would appear there.
   hand.cancel()
   hand.point_at(none)
