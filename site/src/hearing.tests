@@ -1,6 +1,8 @@
 // What a star has paid for is on the screen.
-import test_tabs { BrowserTab, css }
-import ./playing { mat, open_phone, place, place_all, progress_of, scroll_to_end, speech }
+import test_tabs { BrowserTab, css, wait }
+import ./playing {
+  mat, open_phone, place, place_all, progress_of, right_sheet, scroll_to_end, speech, store_sheet,
+}
 
 with test_tabs
 
@@ -34,4 +36,45 @@ test "on a short phone, the reason for a missed question is on the screen" {
   expect speech(tab)
     == "Certainly not. B1 puts the Horse under the Postie. Whoever is underneath came first."
   expect is_heard(tab, 390, 664)
+}
+
+fn use(tab: BrowserTab, button: Str, is_by_key: Bool) {
+  wait(1s)
+  scroll_to_end(tab)
+  if is_by_key { tab.press_in(button, "enter") } else { tab.tap(button) }
+}
+
+test "at any size, by finger or by key, whatever costs a star brings the mat's words into view" {
+  set_time_limit(480s)
+  (width, height, is_by_key) = each(
+    (280, 480, false),
+    (360, 640, true),
+    (568, 280, false),
+    (1000, 400, true),
+    (1280, 620, false),
+  )
+  tab = open_phone("drizzle-1", width, height)
+  for button in ["Hint", "Show me"] {
+    use(tab, button, is_by_key)
+    expect is_heard(tab, width, height)
+  }
+
+  // The last question's reason is a chain, and so the longest.
+  store_sheet(tab, right_sheet())
+  for (wrong, right) in [
+    ("Postie", "Horse"), ("Wizard", "Postie"), ("Wizard", "Goose"), ("Wizard", "Horse"),
+  ] {
+    use(tab, wrong, is_by_key)
+    expect speech(tab).starts_with("Certainly not.") and is_heard(tab, width, height)
+    use(tab, right, is_by_key)
+  }
+}
+
+test "a hint doesn't scroll a page that shows the mat's words already" {
+  set_time_limit(240s)
+  tab = open_phone("shower-1", 390, 844)
+  scroll_to_end(tab)
+  before = tab.bounding_box(mat())
+  tab.tap("Hint")
+  expect is_heard(tab, 390, 844) and tab.bounding_box(mat()) == before
 }
