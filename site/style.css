@@ -49,6 +49,7 @@ main {
   place-items: center;
   min-height: calc(2lh + 20px);
   margin: 0;
+  scroll-margin: 4px;
   padding: 8px 20px;
   font: italic 1rem / 1.35 var(--font-heading);
   text-align: center;

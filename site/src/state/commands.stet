@@ -4,6 +4,7 @@ import ../rules/visitors { Visitor }
 import ./game
 import ./hand
 import ./hinting
+import ./voice
 
 pub type Move =
   | choose(Visitor)
@@ -52,7 +53,10 @@ pub fn run(move: Move) {
     :switch_tool => hand.pick_up(if hand.tool == :stamp { :pencil } else { :stamp })
     :next_kind => hand.next_kind()
     :fill_in => hand.fill_in()
-    :hint => hinting.ask()
+    :hint => {
+      hinting.ask()
+      voice.bring_into_view()
+    }
     :undo => game.step_back()
     :redo => game.step_forward()
   }

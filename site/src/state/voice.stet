@@ -33,6 +33,9 @@ pub live remark = match game.stage {
 pub live readout =
   hand.cursor.map(square => complaints.describe(square, game.puzzle.clues[square], hand.in_sight))
 
+// On a short screen, the words are out of sight from the buttons that cost a star.
+pub fn bring_into_view() { Window.scroll_into_view("speech") }
+
 fn while_placing() -> Remark {
   sheet = game.progress.sheet
 

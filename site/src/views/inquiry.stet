@@ -5,10 +5,12 @@ import ../rules/puzzle { Question }
 import ../rules/visitors { Visitor }
 import ../state/game
 import ../state/replay
+import ../state/voice
 import ./portrait { Portrait }
 
 fn answer(first: Visitor) {
   game.answer(first)
+  if game.progress.has_just_missed() { voice.bring_into_view() }
   if game.stage is :solved { replay.play() }
 }
 
