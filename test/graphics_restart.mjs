@@ -18,7 +18,8 @@ await withPage("/?case=shower-1", async page => {
 
   const text = selector => page.run(it => document.querySelector(it).textContent, selector)
 
-  // Each canvas's pixels, as a hash, once any mud has stopped flying.
+  // Each canvas's pixels, as a hash, and the scale that it will draw at next. It waits for any mud
+  // to stop flying.
   async function pictures() {
     await sleep(700)
     return page.run(() => Promise.all([...document.querySelectorAll("canvas")].map(async canvas => {
@@ -26,7 +27,9 @@ await withPage("/?case=shower-1", async page => {
       pen.drawImage(canvas, 0, 0)
       const pixels = pen.getImageData(0, 0, canvas.width, canvas.height).data
       const hash = new Uint32Array(await crypto.subtle.digest("SHA-1", pixels))[0]
-      return `${canvas.id || canvas.className || "canvas"} ${pixels.some(it => it) ? hash : "blank"}`
+      const name = canvas.id || canvas.className || "canvas"
+      const scale = canvas.getContext("2d").getTransform().a
+      return `${name}: ${pixels.some(it => it) ? hash : "blank"} at ${scale}`
     })))
   }
 
@@ -47,4 +50,22 @@ await withPage("/?case=shower-1", async page => {
   await click("Undo")
   await click("Undo")
   assert.deepEqual(await pictures(), bare)
+
+  // Every canvas that there is comes back, in How to play and at each later stage.
+  await click("How to play")
+  await expectSameAfterRestart()
+  await click("Got it")
+  for (let step = 0; step < 6; step++) {
+    await click("Hint")
+    await click("Show me")
+  }
+
+  assert.equal(await text("h2"), "Who came first?")
+  await expectSameAfterRestart()
+  while (await text("h2") === "Who came first?") {
+    await page.run(() => document.querySelector(".choices button:enabled").click())
+  }
+
+  await page.until("the replay is over", async () => (await text(".speech")).startsWith("At last"))
+  await expectSameAfterRestart()
 })
