@@ -29,7 +29,9 @@ view Page() {
     <Door on.help={@shows_help = true}/>
     <main>
       <section class="step">
-        <p id="speech" class="speech mood-{voice.remark.mood.name}" role="status">{voice.remark.text}</p>
+        <p id="speech" class="speech mood-{voice.remark.mood.name}" role="status">
+          {voice.remark.text}
+        </p>
         <Doormat/>
         <Caption/>
       </section>

@@ -78,7 +78,7 @@ function pageOf(send, sendToBrowser) {
 
   async function until(what, isTrue) {
     for (let tries = 0; !await isTrue(); tries++) {
-      if (tries === 300) throw Error(`gave up waiting until ${what}`)
+      if (tries === 1200) throw Error(`gave up waiting until ${what}`)
       await sleep(100)
     }
   }

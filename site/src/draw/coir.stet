@@ -10,8 +10,7 @@ const border_color = "#3a2a1f"
 const thread_color = "#d9b77c"
 const bristle_colors: List<Text> = ["#b98f5266", "#f3dcaa88", "#a87c4344", "#e8c98f99"]
 
-pub fn draw(canvas: HTMLCanvasElement) {
-  pen = pens.pen_of(canvas) else return
+pub fn draw(pen: Pen) {
   draw_border(pen)
   draw_weave(pen)
   draw_bristles(pen)

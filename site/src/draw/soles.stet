@@ -91,9 +91,8 @@ pub fn draw_as(pen: Pen, print: Print, draw_sole: fn()) {
 }
 
 // Fills a square canvas with a sole, and a dot on each square that it covers.
-pub fn draw_portrait(canvas: HTMLCanvasElement, visitor: Visitor) {
-  pen = pens.pen_of(canvas) else return
-  scale = F64(canvas.width) / (4.0 * side * geometry.density)
+pub fn draw_portrait(pen: Pen, visitor: Visitor) {
+  scale = F64(pen.canvas.width) / (4.0 * side * geometry.density)
   pen.scale(scale, scale)
   pen.translate(
     centering(visitor.sole().map(part => part.right)),

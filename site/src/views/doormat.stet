@@ -1,6 +1,7 @@
 import browser
 import ../draw/coir
 import ../draw/geometry { Point, density, height, width }
+import ../draw/pens { keep_painted }
 import ../state/hand
 import ./doubles
 import ./painter { keep_drawn, keep_splashing }
@@ -51,7 +52,7 @@ pub view Doormat() {
       width={width * density}
       height={height * density}
       aria-hidden="true"
-      on.mount={coir.draw(element)}
+      on.mount={await keep_painted(element, pen => coir.draw(pen))}
     ></canvas>
     <canvas
       id="mat"
@@ -61,7 +62,7 @@ pub view Doormat() {
       role="application"
       aria-label="The doormat. The arrow keys read its squares, and Enter stamps or marks one."
       on.keydown={steer(event)}
-      on.mount={await keep_drawn(element)}
+      on.mount={await keep_painted(element, pen => await keep_drawn(pen))}
       on.pointerdown={press(event)}
       on.pointermove={follow(event)}
       on.pointerup={release(event)}
@@ -74,7 +75,7 @@ pub view Doormat() {
       width={width * density}
       height={height * density}
       aria-hidden="true"
-      on.mount={await keep_splashing(element)}
+      on.mount={await keep_painted(element, pen => await keep_splashing(pen))}
     ></canvas>
   </div>
 }

@@ -23,8 +23,8 @@ fn note_click(event: MouseEvent) {
   @latest = Click { point, button, time_stamp: window.performance.now() }
 }
 
-// Whether this press was meant for a button that the first half took from under the pointer. It goes
-// by when the press was made, since opening a case can keep the page busy for half a second.
+// Whether this press was meant for a button that the first half took from under the pointer. It
+// goes by when the press was made, since opening a case can keep the page busy for half a second.
 pub fn goes_through(event: PointerEvent) -> Bool {
   first = @latest else return false
   event.time_stamp - first.time_stamp <= most_ms

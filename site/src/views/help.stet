@@ -3,7 +3,7 @@ import browser
 import widgets/dialog
 import widgets/shortcuts
 import ../draw/badges
-import ../draw/pens
+import ../draw/pens { Pen, keep_painted }
 import ../rules/sheet { Kind }
 import ../rules/story { Clue }
 import ../state/commands
@@ -75,13 +75,17 @@ view PencilHelp() {
 
 view MarkSample(kind: Kind, children: view()) {
   <div class="sample">
-    <canvas width="80" height="80" aria-hidden="true" on.mount={draw_mark(element, kind)}></canvas>
+    <canvas
+      width="80"
+      height="80"
+      aria-hidden="true"
+      on.mount={await keep_painted(element, pen => draw_mark(pen, kind))}
+    ></canvas>
     <span><b>"{kind.title}. "</b>children()</span>
   </div>
 }
 
-fn draw_mark(canvas: HTMLCanvasElement, kind: Kind) {
-  pen = pens.pen_of(canvas) else return
+fn draw_mark(pen: Pen, kind: Kind) {
   pen.translate(20, 20)
   badges.draw_mark(pen, :goose, kind)
 }
@@ -92,14 +96,13 @@ view Sample(clue: Clue, children: view()) {
       width="144"
       height="144"
       aria-hidden="true"
-      on.mount={draw_sample(element, clue)}
+      on.mount={await keep_painted(element, pen => draw_sample(pen, clue))}
     ></canvas>
     <span>children()</span>
   </div>
 }
 
-fn draw_sample(canvas: HTMLCanvasElement, clue: Clue) {
-  pen = pens.pen_of(canvas) else return
+fn draw_sample(pen: Pen, clue: Clue) {
   pen.translate(36, 36)
   badges.draw(pen, clue, :waiting)
 }

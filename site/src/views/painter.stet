@@ -1,13 +1,12 @@
 // Keeps the canvases up to date. Nothing is drawn while nothing changes.
 import browser
 import ../draw/geometry
-import ../draw/pens
+import ../draw/pens { Pen }
 import ../draw/picture
 import ../draw/splashes { Splash }
 import ../state/scene
 
-pub fn keep_drawn(canvas: HTMLCanvasElement) {
-  pen = pens.pen_of(canvas) else return
+pub fn keep_drawn(pen: Pen) {
   loop {
     shown = copy scene.current
     picture.draw(pen, shown)
@@ -16,8 +15,7 @@ pub fn keep_drawn(canvas: HTMLCanvasElement) {
 }
 
 // Flying mud has a canvas of its own, so that the prints aren't drawn again in every frame.
-pub fn keep_splashing(canvas: HTMLCanvasElement) {
-  pen = pens.pen_of(canvas) else return
+pub fn keep_splashing(pen: Pen) {
   var seen = copy scene.current.prints
   var flying = List<Splash>()
   loop {

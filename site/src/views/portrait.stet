@@ -1,4 +1,5 @@
 import browser
+import ../draw/pens { keep_painted }
 import ../draw/soles
 import ../rules/prints { Facing }
 import ../rules/visitors { Visitor }
@@ -11,6 +12,6 @@ pub view Portrait(visitor: Visitor, facing: Facing = :door) {
     height="240"
     aria-hidden="true"
     style.rotate="{90 * Int(facing)}deg"
-    on.mount={soles.draw_portrait(element, visitor)}
+    on.mount={await keep_painted(element, pen => soles.draw_portrait(pen, visitor))}
   ></canvas>
 }
