@@ -1,6 +1,6 @@
 // From 280 pixels up, everything fits the screen's width.
 import test_tabs { BrowserTab, css }
-import ./playing { open_phone }
+import ./playing { open_phone, right_sheet, store_sheet, store_solved }
 
 with test_tabs
 
@@ -20,5 +20,28 @@ test "the cards and the buttons fit a narrow phone, with either tool" {
   for tool in ["Stamp", "Pencil"] {
     tab.tap(tool)
     for width in [320, 330, 280] { expect_fit(tab, width) }
+  }
+}
+
+test "every stage and dialog fits any width from 280 up" {
+  set_time_limit(480s)
+  screen = each("Stamp", "Pencil", "questions", "reviews", "How to play", "Start over")
+  is_later = screen is "questions" | "reviews"
+  tab = open_phone(if is_later { "drizzle-1" } else { "downpour-999" }, 390, 568)
+  match screen {
+    "questions" => {
+      store_sheet(tab, right_sheet())
+      for first in ["Horse", "Postie", "Goose"] { tab.click(first) }
+    }
+    "reviews" => store_solved(tab, "drizzle-1")
+    else => tab.tap(screen)
+  }
+
+  if screen == "How to play" { tab.tap("Keys") }
+
+  // These are on both sides of each width at which the layout changes, and closest on phones.
+  for width in [280, 300, 319, 320, 330, 340, 350, 359, 360, 375, 412, 560, 561, 900, 901] {
+    expect_fit(tab, width)
+    if tab.count(css("dialog")) > 0 { expect not tab.overflows_horizontally(css("dialog")) }
   }
 }
