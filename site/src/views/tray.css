@@ -39,12 +39,12 @@
 
 .tools {
   display: flex;
+  flex-wrap: wrap;
   gap: 8px;
 }
 
 .tools button { padding-inline: 8px }
 .tools > button { flex: 1 }
-.tools:has(.kinds) { flex-wrap: wrap }
 .kinds, .kinds button { flex: auto }
 
 .advice {
@@ -59,6 +59,7 @@
     gap: 4px;
   }
 
+  .tools button { padding-inline: 6px }
   .guest { padding: 4px 2px; font-size: 0.75rem }
   .guest small { display: none }
   .guest .ways { display: block; margin-inline: -4px; font-size: 0.6875rem; white-space: nowrap }
@@ -76,8 +77,15 @@
   }
 }
 
-/* The narrowest screens have no room for a row of six counts, or for a row of tools. */
+/* A little less room round the words keeps the cards, and the stamp's tools, in one row each. */
+@media (max-width: 359px) {
+  .soles { gap: 2px }
+  .guest { padding-inline: 0 }
+  .guest .ways { margin-inline: -2px }
+  .tools button { padding-inline: 4px; font-size: 0.875rem }
+}
+
+/* The narrowest screens have no room for a row of six counts. */
 @media (max-width: 319px) {
   .soles { grid-template-columns: repeat(3, minmax(0, 1fr)) }
-  .tools { flex-wrap: wrap }
 }
