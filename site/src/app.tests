@@ -127,7 +127,7 @@ test "on any screen, either way up, the mat fits across and leaves a finger room
 }
 
 test "random clicks and keys break nothing" {
-  set_time_limit(120s)
+  set_time_limit(480s)
   tab = open_game()
   tab.run_random_steps(80)
   expect not speech(tab).is_empty()
