@@ -3,7 +3,7 @@
 import assert from "node:assert/strict"
 import { withGame } from "./support/game.mjs"
 
-await withGame(async game => {
+await withGame("shower-1", async game => {
   const bare = await game.pictures()
   await game.click("Wizard")
   await game.press("B2")

@@ -3,7 +3,7 @@
 import assert from "node:assert/strict"
 import { withGame } from "./support/game.mjs"
 
-await withGame(async game => {
+await withGame("shower-1", async game => {
   for (let step = 0; step < 6; step++) {
     await game.click("Hint")
     await game.click("Show me")

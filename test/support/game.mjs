@@ -1,9 +1,9 @@
-// Plays shower-1 in Chromium, and compares its pictures across a restart of the graphics.
+// Plays a case in Chromium, and compares its pictures across a restart of the graphics.
 import assert from "node:assert/strict"
 import { setTimeout as sleep } from "node:timers/promises"
 import { withPage } from "./chromium.mjs"
 
-export const withGame = steps => withPage("/?case=shower-1", page => {
+export const withGame = (name, steps) => withPage(`/?case=${name}`, page => {
   const click = label => page.run(label => {
     const buttons = [...document.querySelectorAll("button")]
     buttons.find(button => (button.ariaLabel ?? button.textContent) === label).click()

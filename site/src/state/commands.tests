@@ -1,5 +1,7 @@
 import test_tabs
-import ../playing { drag, mat, mud_colors, open_game, place, point, readout, tally }
+import ../playing {
+  all_marks, drag, mat, mud_colors, open_game, open_with_pencil, place, point, readout, tally,
+}
 
 with test_tabs
 
@@ -67,4 +69,38 @@ test "R, X and a right click leave a print alone while the pencil is in hand" {
   tab.pointer_up()
   expect mud_colors(tab) == "....... ....GGG .....G. ....... ......."
   expect tab.attribute("Stamp", "aria-pressed") == "true"
+}
+
+test "a right click turns the chosen print, Ctrl+Z turns it back and Ctrl+Shift+Z turns it again" {
+  set_time_limit(120s)
+  tab = open_game()
+  tab.resize(1280, 800)
+  (stamped, turned) =
+    ("....... ....... ..GGG.. ...G... .......", "....... ...G... ..GG... ...G... .......")
+  place(tab, "Goose", "D3")
+  expect mud_colors(tab) == stamped
+  point(tab, "G5")
+  tab.right_click(mat())
+  expect mud_colors(tab) == turned
+  tab.press("ctrl+z")
+  expect mud_colors(tab) == stamped and tab.is_enabled("Redo")
+  tab.press("ctrl+shift+z")
+  expect mud_colors(tab) == turned and tab.is_disabled("Redo")
+}
+
+test "F calls a stroke off, and fills in as if it had never begun" {
+  set_time_limit(120s)
+  tab = open_with_pencil("shower-1")
+  tab.resize(1280, 800)
+  for button in ["Wizard", "Can’t"] { tab.click(button) }
+  point(tab, "A1")
+  tab.pointer_down()
+  point(tab, "A2")
+  expect all_marks(tab) == "Wizard: Can’t A1 A2"
+  tab.press("f")
+  point(tab, "A3")
+  tab.pointer_up()
+  expect all_marks(tab) == "Wizard: Maybe B1 D1 E1 B2 E2 B3, Must C1"
+  tab.click("Undo")
+  expect all_marks(tab) == "" and tab.is_disabled("Undo")
 }

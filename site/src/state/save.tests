@@ -203,3 +203,30 @@ test "with no room to save, rescued cases can still be played, and are saved onc
   expect tally(tab) == "3 of 6 placed" and notices(tab) == []
   expect tab.stored(:local, "doormat.unread") == damaged
 }
+
+test "with no room to save, a move still counts, and the page says that it wasn't saved" {
+  set_time_limit(120s)
+  tab = open_game()
+  warning = "Your changes couldn't be saved on this device."
+  tab.set_storage_full(true)
+  expect not tab.has_text(css("body"), warning)
+  place(tab, "Yeti", "C2")
+  expect tally(tab) == "1 of 6 placed"
+  expect tab.has_text(css("body"), warning)
+}
+
+test "a second unreadable save brings the message again, and is kept beside the first" {
+  set_time_limit(120s)
+  tab = open_game()
+  for damaged in ["[mud", "[more mud"] {
+    tab.store(:local, "doormat", damaged, is_heard: false)
+    tab.reload()
+    expect notices(tab)
+      == ["No progress could be read from your save, so every case starts afresh."]
+    tab.click("Dismiss")
+    expect notices(tab) == []
+  }
+
+  expect tab.stored(:local, "doormat.unread") == "[mud"
+  expect tab.stored(:local, "doormat.unread.2") == "[more mud"
+}

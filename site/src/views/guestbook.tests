@@ -1,5 +1,7 @@
 import test_tabs { css, wait }
 import ../playing { answer_all, mud_colors, open_game, place_all }
+import ../rules/cases { Case }
+import ../rules/generator
 
 with test_tabs
 
@@ -22,4 +24,18 @@ test "solving the case shows the true colors, and a review of each guest" {
     "Faced left. Came after the Postie, the Goose and the Horse.",
     "Took 0 hints, and missed 1 question.",
   ]
+}
+
+test "the last case has no More visitors, and twelve hints leave the player one star" {
+  set_time_limit(120s)
+  tab = open_game(address: "/?case=drizzle-999")
+  for _ in 0..6 {
+    for button in ["Hint", "Show me"] { tab.click(button) }
+  }
+
+  questions = generator.generate(Case { weather: :drizzle, number: 999 }).questions()
+  for question in questions { tab.click(question.earlier.title) }
+  expect tab.count(css("article")) == 6 and not tab.is_visible("More visitors")
+  expect tab.texts(css(".yours .stars")) == ["★☆☆☆☆"]
+  expect tab.texts(css(".yours .facts")) == ["Took 12 hints, and missed 0 questions."]
 }

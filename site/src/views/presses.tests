@@ -1,0 +1,44 @@
+import test_tabs { css, role, wait }
+import ../playing { card, in_hand, open_game, open_with_pencil, place_of, mat, progress_of, tally }
+import ../rules/helpers { names }
+import ../rules/sheet { Sheet }
+
+with test_tabs
+
+test "a press that slips off a card's edge is a tap for 8 pixels, and then takes the stamp" {
+  set_time_limit(120s)
+  (slip, tool) = each((5.0, "Pencil"), (12.0, "Stamp"))
+  tab = open_with_pencil("shower-1")
+  tab.resize(1280, 800)
+  box = tab.bounding_box(card("Horse"))
+  (x, y) = (box.width / 2.0, box.height - 2.0)
+  tab.point_at(card("Horse"), x, y)
+  tab.pointer_down()
+  tab.point_at(card("Horse"), x, y + slip)
+  tab.pointer_up()
+  expect in_hand(tab) == "Horse, {tool}" and progress_of(tab).sheet == Sheet()
+}
+
+test "a double click outside How to play only closes it, and a later click stamps" {
+  set_time_limit(120s)
+  tab = open_game()
+  tab.resize(1280, 800)
+  tab.click("How to play")
+  expect tab.count(role(:dialog)) == 1
+  (x, y) = place_of(tab, "A3")
+  (box, help) = (tab.bounding_box(mat()), tab.bounding_box(role(:dialog)))
+  expect box.x + x < help.x
+  tab.point_at(role(:dialog), box.x + x - help.x, box.y + y - help.y)
+  for _ in 0..2 {
+    tab.pointer_down()
+    tab.pointer_up()
+  }
+
+  expect tab.count(role(:dialog)) == 0 and tally(tab) == "0 of 6 placed"
+  wait(1s)
+  tab.pointer_down()
+  tab.pointer_up()
+  expect tally(tab) == "1 of 6 placed"
+  expect progress_of(tab).sheet.print_of(:postie).map(print => names(print.squares()))
+    == "A2 B2 A3 B3 A4 A5 B5"
+}
