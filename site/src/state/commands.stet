@@ -1,22 +1,62 @@
-// Everything that a key can do.
+// The moves that a player makes while placing prints, and which tool allows each. Every key and
+// button that makes one goes through `run`.
 import widgets/shortcuts { Command }
+import ../rules/sheet { Kind }
 import ../rules/visitors { Visitor }
 import ./game
-import ./hand
+import ./hand { Tool }
 import ./hinting
 import ./voice
 
 pub type Move =
   | choose(Visitor)
+  | pick_up(Tool)
+  | switch_tool
   | turn
   | lift
-  | switch_tool
+  | choose_kind(Kind)
   | next_kind
   | fill_in
+  | erase_marks
   | undo
   | redo
   | hint
 
+// A move that isn't allowed does nothing at all, so a gesture goes on through it.
+fn is_allowed(move: Move) -> Bool {
+  match move {
+    :turn | :lift => hand.tool == :stamp
+    :choose_kind(_) | :next_kind | :erase_marks => hand.tool == :pencil
+    :fill_in => hand.tool == :pencil and hand.can_fill_in
+    :choose(_) | :pick_up(_) | :switch_tool | :undo | :redo | :hint => true
+  }
+}
+
+pub fn run(move: Move) {
+  if not is_allowed(move) { return }
+
+  // A print can be turned while it's carried. Any other move calls the gesture off.
+  if move is not :turn { hand.cancel() }
+  match move {
+    :choose(visitor) => hand.choose(visitor)
+    :pick_up(tool) => hand.pick_up(tool)
+    :switch_tool => hand.pick_up(if hand.tool == :stamp { :pencil } else { :stamp })
+    :turn => hand.turn()
+    :lift => hand.lift()
+    :choose_kind(kind) => hand.choose_kind(kind)
+    :next_kind => hand.choose_kind(Kind.all[(Int(hand.kind) + 1) % Kind.all.size])
+    :fill_in => hand.fill_in()
+    :erase_marks => hand.erase_marks()
+    :undo => game.step_back()
+    :redo => game.step_forward()
+    :hint => {
+      hinting.ask()
+      voice.bring_into_view()
+    }
+  }
+}
+
+// How to play lists these keys.
 pub const for_tools: List<Command<Move>> = [
   Command { id: :turn, label: "Turn the chosen sole", keys: "r" },
   Command { id: :lift, label: "Lift it off the mat", keys: "x" },
@@ -39,25 +79,5 @@ pub fn hear(event: KeyEvent) {
   if event.key == "Escape" { hand.cancel() }
   if game.stage is :placing and @listener.press(event, for_tools + for_visitors) is some(move) {
     run(move)
-  }
-}
-
-pub fn run(move: Move) {
-  // A print can be turned while it's carried, and a stroke of the pencil goes on through a turn or
-  // a lift. So one tool's moves leave the other's gesture alone, and anything else calls it off.
-  if move is not :turn | :lift | :next_kind | :fill_in { hand.cancel() }
-  match move {
-    :choose(visitor) => hand.choose(visitor)
-    :turn => hand.turn()
-    :lift => hand.lift()
-    :switch_tool => hand.pick_up(if hand.tool == :stamp { :pencil } else { :stamp })
-    :next_kind => hand.next_kind()
-    :fill_in => hand.fill_in()
-    :hint => {
-      hinting.ask()
-      voice.bring_into_view()
-    }
-    :undo => game.step_back()
-    :redo => game.step_forward()
   }
 }

@@ -114,10 +114,6 @@ pub fn choose_kind(new_kind: Kind) {
   @kind = new_kind
 }
 
-pub fn next_kind() {
-  if @tool == :pencil { choose_kind(Kind.all[(Int(@kind) + 1) % Kind.all.size]) }
-}
-
 pub fn point_at(square: Square?, can_hover: Bool = true) {
   if square is some(reached) and edit @gesture is :penciling(stroke) {
     // A quick pointer crosses several squares between two events.
@@ -193,7 +189,6 @@ pub fn release() {
 pub fn cancel() { @gesture = :idle }
 
 pub fn turn() {
-  if @tool == :pencil { return }
   if edit @gesture is :carrying(carry) {
     carry.print = carry.print.turned_about(carry.grip)
     carry.is_tap = false
@@ -206,16 +201,13 @@ pub fn turn() {
 }
 
 pub fn lift() {
-  if @tool == :pencil { return }
   cancel()
   @spare_facings[Int(@chosen)] = facing_of(@chosen)
   change_sheet(sheet => sheet.lift(@chosen))
 }
 
 pub fn fill_in() {
-  if @can_fill_in {
-    change_sheet(sheet => pencil.fill_in(edit sheet, @chosen, game.puzzle.clues))
-  }
+  change_sheet(sheet => pencil.fill_in(edit sheet, @chosen, game.puzzle.clues))
 }
 
 pub fn erase_marks() { change_sheet(sheet => sheet.erase_marks()) }

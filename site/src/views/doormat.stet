@@ -2,6 +2,7 @@ import browser
 import ../draw/coir
 import ../draw/geometry { Point, density, height, width }
 import ../draw/pens { keep_painted }
+import ../state/commands
 import ../state/hand
 import ./doubles
 import ./painter { keep_drawn, keep_splashing }
@@ -23,7 +24,7 @@ fn press(event: PointerEvent) {
   if event.button == 0 { @presser = event.id }
   follow(event)
   if event.button == 0 { hand.press() }
-  if event.button == 2 { hand.turn() }
+  if event.button == 2 { commands.run(:turn) }
 }
 
 fn release(event: PointerEvent, is_canceled: Bool = false) {

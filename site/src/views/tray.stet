@@ -54,7 +54,7 @@ fn release_card(event: PointerEvent) {
       and @tap is some(tap)
       and tap.pointer == event.id
       and tap.covers(event.client_x, event.client_y) {
-    hand.choose(tap.visitor)
+    commands.run(:choose(tap.visitor))
   }
 }
 
@@ -73,7 +73,7 @@ fn follow() {
 // A sole that never reaches the mat leaves its print where it was.
 fn drop() {
   follow()
-  if @tap is some(tap) { return hand.choose(tap.visitor) }
+  if @tap is some(tap) { return commands.run(:choose(tap.visitor)) }
   if hand.cursor is none { hand.cancel() } else { hand.release() }
 }
 
@@ -134,20 +134,20 @@ table verb_for(kind: Kind) -> Str {
 view Tools() {
   <div class="tools">
     <div class="segmented" role="group" aria-label="Tool">
-      <button aria-pressed={hand.tool == :stamp} on.click={hand.pick_up(:stamp)}>
+      <button aria-pressed={hand.tool == :stamp} on.click={commands.run(:pick_up(:stamp))}>
         <Icon name={icons.footprints}/>"Stamp"
       </button>
-      <button aria-pressed={hand.tool == :pencil} on.click={hand.pick_up(:pencil)}>
+      <button aria-pressed={hand.tool == :pencil} on.click={commands.run(:pick_up(:pencil))}>
         <Icon name={icons.pencil}/>"Pencil"
       </button>
     </div>
     if hand.tool == :stamp {
-      <button on.click={hand.turn()}><Icon name={icons.rotate_cw}/>"Turn"</button>
-      <button disabled={not @is_chosen_placed} on.click={hand.lift()}>
+      <button on.click={commands.run(:turn)}><Icon name={icons.rotate_cw}/>"Turn"</button>
+      <button disabled={not @is_chosen_placed} on.click={commands.run(:lift)}>
         <Icon name={icons.arrow_up_from_line}/>"Lift"
       </button>
     } else {
-      <button disabled={not hand.in_sight.has_marks()} on.click={hand.erase_marks()}>
+      <button disabled={not hand.in_sight.has_marks()} on.click={commands.run(:erase_marks)}>
         <Icon name={icons.eraser}/>"Erase marks"
       </button>
     }
@@ -158,7 +158,7 @@ view PencilTools() {
   <div class="tools">
     <div class="segmented kinds" role="group" aria-label="Kind of mark">
       for kind in Kind.all {
-        <button aria-pressed={hand.kind == kind} on.click={hand.choose_kind(kind)}>
+        <button aria-pressed={hand.kind == kind} on.click={commands.run(:choose_kind(kind))}>
           // These are the shapes that the marks have on the mat.
           match kind {
             :maybe => <Icon name={icons.circle}/>
@@ -170,7 +170,7 @@ view PencilTools() {
       }
     </div>
     if hand.shows_ways {
-      <button disabled={not hand.can_fill_in} on.click={hand.fill_in()}>
+      <button disabled={not hand.can_fill_in} on.click={commands.run(:fill_in)}>
         <Icon name={icons.pencil_line}/>"Fill in"
       </button>
     }
@@ -189,7 +189,7 @@ view Sole(visitor: Visitor) {
     aria-description={@way_count.map(count => in_words(count))}
     aria-pressed={hand.chosen == visitor}
     style.--mud={mud.color_of(visitor)}
-    on.click={hand.choose(visitor)}
+    on.click={commands.run(:choose(visitor))}
     on.pointerdown={press_card(visitor, event)}
     on.pointerup={release_card(event)}
     on.touchmove={if @drag.is_lifted { event.prevent_default() }}
