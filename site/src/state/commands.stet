@@ -1,11 +1,15 @@
 // The moves that a player makes while placing prints, and which tool allows each. Every key and
 // button that makes one goes through `run`.
 import widgets/shortcuts { Command }
+import ../rules/pencil
 import ../rules/sheet { Kind }
 import ../rules/visitors { Visitor }
 import ./game
+import ./gesture
 import ./hand { Tool }
 import ./hinting
+import ./panel
+import ./sheets
 import ./voice
 
 pub type Move =
@@ -27,7 +31,7 @@ fn is_allowed(move: Move) -> Bool {
   match move {
     :turn | :lift => hand.tool == :stamp
     :choose_kind(_) | :next_kind | :erase_marks => hand.tool == :pencil
-    :fill_in => hand.tool == :pencil and hand.can_fill_in
+    :fill_in => hand.tool == :pencil and panel.can_fill_in
     :choose(_) | :pick_up(_) | :switch_tool | :undo | :redo | :hint => true
   }
 }
@@ -36,17 +40,18 @@ pub fn run(move: Move) {
   if not is_allowed(move) { return }
 
   // A print can be turned while it's carried. Any other move calls the gesture off.
-  if move is not :turn { hand.cancel() }
+  if move is :turn and gesture.is_carrying() { return gesture.turn_carried_print() }
+  gesture.cancel()
   match move {
     :choose(visitor) => hand.choose(visitor)
     :pick_up(tool) => hand.pick_up(tool)
     :switch_tool => hand.pick_up(if hand.tool == :stamp { :pencil } else { :stamp })
-    :turn => hand.turn()
-    :lift => hand.lift()
+    :turn => turn()
+    :lift => lift()
     :choose_kind(kind) => hand.choose_kind(kind)
     :next_kind => hand.choose_kind(Kind.all[(Int(hand.kind) + 1) % Kind.all.size])
-    :fill_in => hand.fill_in()
-    :erase_marks => hand.erase_marks()
+    :fill_in => sheets.change(sheet => pencil.fill_in(edit sheet, hand.chosen, game.puzzle.clues))
+    :erase_marks => sheets.change(sheet => sheet.erase_marks())
     :undo => game.step_back()
     :redo => game.step_forward()
     :hint => {
@@ -54,6 +59,20 @@ pub fn run(move: Move) {
       voice.bring_into_view()
     }
   }
+}
+
+fn turn() {
+  if sheets.saved.print_of(hand.chosen) is some(print) {
+    turned = print.turned_about(print.pivot)
+    sheets.change(sheet => sheet.place(turned))
+  } else {
+    hand.face(sheets.facing_of(hand.chosen).turned())
+  }
+}
+
+fn lift() {
+  hand.face(sheets.facing_of(hand.chosen))
+  sheets.change(sheet => sheet.lift(hand.chosen))
 }
 
 // How to play lists these keys.
@@ -76,7 +95,7 @@ const for_visitors = Visitor.all.map(visitor => Command {
 var listener = shortcuts.Listener()
 
 pub fn hear(event: KeyEvent) {
-  if event.key == "Escape" { hand.cancel() }
+  if event.key == "Escape" { gesture.cancel() }
   if game.stage is :placing and @listener.press(event, for_tools + for_visitors) is some(move) {
     run(move)
   }

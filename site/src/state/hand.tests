@@ -3,7 +3,8 @@ import ../playing {
   bare_mat, colors, dashed, drag, marks_of, mat, mud_colors, open_game, open_with_pencil, pencil,
   place, point, progress_of, readout, tally, tap,
 }
-import ../rules/mat as grid { column_of, name_of, row_of, square_count, squares_where }
+import ../rules/mat as grid { Square, column_of, name_of, row_of, square_count, squares_where }
+import ../rules/sheet { Sheet }
 
 with test_tabs
 

@@ -2,6 +2,7 @@
 import ../rules/hints { Hint }
 import ./game
 import ./hand
+import ./sheets
 
 // These are kept apart, so that the search isn't run again at every move.
 live hinted_sheet = game.progress.hinted_sheet
@@ -11,19 +12,19 @@ pub live hint = current_hint()
 
 fn current_hint() -> Hint? {
   (found, then) = (try @given, try @hinted_sheet)
-  if found.still_applies(then, game.progress.sheet, game.puzzle) { found } else { none }
+  if found.still_applies(then, sheets.saved, game.puzzle) { found } else { none }
 }
 
 // The first request points the way, and a second puts that visitor's print down, or rubs out
 // their false mark.
 pub fn ask() {
   if @hint is some(showing) { return give_away(showing) }
-  found = hints.find(game.progress.sheet, game.puzzle) else return
+  found = hints.find(sheets.saved, game.puzzle) else return
   if game.count_hint() { hand.choose(found.visitor()) }
 }
 
 fn give_away(showing: Hint) {
-  var sheet = copy game.progress.sheet
+  var sheet = copy sheets.saved
   if showing is :false_mark(mark) {
     sheet.rub_out(mark)
   } else {

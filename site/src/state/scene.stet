@@ -6,25 +6,27 @@ import ../rules/story { Clue }
 import ../rules/verdicts { Verdict, judge }
 import ../rules/visitors { Visitor }
 import ./game
+import ./gesture
 import ./hand
 import ./hinting
 import ./replay
+import ./sheets
 import ./voice
 
 // Once the prints are right, a tick on every clue would only be clutter.
 live verdicts = if game.stage is :placing {
-  judge(hand.draft, game.puzzle.clues)
+  judge(sheets.draft, game.puzzle.clues)
 } else {
   List.filled(square_count, Verdict.waiting)
 }
 
-live dashed = pencil.dashed(hand.draft, game.puzzle.clues)
+live dashed = pencil.dashed(sheets.draft, game.puzzle.clues)
 
 live spotlit: List<Visitor> = match game.stage {
   :placing => [hand.chosen]
   :asking(question) => question.choices()
-  :solved => if hand.cursor is some(square) and replay.arrived is none {
-    hand.draft.treaders(square)
+  :solved => if gesture.cursor is some(square) and replay.arrived is none {
+    sheets.draft.treaders(square)
   } else {
     []
   }
@@ -41,12 +43,12 @@ pub live current = Scene {
   clues: if game.stage is :solved { [Clue.silent; square_count] } else { game.puzzle.clues },
   verdicts: @verdicts,
   dashed: @dashed,
-  prints: hand.draft.placed().filter(print => replay.arrived?.has(print.visitor) else true),
-  marks: List.filled_by(square_count, square => hand.in_sight.marks_on(square)),
+  prints: sheets.draft.placed().filter(print => replay.arrived?.has(print.visitor) else true),
+  marks: List.filled_by(square_count, square => sheets.in_sight.marks_on(square)),
   links: game.progress.links(game.puzzle),
   ringed: @ringed,
-  outlined: hand.draft.placed().filter(print => @spotlit.has(print.visitor)),
-  preview: hand.preview,
-  cursor: hand.cursor,
+  outlined: sheets.draft.placed().filter(print => @spotlit.has(print.visitor)),
+  preview: gesture.preview,
+  cursor: gesture.cursor,
   mood: voice.remark.mood,
 }

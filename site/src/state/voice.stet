@@ -3,9 +3,10 @@ import ../draw/face { Mood }
 import ../words/complaints
 import ../words/questions
 import ./game
-import ./hand
+import ./gesture
 import ./hinting
 import ./replay
+import ./sheets
 
 pub data Remark { text: Text, mood: Mood }
 
@@ -30,14 +31,15 @@ pub live remark = match game.stage {
 }
 
 // The words for the square under the cursor.
-pub live readout =
-  hand.cursor.map(square => complaints.describe(square, game.puzzle.clues[square], hand.in_sight))
+pub live readout = gesture.cursor.map(
+  square => complaints.describe(square, game.puzzle.clues[square], sheets.in_sight)
+)
 
 // On a short screen, the words are out of sight from the buttons that cost a star.
 pub fn bring_into_view() { Window.scroll_into_view("speech") }
 
 fn while_placing() -> Remark {
-  sheet = game.progress.sheet
+  sheet = sheets.saved
 
   // A hint that names a wrong print or a false mark is an objection already.
   if hinting.hint is not some(:misplaced(_) | :false_mark(_))

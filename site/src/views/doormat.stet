@@ -3,7 +3,7 @@ import ../draw/coir
 import ../draw/geometry { Point, density, height, width }
 import ../draw/pens { keep_painted }
 import ../state/commands
-import ../state/hand
+import ../state/gesture
 import ./doubles
 import ./painter { keep_drawn, keep_splashing }
 
@@ -16,31 +16,31 @@ fn follow(event: PointerEvent) {
   // A finger can't hover, so if it isn't the presser, its press was ignored.
   if is_another(event) or (event.touch and @presser is none) { return }
   square = geometry.square_under(Point { x: event.x, y: event.y }, event.width)
-  hand.point_at(square, can_hover: not event.touch)
+  gesture.point_at(square, can_hover: not event.touch)
 }
 
 fn press(event: PointerEvent) {
   if is_another(event) or doubles.goes_through(event) { return }
   if event.button == 0 { @presser = event.id }
   follow(event)
-  if event.button == 0 { hand.press() }
+  if event.button == 0 { gesture.press() }
   if event.button == 2 { commands.run(:turn) }
 }
 
 fn release(event: PointerEvent, is_canceled: Bool = false) {
   if @presser != event.id { return }
   @presser = none
-  if is_canceled { hand.cancel() } else { hand.release() }
+  if is_canceled { gesture.cancel() } else { gesture.release() }
 }
 
 fn steer(event: KeyEvent) {
   if event.alt or event.ctrl or event.meta { return }
   match event.key {
-    "ArrowLeft" => hand.step(-1, 0)
-    "ArrowRight" => hand.step(1, 0)
-    "ArrowUp" => hand.step(0, -1)
-    "ArrowDown" => hand.step(0, 1)
-    "Enter" | " " => if not event.repeat { hand.use_tool() }
+    "ArrowLeft" => gesture.step(-1, 0)
+    "ArrowRight" => gesture.step(1, 0)
+    "ArrowUp" => gesture.step(0, -1)
+    "ArrowDown" => gesture.step(0, 1)
+    "Enter" | " " => if not event.repeat { gesture.use_tool() }
     else => return
   }
 
@@ -68,7 +68,7 @@ pub view Doormat() {
       on.pointermove={follow(event)}
       on.pointerup={release(event)}
       on.pointercancel={release(event, is_canceled: true)}
-      on.pointerleave={if @presser is none and not event.touch { hand.point_at(none) }}
+      on.pointerleave={if @presser is none and not event.touch { gesture.point_at(none) }}
       on.contextmenu={event.prevent_default()}
     ></canvas>
     <canvas

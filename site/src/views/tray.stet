@@ -8,8 +8,11 @@ import ../rules/sheet { Kind }
 import ../rules/visitors { Visitor }
 import ../state/commands
 import ../state/game
+import ../state/gesture
 import ../state/hand
 import ../state/hinting
+import ../state/panel
+import ../state/sheets
 import ./doubles
 import ./portrait { Portrait }
 
@@ -27,7 +30,7 @@ live drag = dragging.drag<Visitor>(
   on.lift: follow(),
   on.follow: follow(),
   on.drop: drop(),
-  on.cancel: hand.cancel(),
+  on.cancel: gesture.cancel(),
 )
 
 fn Tap.covers(self, x: F64, y: F64) -> Bool {
@@ -41,8 +44,8 @@ fn press_card(visitor: Visitor, event: PointerEvent) {
   if doubles.goes_through(event) { return }
 
   // A finger leaves the cursor where it last touched the mat, and the new sole would appear there.
-  hand.cancel()
-  hand.point_at(none)
+  gesture.cancel()
+  gesture.point_at(none)
   if @drag.begin(visitor, event.handle) {
     @tap = Tap { visitor, pointer: event.id, start: Point { x: event.client_x, y: event.client_y } }
   }
@@ -61,26 +64,27 @@ fn release_card(event: PointerEvent) {
 fn follow() {
   if @tap is some(tap) {
     if tap.covers(@drag.pointer.x, @drag.pointer.y) { return }
-    hand.carry_in(tap.visitor)
+    gesture.carry_in(tap.visitor)
     @tap = none
   }
 
   box = page.rect("#mat") else return
   point = Point { x: @drag.pointer.x - box.x, y: @drag.pointer.y - box.y }
-  hand.point_at(geometry.square_under(point, box.width), can_hover: false)
+  gesture.point_at(geometry.square_under(point, box.width), can_hover: false)
 }
 
 // A sole that never reaches the mat leaves its print where it was.
 fn drop() {
   follow()
   if @tap is some(tap) { return commands.run(:choose(tap.visitor)) }
-  if hand.cursor is none { hand.cancel() } else { hand.release() }
+  if gesture.cursor is none { gesture.cancel() } else { gesture.release() }
 }
 
 pub view Tray() {
   <section class="panel" tabindex="-1">
     <header>
-      <h2>"Who stood where?"</h2><span class="tally">"{hand.draft.placed().size} of 6 placed"</span>
+      <h2>"Who stood where?"</h2>
+      <span class="tally">"{sheets.draft.placed().size} of 6 placed"</span>
     </header>
     <div class="soles" role="group" aria-label="Visitors">
       for visitor in Visitor.all { <Sole visitor={visitor}/> }
@@ -90,7 +94,7 @@ pub view Tray() {
       if hand.tool == :pencil { <PencilTools/> }
     </div>
     <p class="advice roomy" data-longest={longest_while_carrying}>
-      <span>{advice(hand.tool, hand.kind, hand.chosen.title, @is_chosen_placed)}</span>
+      <span>{advice(hand.tool, hand.kind, hand.chosen.title, panel.is_chosen_placed)}</span>
     </p>
     <div class="tools">
       <button disabled={not game.can_undo} on.click={commands.run(:undo)}>
@@ -108,8 +112,6 @@ pub view Tray() {
     </div>
   </section>
 }
-
-live is_chosen_placed = hand.draft.print_of(hand.chosen) is not none
 
 const longest_while_carrying = advice(:stamp, :maybe, Visitor.wizard.title, false)
 
@@ -143,11 +145,11 @@ view Tools() {
     </div>
     if hand.tool == :stamp {
       <button on.click={commands.run(:turn)}><Icon name={icons.rotate_cw}/>"Turn"</button>
-      <button disabled={not @is_chosen_placed} on.click={commands.run(:lift)}>
+      <button disabled={not panel.is_chosen_placed} on.click={commands.run(:lift)}>
         <Icon name={icons.arrow_up_from_line}/>"Lift"
       </button>
     } else {
-      <button disabled={not hand.in_sight.has_marks()} on.click={commands.run(:erase_marks)}>
+      <button disabled={not sheets.in_sight.has_marks()} on.click={commands.run(:erase_marks)}>
         <Icon name={icons.eraser}/>"Erase marks"
       </button>
     }
@@ -169,8 +171,8 @@ view PencilTools() {
         </button>
       }
     </div>
-    if hand.shows_ways {
-      <button disabled={not hand.can_fill_in} on.click={commands.run(:fill_in)}>
+    if panel.shows_ways {
+      <button disabled={not panel.can_fill_in} on.click={commands.run(:fill_in)}>
         <Icon name={icons.pencil_line}/>"Fill in"
       </button>
     }
@@ -178,8 +180,8 @@ view PencilTools() {
 }
 
 view Sole(visitor: Visitor) {
-  live is_placed = hand.draft.print_of(visitor) is not none
-  live way_count = hand.way_count(visitor)
+  live is_placed = sheets.is_placed(visitor)
+  live way_count = panel.way_count(visitor)
 
   <button
     id="card-{visitor.name}"
@@ -194,7 +196,7 @@ view Sole(visitor: Visitor) {
     on.pointerup={release_card(event)}
     on.touchmove={if @drag.is_lifted { event.prevent_default() }}
   >
-    <Portrait visitor={visitor} facing={hand.facing_of(visitor)}/>
+    <Portrait visitor={visitor} facing={sheets.facing_of(visitor)}/>
     <strong>{visitor.title}</strong>
     // The count takes the footwear's line, so that Pencil doesn't move out from under the mouse.
     if @way_count is some(count) {
