@@ -74,7 +74,7 @@ main {
 .mood-cross { --edge: #d81e1e; background: #fff1ea }
 .mood-pleased { --edge: #1f7a45; background: #f3fbef }
 
-/* These words change during a drag, so they take the room that their longest would. */
+/* These words take the room that their longest would. src/views/steady.stet says why. */
 .roomy { display: grid }
 .roomy > span, .roomy::after { grid-area: 1 / 1 }
 .roomy::after { content: attr(data-longest); visibility: hidden }
@@ -143,6 +143,8 @@ button:active { scale: none; transform: none }
 
 @media (max-width: 900px) {
   .speech { min-height: calc(3lh + 16px); padding: 6px 10px; font-size: 0.85rem }
+
+  /* A solved case's line isn't roomy, and may be one line long. */
   .readout { min-height: 2lh; font-size: 0.8rem; line-height: 1.3 }
   .panel { padding: 12px 10px }
 

@@ -29,7 +29,7 @@ view Page() {
     <Door on.help={@shows_help = true}/>
     <main>
       <section class="step">
-        <p id="speech" class="speech mood-{voice.remark.mood.name}" role="status">
+        <p id="speech" class="speech steady mood-{voice.remark.mood.name}" role="status">
           {voice.remark.text}
         </p>
         <Doormat/>
@@ -50,12 +50,12 @@ view Page() {
 
 view Caption() {
   if game.stage is :solved {
-    <p class="readout">
+    <p class="readout steady">
       "Point at a square to see who is under the mud, or "
       <button class="link" on.click={replay.play()}>"replay the arrivals"</button>"."
     </p>
   } else {
-    <p class="readout roomy" data-longest={complaints.longest_description} aria-live="polite">
+    <p class="readout steady roomy" data-longest={complaints.longest_description} aria-live="polite">
       <span>{voice.readout else legend}</span>
     </p>
   }

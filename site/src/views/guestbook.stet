@@ -6,7 +6,7 @@ import ./portrait { Portrait }
 pub view Guestbook() {
   live rating = reviews.rate_player(game.progress)
 
-  <section class="panel" tabindex="-1">
+  <section class="panel steady-rows" tabindex="-1">
     <header>
       <h2>"The reviews are in"</h2> if game.case.plus(1) is not none {
         <button class="primary" on.click={game.leaf(1)}>"More visitors"</button>

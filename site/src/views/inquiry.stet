@@ -15,7 +15,7 @@ fn answer(first: Visitor) {
 }
 
 pub view Inquiry(question: Question) {
-  <section class="panel" tabindex="-1">
+  <section class="panel steady-rows" tabindex="-1">
     <header>
       <h2>"Who came first?"</h2>
       <span class="tally">
@@ -49,7 +49,7 @@ pub view Inquiry(question: Question) {
 
 view Choice(visitor: Visitor, is_ruled_out: Bool) {
   <button
-    class="plain guest"
+    class="plain guest steady"
     disabled={is_ruled_out}
     style.--mud={mud.color_of(visitor)}
     on.click={answer(visitor)}

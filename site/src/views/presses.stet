@@ -1,10 +1,7 @@
 // Watches each press, wherever it is, so that it acts only on what was under it when it began.
 import browser
 import ../draw/geometry { Point }
-
-// The parts whose words or buttons can change during a press. Each keeps its height meanwhile, or
-// it would move what's below it, and a page that got shorter would scroll.
-const held_parts = ".speech, .readout, .panel > *, .guest"
+import ./steady
 
 // A finger's click comes a moment after it lifts, and goes to whatever is there by then.
 const wait_for_click = 150ms
@@ -32,7 +29,7 @@ fn button_at(point: Point) -> Element? {
 
 fn begin(event: browser.PointerEvent) {
   finish_soon.stop()
-  if @latest is none { hold_heights() }
+  if @latest is none { steady.hold_heights() }
   if event.is_primary { @pointers_down.clear() }
   @pointers_down.add(event.pointer_id)
   point = Point { x: event.client_x, y: event.client_y }
@@ -62,11 +59,5 @@ action finish_soon() {
 
 fn finish() {
   @latest = none
-  for part in document.query_selector_all(held_parts) { _ = part.style.remove_property("height") }
-}
-
-fn hold_heights() {
-  parts = document.query_selector_all(held_parts)
-  heights = parts.map(part => part.get_bounding_client_rect().height)
-  for i, part in parts { part.style.set_property("height", "{heights[i]}px") }
+  steady.free_heights()
 }

@@ -47,6 +47,7 @@
 .tools > button { flex: 1 }
 .kinds, .kinds button { flex: auto }
 
+/* The room that `roomy` leaves may be one line, and the pencil's instructions can take two. */
 .advice {
   min-height: 2lh;
   color: var(--faded-ink);

@@ -81,7 +81,7 @@ fn drop() {
 }
 
 pub view Tray() {
-  <section class="panel" tabindex="-1">
+  <section class="panel steady-rows" tabindex="-1">
     <header>
       <h2>"Who stood where?"</h2>
       <span class="tally">"{sheets.draft.placed().size} of 6 placed"</span>
@@ -185,7 +185,7 @@ view Sole(visitor: Visitor) {
 
   <button
     id="card-{visitor.name}"
-    class="plain guest"
+    class="plain guest steady"
     class.placed={@is_placed}
     aria-label={visitor.title}
     aria-description={@way_count.map(count => in_words(count))}
