@@ -7,7 +7,6 @@ import ./state/replay
 import ./state/voice
 import ./views/door { Door }
 import ./views/doormat { Doormat }
-import ./views/doubles
 import ./views/guestbook { Guestbook }
 import ./views/help { Help }
 import ./views/inquiry { Inquiry }
@@ -17,15 +16,10 @@ import ./words/complaints
 
 const legend = "A number counts the prints on its square. A color shows who stepped there last. A blank could be anything."
 
-fn watch_pointers() {
-  presses.watch()
-  doubles.watch()
-}
-
 view Page() {
   var shows_help = false
 
-  <div class="porch light" on.keydown={commands.hear(event)} on.mount={watch_pointers()}>
+  <div class="porch light" on.keydown={commands.hear(event)} on.mount={presses.watch()}>
     <Door on.help={@shows_help = true}/>
     <main>
       <section class="step">
@@ -55,7 +49,11 @@ view Caption() {
       <button class="link" on.click={replay.play()}>"replay the arrivals"</button>"."
     </p>
   } else {
-    <p class="readout steady roomy" data-longest={complaints.longest_description} aria-live="polite">
+    <p
+      class="readout steady roomy"
+      data-longest={complaints.longest_description}
+      aria-live="polite"
+    >
       <span>{voice.readout else legend}</span>
     </p>
   }

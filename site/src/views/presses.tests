@@ -1,5 +1,7 @@
 import test_tabs { css, role, wait }
-import ../playing { card, in_hand, open_game, open_with_pencil, place_of, mat, progress_of, tally }
+import ../playing {
+  card, in_hand, open_game, open_with_pencil, place_of, mat, point, progress_of, tally,
+}
 import ../rules/helpers { names }
 import ../rules/sheet { Sheet }
 
@@ -29,11 +31,7 @@ test "a double click outside How to play only closes it, and a later click stamp
   (box, help) = (tab.bounding_box(mat()), tab.bounding_box(role(:dialog)))
   expect box.x + x < help.x
   tab.point_at(role(:dialog), box.x + x - help.x, box.y + y - help.y)
-  for _ in 0..2 {
-    tab.pointer_down()
-    tab.pointer_up()
-  }
-
+  tab.double_click(role(:dialog))
   expect tab.count(role(:dialog)) == 0 and tally(tab) == "0 of 6 placed"
   wait(1s)
   tab.pointer_down()
@@ -41,4 +39,26 @@ test "a double click outside How to play only closes it, and a later click stamp
   expect tally(tab) == "1 of 6 placed"
   expect progress_of(tab).sheet.print_of(:postie).map(print => names(print.squares()))
     == "A2 B2 A3 B3 A4 A5 B5"
+}
+
+test "a card ignores the second half of a double click, even if it's dragged away" {
+  set_time_limit(120s)
+  tab = open_with_pencil("shower-1")
+  tab.resize(1280, 800)
+  box = tab.bounding_box(card("Yeti"))
+  tab.click("How to play")
+  help = tab.bounding_box(role(:dialog))
+  tab.point_at(role(:dialog), box.x + 20.0 - help.x, box.y + 20.0 - help.y)
+  if each("still", "dragged") == "still" {
+    tab.double_click(role(:dialog))
+  } else {
+    tab.pointer_down()
+    tab.pointer_up()
+    tab.pointer_down()
+    point(tab, "C2")
+    tab.pointer_up()
+  }
+
+  expect tab.count(role(:dialog)) == 0
+  expect in_hand(tab) == "Postie, Pencil" and tally(tab) == "0 of 6 placed"
 }

@@ -1,10 +1,10 @@
 // Keeps the page still during a press. Three things do that, each for its own kind of change:
 //
 // - `steady` is the class of a part whose words or buttons can change during a press, and
-//   `steady-rows` that of one whose children's can. This file fixes their heights until the press is
-//   over, or they would move what's below them, and a page that got shorter would scroll.
-// - `roomy`, in style.css, is for words that can get longer during a drag. They always take the room
-//   of their longest, since they would spill out of a fixed height.
+//   `steady-rows` that of one whose children's can. This file fixes their heights until the press
+//   is over, or they would move what's below them, and a page that got shorter would scroll.
+// - `roomy`, in style.css, is for words that can get longer during a drag. They always take the
+//   room of their longest, since they would spill out of a fixed height.
 // - A `min-height` plays no part in a press. It keeps spare lines, so that the page seldom moves
 //   between one press and the next.
 import browser

@@ -1,84 +1,16 @@
 // The panel for placing prints: the six soles, and the tools.
 import icons { Icon }
-import page
-import extra/sortable/dragging
-import ../draw/geometry { Point }
 import ../draw/mud
 import ../rules/sheet { Kind }
 import ../rules/visitors { Visitor }
 import ../state/commands
 import ../state/game
-import ../state/gesture
 import ../state/hand
 import ../state/hinting
 import ../state/panel
 import ../state/sheets
-import ./doubles
 import ./portrait { Portrait }
-
-// A browser gives a card the touches that just miss it. So a press hasn't left its card while it's
-// within this many pixels of where it began.
-const near_miss = 8.0
-
-data Tap { visitor: Visitor, pointer: Int, start: Point }
-
-// The latest press of a card, unless it has left that card. Leaving is what makes it a drag, and
-// the helper's lift only means that it isn't a swipe.
-var tap: Tap? = none
-
-live drag = dragging.drag<Visitor>(
-  on.lift: follow(),
-  on.follow: follow(),
-  on.drop: drop(),
-  on.cancel: gesture.cancel(),
-)
-
-fn Tap.covers(self, x: F64, y: F64) -> Bool {
-  // If another tab has finished the placing, there's no card to drag a sole from.
-  card = page.rect("#card-{@visitor.name}") else return true
-  is_inside = card.x <= x <= card.x + card.width and card.y <= y <= card.y + card.height
-  is_inside or @start.distance_to(Point { x, y }) < near_miss
-}
-
-fn press_card(visitor: Visitor, event: PointerEvent) {
-  if doubles.goes_through(event) { return }
-
-  // A finger leaves the cursor where it last touched the mat, and the new sole would appear there.
-  gesture.cancel()
-  gesture.point_at(none)
-  if @drag.begin(visitor, event.handle) {
-    @tap = Tap { visitor, pointer: event.id, start: Point { x: event.client_x, y: event.client_y } }
-  }
-}
-
-// A finger that slips before the helper lifts sends neither a drop nor a click.
-fn release_card(event: PointerEvent) {
-  if event.touch
-      and @tap is some(tap)
-      and tap.pointer == event.id
-      and tap.covers(event.client_x, event.client_y) {
-    commands.run(:choose(tap.visitor))
-  }
-}
-
-fn follow() {
-  if @tap is some(tap) {
-    if tap.covers(@drag.pointer.x, @drag.pointer.y) { return }
-    gesture.carry_in(tap.visitor)
-    @tap = none
-  }
-
-  box = page.rect("#mat") else return
-  point = Point { x: @drag.pointer.x - box.x, y: @drag.pointer.y - box.y }
-  gesture.point_at(geometry.square_under(point, box.width), can_hover: false)
-}
-
-// A sole that never reaches the mat leaves its print where it was.
-fn drop() {
-  follow()
-  if @tap is some(tap) { return commands.run(:choose(tap.visitor)) }
-  if gesture.cursor is none { gesture.cancel() } else { gesture.release() }
-}
+import ./presses
 
 pub view Tray() {
   <section class="panel steady-rows" tabindex="-1">
@@ -191,10 +123,10 @@ view Sole(visitor: Visitor) {
     aria-description={@way_count.map(count => in_words(count))}
     aria-pressed={hand.chosen == visitor}
     style.--mud={mud.color_of(visitor)}
-    on.click={commands.run(:choose(visitor))}
-    on.pointerdown={press_card(visitor, event)}
-    on.pointerup={release_card(event)}
-    on.touchmove={if @drag.is_lifted { event.prevent_default() }}
+    on.click={presses.tap_card(visitor)}
+    on.pointerdown={presses.press_card(visitor, event)}
+    on.pointerup={presses.release_card(event)}
+    on.touchmove={if presses.is_card_lifted() { event.prevent_default() }}
   >
     <Portrait visitor={visitor} facing={sheets.facing_of(visitor)}/>
     <strong>{visitor.title}</strong>
