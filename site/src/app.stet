@@ -3,7 +3,6 @@ import widgets/toasts
 import widgets/tooltips
 import ./state/commands
 import ./state/game
-import ./state/replay
 import ./state/voice
 import ./views/door { Door }
 import ./views/doormat { Doormat }
@@ -11,10 +10,8 @@ import ./views/guestbook { Guestbook }
 import ./views/help { Help }
 import ./views/inquiry { Inquiry }
 import ./views/presses
+import ./views/readout { Readout }
 import ./views/tray { Tray }
-import ./words/complaints
-
-const legend = "A number counts the prints on its square. A color shows who stepped there last. A blank could be anything."
 
 view Page() {
   var shows_help = false
@@ -27,7 +24,7 @@ view Page() {
           {voice.remark.text}
         </p>
         <Doormat/>
-        <Caption/>
+        <Readout/>
       </section>
       match game.stage {
         :placing => <Tray/>
@@ -40,21 +37,4 @@ view Page() {
     <toasts.ToastList/>
     <tooltips.Tooltips/>
   </div>
-}
-
-view Caption() {
-  if game.stage is :solved {
-    <p class="readout steady">
-      "Point at a square to see who is under the mud, or "
-      <button class="link" on.click={replay.play()}>"replay the arrivals"</button>"."
-    </p>
-  } else {
-    <p
-      class="readout steady roomy"
-      data-longest={complaints.longest_description}
-      aria-live="polite"
-    >
-      <span>{voice.readout else legend}</span>
-    </p>
-  }
 }

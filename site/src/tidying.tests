@@ -164,7 +164,7 @@ test "Erase marks takes those that are out of sight too" {
   expect all_marks(tab) == "" and tally(tab) == "0 of 6 placed"
 }
 
-fn advice(tab: BrowserTab) -> Text { tab.texts(css(".advice")).join("") }
+fn instructions(tab: BrowserTab) -> Text { tab.texts(css(".instructions")).join("") }
 
 test "the pencil does nothing for a stamped visitor, and the panel says why" {
   set_time_limit(120s)
@@ -172,12 +172,13 @@ test "the pencil does nothing for a stamped visitor, and the panel says why" {
   place(tab, "Wizard", "B2")
   tab.reload()
   for button in ["Pencil", "Wizard"] { tab.click(button) }
-  expect advice(tab) == "The Wizard is already on the mat. Choose another visitor to pencil in."
+  expect instructions(tab)
+    == "The Wizard is already on the mat. Choose another visitor to pencil in."
   pencil(tab, "Wizard", "Must", "A1 A2")
   tab.press_in(mat(), "enter")
   expect all_marks(tab) == "" and tab.is_disabled("Undo")
   pencil(tab, "Horse", "Must", "A1 A2")
-  expect all_marks(tab) == "Horse: Must A1 A2" and advice(tab).starts_with("Press or sweep")
+  expect all_marks(tab) == "Horse: Must A1 A2" and instructions(tab).starts_with("Press or sweep")
 }
 
 test "the pencil neither rubs out nor writes over marks that are out of sight" {

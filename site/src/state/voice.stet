@@ -1,9 +1,10 @@
 // What the mat is saying, and the face that it says it with.
 import ../draw/face { Mood }
 import ../words/complaints
+import ../words/hints
 import ../words/questions
+import ../words/small_talk
 import ./game
-import ./gesture
 import ./hinting
 import ./replay
 import ./sheets
@@ -13,7 +14,7 @@ pub data Remark { text: Text, mood: Mood }
 pub live remark = match game.stage {
   :placing => while_placing()
   :asking(question) if game.progress.has_just_missed() => Remark {
-    text: questions.correct(question),
+    text: questions.after_wrong_answer(question),
     mood: :cross,
   }
   :asking(question) => Remark {
@@ -21,19 +22,11 @@ pub live remark = match game.stage {
     mood: :curious,
   }
   :solved if replay.arrived is some(arrived) => Remark {
-    text: questions.retell(arrived),
+    text: small_talk.during_replay(arrived),
     mood: :haughty,
   }
-  :solved => Remark {
-    text: "At last, somebody who listens. I have reviewed all six of them, and you as well.",
-    mood: :pleased,
-  }
+  :solved => Remark { text: small_talk.when_solved, mood: :pleased }
 }
-
-// The words for the square under the cursor.
-pub live readout = gesture.cursor.map(
-  square => complaints.describe(square, game.puzzle.clues[square], sheets.in_sight)
-)
 
 // On a short screen, the words are out of sight from the buttons that cost a star.
 pub fn bring_into_view() { Window.scroll_into_view("speech") }
@@ -47,9 +40,7 @@ fn while_placing() -> Remark {
     return Remark { text, mood: :cross }
   }
 
-  if hinting.hint is some(hint) {
-    return Remark { text: complaints.advice(hint), mood: :curious }
-  }
+  if hinting.hint is some(hint) { return Remark { text: hints.in_words(hint), mood: :curious } }
 
-  Remark { text: complaints.small_talk(sheet.placed().size), mood: :haughty }
+  Remark { text: small_talk.while_placing(sheet.placed().size), mood: :haughty }
 }

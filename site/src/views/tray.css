@@ -48,7 +48,7 @@
 .kinds, .kinds button { flex: auto }
 
 /* The room that `roomy` leaves may be one line, and the pencil's instructions can take two. */
-.advice {
+.instructions {
   min-height: 2lh;
   color: var(--faded-ink);
 }

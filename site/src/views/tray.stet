@@ -9,6 +9,7 @@ import ../state/hand
 import ../state/hinting
 import ../state/panel
 import ../state/sheets
+import ../words/instructions
 import ./portrait { Portrait }
 import ./presses
 
@@ -25,9 +26,7 @@ pub view Tray() {
       <Tools/>
       if hand.tool == :pencil { <PencilTools/> }
     </div>
-    <p class="advice roomy" data-longest={longest_while_carrying}>
-      <span>{advice(hand.tool, hand.kind, hand.chosen.title, panel.is_chosen_placed)}</span>
-    </p>
+    <Instructions/>
     <div class="tools">
       <button disabled={not game.can_undo} on.click={commands.run(:undo)}>
         <Icon name={icons.undo_2}/>"Undo"
@@ -45,24 +44,15 @@ pub view Tray() {
   </section>
 }
 
-const longest_while_carrying = advice(:stamp, :maybe, Visitor.wizard.title, false)
-
-fn advice(tool: hand.Tool, kind: Kind, title: Str, is_placed: Bool) -> Text {
-  match tool {
-    :pencil if is_placed =>
-      "The {title} is already on the mat. Choose another visitor to pencil in."
-    :pencil => "Press or sweep over the squares where the {title} {verb_for(kind)} have trodden. Press a {kind.title} to rub it out."
-    :stamp if is_placed =>
-      "Drag the {title}’s print to move it, or tap it to turn it. Then choose another sole."
-    :stamp =>
-      "Press the mat to stamp the {title}’s print. It covers one square for each dot on the sole."
+view Instructions() {
+  live words = match hand.tool {
+    :stamp => instructions.for_stamp(hand.chosen, panel.is_chosen_placed)
+    :pencil => instructions.for_pencil(hand.chosen, panel.is_chosen_placed, hand.kind)
   }
-}
 
-table verb_for(kind: Kind) -> Str {
-  :maybe => "may"
-  :must  => "must"
-  :cant  => "can’t"
+  <p class="instructions roomy" data-longest={instructions.longest_for_stamp}>
+    <span>{@words}</span>
+  </p>
 }
 
 view Tools() {

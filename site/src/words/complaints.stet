@@ -1,8 +1,7 @@
-// What the mat says while the prints are being placed.
-import ../rules/hints { Hint }
-import ../rules/mat { Square, name_of }
+// What the mat says of a red or a dashed square.
+import ../rules/mat { name_of }
 import ../rules/pencil
-import ../rules/sheet { Kind, Sheet }
+import ../rules/sheet { Sheet }
 import ../rules/story { Clue, Clues }
 import ../rules/verdicts
 import ./phrases { times }
@@ -53,58 +52,5 @@ fn pencil_grievance(clue: Clue, place: Str, visitors_there: Int) -> Text? {
     :mud(last) =>
       "That is the {last.title}’s {last.mud} on {place}, and your pencil says that it can’t be!"
     :silent => none
-  }
-}
-
-// What the mat says when it has no complaint. It doesn't follow that the prints are right.
-pub table small_talk(placed: Int) -> Str {
-  0    => "Six visitors, and not one of them wiped. Choose a sole, and show me where it landed."
-  1    => "Ugh, I can feel it all over again. No objections so far."
-  2    => "Two. I was woven for better things, you know."
-  3    => "Halfway. I do not say that you are right, only that I cannot object."
-  4    => "Four. The bath mat never has to put up with this."
-  else => "One more. If it will not fit, one of the others is lying."
-}
-
-pub fn advice(hint: Hint) -> Text {
-  if hint is :false_mark(mark) {
-    return "Since you ask, the {mark.visitor.title}’s {mark.kind.title} on {name_of(mark.square)} is wrong."
-  }
-
-  :lead(lead) = hint else return "Since you ask, that is not how the {hint.visitor().title} stood."
-  opening = match lead.wits {
-    :one_by_one => "Must I do everything? The"
-    :pencil => "Pencil in where the others can reach. Then the"
-    :order => "Pencil in the others, and mind who is under whom. Then the"
-  }
-
-  "{opening} gold squares leave the {lead.visitor.title} only one way to stand."
-}
-
-// Puts a square's clue into words, with what the player has put there.
-pub fn describe(square: Square, clue: Clue, sheet: Sheet) -> Text {
-  var text = "{name_of(square)}: {report(clue)}"
-  treaders = sheet.treaders(square)
-  if not treaders.is_empty() { text.add(" You have {phrases.titles(treaders)} here.") }
-  for kind in Kind.all {
-    marked = sheet.marks_on(square).filter(mark => mark.kind == kind)
-    if not marked.is_empty() {
-      text.add(" {kind.title}: {marked.map(it => "{it.visitor.title}").join(", ")}.")
-    }
-  }
-
-  text
-}
-
-// The page leaves room for this. A sole that's being carried in still has its marks.
-pub const longest_description = "C2: “The Wizard was here last. Look at this purple bog ooze!” You have the Aunt, the Yeti, the Goose and the Wizard here. Maybe: Postie. Must: Horse. Can’t: Wizard."
-
-fn report(clue: Clue) -> Text {
-  match clue {
-    :trodden(0) => "“Never trodden on, thank goodness.”"
-    :trodden(1) => "“Trodden on once, which was plenty.”"
-    :trodden(count) => "“Trodden on {times(count)}. The indignity!”"
-    :mud(last) => "“The {last.title} was here last. Look at this {last.mud}!”"
-    :silent => "“I would rather not discuss it.”"
   }
 }

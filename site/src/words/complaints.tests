@@ -1,6 +1,7 @@
 import ../rules/helpers {
   clues_from, mark, print_at, random_sheet, sample_clues, sample_story, sheet_of,
 }
+import ../rules/mat { Square }
 import ../rules/prints { Facing, print_near }
 import ../rules/visitors { Visitor }
 
@@ -64,21 +65,4 @@ test "a complaint names red squares if there are any, and otherwise dashed ones"
     expect named.all(square => framed.has(square)) and named.is_empty() == framed.is_empty()
     expect said.contains("our pencil") == (red.is_empty() and not framed.is_empty())
   }
-}
-
-// Each visitor's part in a square is a print, a mark of some kind, or nothing.
-type Part = absent | print | marked(Kind)
-
-test "no square's words are longer than those that the page leaves room for" (
-  parts: [Part; 6],
-  clue: Clue,
-  carried: Visitor,
-) {
-  var sheet = sheet_of([print_at(carried, "D3", :door)])
-  for i, visitor in Visitor.all {
-    if parts[i] is :print { sheet.place(print_at(visitor, "D3", :door)) }
-    if parts[i] is :marked(kind) { mark(edit sheet, visitor, kind, "D3") }
-  }
-
-  expect describe(mat.middle, clue, sheet).char_count() <= longest_description.char_count()
 }

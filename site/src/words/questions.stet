@@ -1,6 +1,5 @@
 // What the mat says while it asks who came first.
 import ../rules/puzzle { Question }
-import ../rules/visitors { Visitor }
 import ./phrases
 
 const praise: List<Text> = ["Quite so.", "Correct, regrettably.", "Just as I recall."]
@@ -17,11 +16,6 @@ pub fn ask(question: Question, answered: Int) -> Text {
   "{opening}{warning} Who came first, {choices}?"
 }
 
-pub fn correct(question: Question) -> Text {
+pub fn after_wrong_answer(question: Question) -> Text {
   "Certainly not. {phrases.evidence(question.chain)}. Whoever is underneath came first."
-}
-
-// The overlaps seldom settle the whole order, so the mat doesn't swear to this one.
-pub fn retell(arrived: [Visitor]) -> Text {
-  "Here is one order that fits: {arrived.map(visitor => "{visitor.title}").join(", then ")}…"
 }
