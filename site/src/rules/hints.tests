@@ -18,7 +18,8 @@ test "there's always a lead, and a simple one's squares are enough by themselves
       var ringed: Clues = [Clue.silent; mat.square_count]
       for square in lead.squares { ringed[square] = made.clues[square] }
       left = all_prints(lead.visitor).filter(
-        print => solver.witnesses_against(print, ringed, sheet.known(), :one_by_one) is none
+        print => solver.witnesses_against(print, ringed, sheet.known_from_prints(), :one_by_one)
+          is none
       )
       expect left == [made.truth.print_of(lead.visitor)]
     }

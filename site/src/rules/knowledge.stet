@@ -1,5 +1,6 @@
 // What's known so far about who trod where. The solver fills this in from the prints that it hasn't
-// ruled out, and the game fills it in from the prints that the player has placed.
+// ruled out. The game fills it in from the player's prints alone, in `Sheet.known_from_prints`, or
+// from their Musts and Can'ts as well, in `pencil.known_with_marks`.
 import ./mat { Square, square_count }
 import ./prints { Print }
 import ./story { Story }

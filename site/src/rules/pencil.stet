@@ -39,7 +39,7 @@ pub spec fn is_true(sheet: Sheet, story: Story) -> Bool {
 }
 
 // Takes each Must as trodden and each Can't as not, beside the prints.
-pub fn known(sheet: Sheet) -> Knowledge {
+pub fn known_with_marks(sheet: Sheet) -> Knowledge {
   // So Maybes never count, and nor do the marks of a visitor who is placed.
   claim every visitor: Visitor {
     every square: Square {
@@ -87,7 +87,8 @@ fn treads_on(sheet: Sheet, visitor: Visitor) -> knowledge.Treads {
 pub fn dashed(sheet: Sheet, clues: Clues) -> List<Square> {
   claim every square: Square {
     result.has(square)
-      == (judge_by(known(sheet), clues)[square] == :upset and judge(sheet, clues)[square] != :upset)
+      == (judge_by(known_with_marks(sheet), clues)[square] == :upset
+        and judge(sheet, clues)[square] != :upset)
   }
 
   // The mat never talks a player out of marks that are right.
@@ -95,7 +96,7 @@ pub fn dashed(sheet: Sheet, clues: Clues) -> List<Square> {
     if story.explains(clues) and is_true(sheet, story) { result.is_empty() }
   }
 
-  (by_prints, with_marks) = (judge(sheet, clues), judge_by(known(sheet), clues))
+  (by_prints, with_marks) = (judge(sheet, clues), judge_by(known_with_marks(sheet), clues))
   mat.squares_where(square => with_marks[square] == :upset and by_prints[square] != :upset)
 }
 
@@ -138,7 +139,7 @@ pub fn ways(sheet: Sheet, visitor: Visitor, clues: Clues) -> List<Print>? {
     real_print_is_way(sheet, visitor, clues, story)
   }
 
-  marked = known(sheet)
+  marked = known_with_marks(sheet)
   prove every square: Square {
     others_on(marked, visitor, square)
       == Visitor.all.count(other => other != visitor and puts_on(sheet, other, square))

@@ -58,7 +58,8 @@ test "however often everyone is filled in, their real prints are kept and nothin
   }
 }
 
-// The rest of this file is a plain model, written from the ticket's words.
+// The rest of this file is a plain model, written from the rules for ways and dashes in README.md.
+// It's kept apart from the code that it checks, so that one slip can't change both.
 
 fn on_square(sheet: Sheet, square: Square, kinds: [Kind?]) -> List<Visitor> {
   Visitor.all.filter(visitor => match sheet.print_of(visitor) {

@@ -154,7 +154,8 @@ pub spec fn Sheet.print_by(self, visitor: Visitor) -> Print {
   @prints[visitor]
 }
 
-pub fn Sheet.known(self) -> Knowledge {
+// This leaves the marks out. `pencil.known_with_marks` takes them in.
+pub fn Sheet.known_from_prints(self) -> Knowledge {
   claim every story: Story {
     if @agrees_with(story) { result.is_true_of(story) }
   }

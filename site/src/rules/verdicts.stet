@@ -27,11 +27,11 @@ pub fn judge(sheet: Sheet, clues: Clues) -> List<Verdict> {
 
   // Even with fewer, each square is upset whose clue is broken, and so is each that takes part in a
   // paradox. No other is.
-  spec shown = order.find_links(clues, sheet.known())
+  spec shown = order.find_links(clues, sheet.known_from_prints())
   claim result.size == square_count
   claim every square: Square {
     (result[square] == :upset)
-      == (objections.is_broken(clues[square], square, sheet.known())
+      == (objections.is_broken(clues[square], square, sheet.known_from_prints())
         or any link in shown { link.square == square and order.is_in_circle(link, shown) })
   }
 
@@ -40,7 +40,7 @@ pub fn judge(sheet: Sheet, clues: Clues) -> List<Verdict> {
     if is_contradicted(clues[square], square, sheet) { result[square] == :upset }
   }
 
-  known = sheet.known()
+  known = sheet.known_from_prints()
   verdicts = judge_by(known, clues)
   prove if sheet.is_full() and not verdicts.has(:upset) { has_explanation(sheet, clues) } by {
     spec circling = order.circling(order.find_links(clues, known))

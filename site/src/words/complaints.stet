@@ -11,7 +11,8 @@ pub fn complaint(sheet: Sheet, clues: Clues) -> Text? {
   claim (result is not none)
     == (verdicts.judge(sheet, clues).has(:upset) or not pencil.dashed(sheet, clues).is_empty())
 
-  objection = verdicts.first_objection(sheet.known(), clues) else return blame_pencil(sheet, clues)
+  objection = verdicts.first_objection(sheet.known_from_prints(), clues)
+    else return blame_pencil(sheet, clues)
   match objection {
     :broken(square) => grievance(clues[square], name_of(square), sheet.treaders(square).size)
     :paradox(ring) => "Impossible! {phrases.evidence(ring)}. Somebody had to be first."
@@ -37,7 +38,7 @@ fn blame_pencil(sheet: Sheet, clues: Clues) -> Text? {
 
   spec dashed = pencil.dashed(sheet, clues)
   prove dashed.is_empty() or dashed.has(dashed[0])
-  known = pencil.known(sheet)
+  known = pencil.known_with_marks(sheet)
   match try verdicts.first_objection(known, clues) {
     :broken(square) => pencil_grievance(clues[square], name_of(square), known.fewest_on(square))
     :paradox(ring) => "Your pencil asks the impossible! {phrases.evidence(ring)}."
