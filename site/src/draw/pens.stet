@@ -9,32 +9,6 @@ pub const ink = "#2b1d14"
 pub const cream = "#fff6e2"
 pub const alarm = "#d81e1e"
 
-// Runs `paint`, which may go on for ever, and starts it afresh whenever the browser restarts its
-// graphics, since that wipes the canvas and resets its pen. There's no other way to get a pen.
-pub fn keep_painted(canvas: HTMLCanvasElement, paint: fn(Pen)) {
-  loop {
-    pen = pen_of(canvas) else return
-    await race(
-      () => {
-        await paint(pen)
-        await until false
-      },
-      () => { _ = await canvas.next_contextrestored() },
-    )
-  }
-}
-
-// Returns the canvas's pen, set to draw in the picture's units.
-fn pen_of(canvas: HTMLCanvasElement) -> Pen? {
-  pen = try canvas.get_context("2d")
-  pen.scale(geometry.density, geometry.density)
-  pen.line_cap = :round
-  pen.line_join = :round
-  pen.text_align = :center
-  pen.text_baseline = :middle
-  pen
-}
-
 // Draws with the origin at this point, and then puts the pen back as it was.
 pub fn draw_at(pen: Pen, point: Point, draw: fn()) {
   pen.save()

@@ -9,6 +9,7 @@ import ../rules/verdicts { Verdict }
 import ./badges
 import ./face { Mood }
 import ./geometry { center_of, side }
+import ./marks
 import ./pens { Pen, draw_at, stroke }
 import ./soles
 import ./trail
@@ -56,11 +57,7 @@ fn draw_square(pen: Pen, scene: Scene, square: Square) {
 
   badges.draw(pen, scene.clues[square], scene.verdicts[square])
   for mark in scene.marks[square] {
-    draw_at(
-      pen,
-      badges.place_for(mark.visitor),
-      () => badges.draw_mark(pen, mark.visitor, mark.kind),
-    )
+    draw_at(pen, marks.place_for(mark.visitor), () => marks.draw(pen, mark.visitor, mark.kind))
   }
 }
 

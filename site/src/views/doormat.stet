@@ -2,9 +2,9 @@
 import browser
 import ../draw/coir
 import ../draw/geometry { density, height, width }
-import ../draw/pens { keep_painted }
 import ../state/gesture
-import ./painter { keep_drawn, keep_splashing }
+import ./canvases { keep_painted }
+import ./painter { draw_each_scene, splash_each_print }
 import ./presses
 
 fn steer(event: KeyEvent) {
@@ -37,7 +37,7 @@ pub view Doormat() {
       role="application"
       aria-label="The doormat. The arrow keys read its squares, and Enter stamps or marks one."
       on.keydown={steer(event)}
-      on.mount={await keep_painted(element, pen => await keep_drawn(pen))}
+      on.mount={await keep_painted(element, pen => await draw_each_scene(pen))}
       on.pointerdown={presses.press_mat(event)}
       on.pointermove={presses.move_on_mat(event)}
       on.pointerup={presses.release_mat(event)}
@@ -50,7 +50,7 @@ pub view Doormat() {
       width={width * density}
       height={height * density}
       aria-hidden="true"
-      on.mount={await keep_painted(element, pen => await keep_splashing(pen))}
+      on.mount={await keep_painted(element, pen => await splash_each_print(pen))}
     ></canvas>
   </div>
 }

@@ -3,10 +3,12 @@ import browser
 import widgets/dialog
 import widgets/shortcuts
 import ../draw/badges
-import ../draw/pens { Pen, keep_painted }
+import ../draw/marks
+import ../draw/pens { Pen }
 import ../rules/sheet { Kind }
 import ../rules/story { Clue }
 import ../state/commands
+import ./canvases { keep_painted }
 
 pub view Help(on.close) {
   <dialog.Dialog aria-label="How to play" class="help" on.close={on.close()}>
@@ -87,7 +89,7 @@ view MarkSample(kind: Kind, children: view()) {
 
 fn draw_mark(pen: Pen, kind: Kind) {
   pen.translate(20, 20)
-  badges.draw_mark(pen, :goose, kind)
+  marks.draw(pen, :goose, kind)
 }
 
 view Sample(clue: Clue, children: view()) {

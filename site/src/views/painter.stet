@@ -1,4 +1,4 @@
-// Keeps the canvases up to date. Nothing is drawn while nothing changes.
+// Redraws the mat as the game goes on. Nothing is drawn while nothing changes.
 import browser
 import ../draw/geometry
 import ../draw/pens { Pen }
@@ -6,7 +6,7 @@ import ../draw/picture
 import ../draw/splashes { Splash }
 import ../state/scene
 
-pub fn keep_drawn(pen: Pen) {
+pub fn draw_each_scene(pen: Pen) {
   loop {
     shown = copy scene.current
     picture.draw(pen, shown)
@@ -15,7 +15,7 @@ pub fn keep_drawn(pen: Pen) {
 }
 
 // Flying mud has a canvas of its own, so that the prints aren't drawn again in every frame.
-pub fn keep_splashing(pen: Pen) {
+pub fn splash_each_print(pen: Pen) {
   var seen = copy scene.current.prints
   var flying = List<Splash>()
   loop {

@@ -1,8 +1,8 @@
 import browser
-import ../draw/pens { keep_painted }
 import ../draw/soles
 import ../rules/prints { Facing }
 import ../rules/visitors { Visitor }
+import ./canvases { keep_painted }
 
 pub view Portrait(visitor: Visitor, facing: Facing = :door) {
   <canvas
