@@ -1,8 +1,9 @@
 import test_tabs { css, role }
-import ./playing {
-  clue_colors, has_tick, mat, open_game, place, place_all_but_aunt, point, readout, red_frames,
-  speech, tally,
-}
+import ./testing/opening { open_game }
+import ./testing/pixels { clue_colors, has_tick, red_frames }
+import ./testing/places { mat }
+import ./testing/playing { place, place_all_but_aunt, point }
+import ./testing/texts { readout, speech, tally }
 
 with test_tabs
 

@@ -1,10 +1,11 @@
 // The second half of a double click or tap mustn't reach what the first half uncovered.
 import test_tabs { BrowserTab, css, wait }
-import ./playing {
-  mat, open_game, open_phone, place, point, progress_of, readout, store_sheet, store_solved, tally,
-  tap,
-}
 import ./rules/sheet { Sheet }
+import ./testing/opening { open_game, open_phone }
+import ./testing/places { mat }
+import ./testing/playing { place, point, tap }
+import ./testing/saves { progress_of, store_sheet, store_solved }
+import ./testing/texts { readout, tally }
 
 with test_tabs
 

@@ -1,6 +1,7 @@
 // From 280 pixels up, everything fits the screen's width.
 import test_tabs { BrowserTab, css }
-import ./playing { open_phone, right_sheet, store_sheet, store_solved }
+import ./testing/opening { open_phone }
+import ./testing/saves { right_sheet, store_sheet, store_solved }
 
 with test_tabs
 

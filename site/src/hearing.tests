@@ -1,8 +1,10 @@
 // What a star has paid for is on the screen.
 import test_tabs { BrowserTab, css, wait }
-import ./playing {
-  mat, open_phone, place, place_all, progress_of, right_sheet, scroll_to_end, speech, store_sheet,
-}
+import ./testing/opening { open_phone }
+import ./testing/places { mat }
+import ./testing/playing { place, place_all, scroll_to_end }
+import ./testing/saves { progress_of, right_sheet, store_sheet }
+import ./testing/texts { speech }
 
 with test_tabs
 

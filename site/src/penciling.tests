@@ -1,16 +1,10 @@
-// What the page makes of pencil marks. Most of these tests play shower-1, whose clues are these:
-//
-//       A B C D E F G
-//    1  . . W . 1 1 .
-//    2  . . 0 0 P H G
-//    3  0 1 . Y 1 1 H
-//    4  . 0 0 . Y . 0
-//    5  0 0 . A 1 1 1
+// What the page makes of pencil marks.
 import test_tabs { css }
-import ./playing {
-  all_marks, bare_mat, dashed, has_tick, marks_of, progress_of, open_game, open_with_pencil, pencil,
-  place, point, readout, red_frames, speech, tally, ways,
-}
+import ./testing/opening { open_game, open_with_pencil }
+import ./testing/pixels { all_marks, bare_mat, dashed, has_tick, marks_of, red_frames }
+import ./testing/playing { pencil, place, point }
+import ./testing/saves { progress_of }
+import ./testing/texts { readout, speech, tally, ways }
 
 with test_tabs
 

@@ -1,14 +1,16 @@
 // A press acts on what was under it when it began, and that stays put until it's let go.
 import random
 import test_tabs { BoundingBox, BrowserTab, css, wait }
-import ./playing {
-  answer_all, card, drag, marks_of, open_with_pencil, in_hand, mat, open_phone, place, place_of,
-  progress_of, readout, right_sheet, scroll_to_end, store_sheet, tally, touch,
-}
 import ./rules/helpers { mark, names, print_at, sheet_of }
 import ./rules/mat as grid { square_count }
 import ./rules/sheet { Sheet }
 import ./rules/visitors { Visitor }
+import ./testing/opening { open_phone, open_with_pencil }
+import ./testing/pixels { marks_of }
+import ./testing/places { card, mat, place_of }
+import ./testing/playing { answer_all, drag, place, scroll_to_end, touch }
+import ./testing/saves { progress_of, right_sheet, store_sheet }
+import ./testing/texts { in_hand, readout, tally }
 
 with test_tabs
 

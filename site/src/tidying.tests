@@ -1,10 +1,12 @@
 // What becomes of a visitor's marks when they're stamped.
 import test_tabs { BrowserTab, css, open_blank_tab }
-import ./playing {
-  all_marks, bare_mat, dashed, drag, mat, mud_colors, open_game, open_with_pencil, pencil, place,
-  place_all, point, progress_of, readout, red_frames, rings, tally, tap,
-}
 import ./rules/visitors { Visitor }
+import ./testing/opening { open_game, open_with_pencil }
+import ./testing/pixels { all_marks, bare_mat, dashed, mud_colors, red_frames, rings }
+import ./testing/places { mat }
+import ./testing/playing { pencil, place, place_all, point, tap }
+import ./testing/saves { progress_of }
+import ./testing/texts { readout, tally }
 
 with test_tabs
 

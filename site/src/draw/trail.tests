@@ -6,8 +6,11 @@
 //    3  1 W . H 0 3 A     3  P   PW  G   AH      AHY  A
 //    4  1 0 1 G 1 Y 1     4  P       G   HG  H   HY   Y
 //    5  1 P 1 0 0 Y 1     5  P   P   G           Y    Y
-import test_tabs { BrowserTab, becomes_true, wait }
-import ../playing { color_on, mud_colors, open_game, place, speech }
+import test_tabs { BrowserTab, becomes_true }
+import ../testing/opening { open_game }
+import ../testing/pixels { color_on, mud_colors }
+import ../testing/playing { place }
+import ../testing/texts { speech }
 
 with test_tabs
 

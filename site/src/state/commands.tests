@@ -1,7 +1,9 @@
 import test_tabs
-import ../playing {
-  all_marks, drag, mat, mud_colors, open_game, open_with_pencil, place, point, readout, tally,
-}
+import ../testing/opening { open_game, open_with_pencil }
+import ../testing/pixels { all_marks, mud_colors }
+import ../testing/places { mat }
+import ../testing/playing { drag, place, point }
+import ../testing/texts { readout, tally }
 
 with test_tabs
 

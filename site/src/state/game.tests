@@ -1,10 +1,10 @@
 import json
 import test_tabs { css, open_blank_tab }
-import ../playing {
-  answer_all, clue_colors, marks_of, open_game, place, place_all, point, readout, rings, speech,
-  tally, tap, ways,
-}
 import ../rules/notebook { Notebook }
+import ../testing/opening { open_game }
+import ../testing/pixels { clue_colors, marks_of, rings }
+import ../testing/playing { answer_all, place, place_all, point, tap }
+import ../testing/texts { readout, speech, tally, ways }
 
 with test_tabs
 

@@ -1,10 +1,12 @@
 import test_tabs { BrowserTab, css }
-import ../playing {
-  bare_mat, colors, dashed, drag, marks_of, mat, mud_colors, open_game, open_with_pencil, pencil,
-  place, point, progress_of, readout, tally, tap,
-}
 import ../rules/mat as grid { Square, column_of, name_of, row_of, square_count, squares_where }
 import ../rules/sheet { Sheet }
+import ../testing/opening { open_game, open_with_pencil }
+import ../testing/pixels { bare_mat, colors, dashed, marks_of, mud_colors }
+import ../testing/places { mat }
+import ../testing/playing { drag, pencil, place, point, tap }
+import ../testing/saves { progress_of }
+import ../testing/texts { readout, tally }
 
 with test_tabs
 

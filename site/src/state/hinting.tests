@@ -1,9 +1,10 @@
 import test_tabs { BrowserTab, css }
-import ../playing {
-  answer_all, bare_mat, dashed, marks_of, mud_colors, open_game, open_with_pencil, pencil, place,
-  place_all, progress_of, red_frames, rings, speech, tally, tap,
-}
 import ../rules/visitors { Visitor }
+import ../testing/opening { open_game, open_with_pencil }
+import ../testing/pixels { bare_mat, dashed, marks_of, mud_colors, red_frames, rings }
+import ../testing/playing { answer_all, pencil, place, place_all, tap }
+import ../testing/saves { progress_of }
+import ../testing/texts { speech, tally }
 
 with test_tabs
 

@@ -1,5 +1,8 @@
 import test_tabs { wait }
-import ../playing { answer_all, mud_colors, mud_on, open_game, place, place_all, speech }
+import ../testing/opening { open_game }
+import ../testing/pixels { mud_on }
+import ../testing/playing { answer_all, place, place_all }
+import ../testing/texts { speech }
 
 with test_tabs
 

@@ -1,6 +1,9 @@
 import json
 import test_tabs { BrowserTab, css, open_blank_tab, wait }
-import ../playing { answer_all, clue_colors, open_game, place, place_all, tally }
+import ../testing/opening { open_game }
+import ../testing/pixels { clue_colors }
+import ../testing/playing { answer_all, place, place_all }
+import ../testing/texts { tally }
 
 with test_tabs
 

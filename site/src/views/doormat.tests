@@ -1,9 +1,10 @@
 import test_tabs { BrowserTab, open_blank_tab, wait }
-import ../playing {
-  bare_mat, color_on, colors, drag, mark_on, mat, mud_colors, open_game, open_with_pencil, pencil,
-  place, place_of, point, readout, tally, tap, touch,
-}
 import ../rules/visitors { Visitor }
+import ../testing/opening { open_game, open_with_pencil }
+import ../testing/pixels { bare_mat, color_on, colors, mark_on, mud_colors }
+import ../testing/places { mat, place_of }
+import ../testing/playing { drag, pencil, place, point, tap, touch }
+import ../testing/texts { readout, tally }
 
 with test_tabs
 

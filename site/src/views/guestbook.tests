@@ -1,7 +1,9 @@
 import test_tabs { css, wait }
-import ../playing { answer_all, mud_colors, open_game, place_all }
 import ../rules/cases { Case }
 import ../rules/generator
+import ../testing/opening { open_game }
+import ../testing/pixels { mud_colors }
+import ../testing/playing { answer_all, place_all }
 
 with test_tabs
 

@@ -1,5 +1,8 @@
 import test_tabs { BrowserTab, css, wait }
-import ../playing { bare_mat, color_on, drag, open_game, place_all, rings, speech, tally }
+import ../testing/opening { open_game }
+import ../testing/pixels { bare_mat, color_on, rings }
+import ../testing/playing { drag, place_all }
+import ../testing/texts { speech, tally }
 
 with test_tabs
 

@@ -1,9 +1,11 @@
-import test_tabs { css, role, wait }
-import ../playing {
-  card, in_hand, open_game, open_with_pencil, place_of, mat, point, progress_of, tally,
-}
+import test_tabs { role, wait }
 import ../rules/helpers { names }
 import ../rules/sheet { Sheet }
+import ../testing/opening { open_game, open_with_pencil }
+import ../testing/places { card, mat, place_of }
+import ../testing/playing { point }
+import ../testing/saves { progress_of }
+import ../testing/texts { in_hand, tally }
 
 with test_tabs
 

@@ -1,5 +1,10 @@
 import test_tabs { BrowserTab, css }
-import ../playing { card, drag, mud_colors, open_game, open_with_pencil, place, point, tally }
+import ../rules/visitors { Visitor }
+import ../testing/opening { open_game, open_with_pencil }
+import ../testing/pixels { mud_colors }
+import ../testing/places { card }
+import ../testing/playing { drag, place, point }
+import ../testing/texts { tally }
 
 with test_tabs
 
