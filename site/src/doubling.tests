@@ -1,10 +1,10 @@
 // The second half of a double click or tap mustn't reach what the first half uncovered.
 import test_tabs { BrowserTab, css, wait }
 import ./rules/sheet { Sheet }
-import ./testing/opening { open_game, open_phone }
+import ./testing/opening { open_game, open_touch_screen }
 import ./testing/places { mat }
-import ./testing/playing { place, point, tap }
-import ./testing/saves { progress_of, store_sheet, store_solved }
+import ./testing/playing { click_square, place, point }
+import ./testing/saves { saved_sheet, store_sheet, store_solved }
 import ./testing/texts { readout, tally }
 
 with test_tabs
@@ -33,7 +33,7 @@ test "a double click on Shake it out leaves a bare mat" {
 
 test "a double tap on More visitors opens the next case with a bare mat" {
   set_time_limit(240s)
-  tab = open_phone("shower-1", 390, 844)
+  tab = open_touch_screen("shower-1", 390, 844)
   store_solved(tab, "shower-1")
   tab.scroll_by(css(".panel"), 0.0, -5000.0)
   tab.scroll_by(mat(), 0.0, 200.0)
@@ -65,7 +65,7 @@ const second_presses: List<(Duration, F64, Bool)> = [
 test "whichever button uncovers the mat, just a press that's both soon and near does nothing" {
   set_time_limit(480s)
   (button, is_finger) = each(("Shake it out", true), ("Cancel", false), ("More visitors", true))
-  tab = open_phone("drizzle-1", if button == "More visitors" { 390 } else { 700 }, 844)
+  tab = open_touch_screen("drizzle-1", if button == "More visitors" { 390 } else { 700 }, 844)
   for (delay, distance, is_double) in second_presses {
     if button == "More visitors" {
       tab.visit("/?case=drizzle-1")
@@ -107,6 +107,6 @@ test "a print that's just been dragged from its card can be tapped at once" {
   tab.pointer_down()
   point(tab, "D3")
   tab.pointer_up()
-  tap(tab, "D3")
-  expect progress_of(tab).sheet.print_of(:goose)?.facing == :right
+  click_square(tab, "D3")
+  expect saved_sheet(tab).print_of(:goose)?.facing == :right
 }

@@ -1,6 +1,6 @@
 // From 280 pixels up, everything fits the screen's width.
 import test_tabs { BrowserTab, css }
-import ./testing/opening { open_phone }
+import ./testing/opening { open_touch_screen }
 import ./testing/saves { right_sheet, store_sheet, store_solved }
 
 with test_tabs
@@ -17,7 +17,7 @@ fn expect_fit(tab: BrowserTab, width: Int) {
 
 test "the cards and the buttons fit a narrow phone, with either tool" {
   set_time_limit(240s)
-  tab = open_phone("shower-1", 320, 568)
+  tab = open_touch_screen("shower-1", 320, 568)
   for tool in ["Stamp", "Pencil"] {
     tab.tap(tool)
     for width in [320, 330, 280] { expect_fit(tab, width) }
@@ -28,7 +28,7 @@ test "every stage and dialog fits any width from 280 up" {
   set_time_limit(480s)
   screen = each("Stamp", "Pencil", "questions", "reviews", "How to play", "Start over")
   is_later = screen is "questions" | "reviews"
-  tab = open_phone(if is_later { "drizzle-1" } else { "downpour-999" }, 390, 568)
+  tab = open_touch_screen(if is_later { "drizzle-1" } else { "downpour-999" }, 390, 568)
   match screen {
     "questions" => {
       store_sheet(tab, right_sheet())

@@ -1,9 +1,9 @@
 // What a star has paid for is on the screen.
 import test_tabs { BrowserTab, css, wait }
-import ./testing/opening { open_phone }
+import ./testing/opening { open_touch_screen }
 import ./testing/places { mat }
 import ./testing/playing { place, place_all, scroll_to_end }
-import ./testing/saves { progress_of, right_sheet, store_sheet }
+import ./testing/saves { right_sheet, saved_progress, store_sheet }
 import ./testing/texts { speech }
 
 with test_tabs
@@ -21,17 +21,17 @@ fn is_heard(tab: BrowserTab, width: Int, height: Int) -> Bool {
 test "on a short phone, a hint about a wrong print is on the screen" {
   set_time_limit(240s)
   (width, height) = each((390, 664), (844, 390))
-  tab = open_phone("shower-1", width, height)
+  tab = open_touch_screen("shower-1", width, height)
   place(tab, "Goose", "C3")
   scroll_to_end(tab)
   tab.tap("Hint")
   expect speech(tab) == "Since you ask, that is not how the Goose stood."
-  expect is_heard(tab, width, height) and progress_of(tab).hints_taken == 1
+  expect is_heard(tab, width, height) and saved_progress(tab).hints_taken == 1
 }
 
 test "on a short phone, the reason for a missed question is on the screen" {
   set_time_limit(240s)
-  tab = open_phone("drizzle-1", 390, 664)
+  tab = open_touch_screen("drizzle-1", 390, 664)
   place_all(tab)
   scroll_to_end(tab)
   tab.tap("Postie")
@@ -55,7 +55,7 @@ test "at any size, by finger or by key, whatever costs a star brings the mat's w
     (1000, 400, true),
     (1280, 620, false),
   )
-  tab = open_phone("drizzle-1", width, height)
+  tab = open_touch_screen("drizzle-1", width, height)
   for button in ["Hint", "Show me"] {
     use(tab, button, is_by_key)
     expect is_heard(tab, width, height)
@@ -74,7 +74,7 @@ test "at any size, by finger or by key, whatever costs a star brings the mat's w
 
 test "a hint doesn't scroll a page that shows the mat's words already" {
   set_time_limit(240s)
-  tab = open_phone("shower-1", 390, 844)
+  tab = open_touch_screen("shower-1", 390, 844)
   scroll_to_end(tab)
   before = tab.bounding_box(mat())
   tab.tap("Hint")

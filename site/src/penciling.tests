@@ -3,7 +3,7 @@ import test_tabs { css }
 import ./testing/opening { open_game, open_with_pencil }
 import ./testing/pixels { all_marks, bare_mat, dashed, has_tick, marks_of, red_frames }
 import ./testing/playing { pencil, place, point }
-import ./testing/saves { progress_of }
+import ./testing/saves { saved_progress }
 import ./testing/texts { readout, speech, tally, ways }
 
 with test_tabs
@@ -32,7 +32,7 @@ test "Fill in writes Musts and Maybes, and is one step of Undo unless it changes
   expect marks_of(tab, :wizard) == "Must B1 C1 B2 B3" and tally(tab) == "0 of 6 placed"
   tab.click("Undo")
   expect marks_of(tab, :wizard) == "Maybe B1 D1 E1 B2 E2, Must C1 B3"
-  expect progress_of(tab).hints_taken == 0
+  expect saved_progress(tab).hints_taken == 0
 }
 
 test "one visitor's Musts take ways from the others, and outlast a reload" {

@@ -2,39 +2,33 @@
 import random
 import test_tabs { BoundingBox, BrowserTab, css, wait }
 import ./rules/helpers { mark, names, print_at, sheet_of }
-import ./rules/mat as grid { square_count }
 import ./rules/sheet { Sheet }
 import ./rules/visitors { Visitor }
-import ./testing/opening { open_phone, open_with_pencil }
+import ./testing/opening { open_touch_screen, open_with_pencil }
 import ./testing/pixels { marks_of }
 import ./testing/places { card, mat, place_of }
-import ./testing/playing { answer_all, drag, place, scroll_to_end, touch }
-import ./testing/saves { progress_of, right_sheet, store_sheet }
+import ./testing/playing { answer_all, drag, place, scroll_to_end, tap_square }
+import ./testing/saves { right_sheet, saved_marks, saved_progress, saved_sheet, store_sheet }
 import ./testing/texts { in_hand, readout, tally }
 
 with test_tabs
 
-fn mark_count(tab: BrowserTab) -> Int {
-  sheet = progress_of(tab).sheet
-  List.filled_by(square_count, square => sheet.marks_on(square).size).sum()
-}
-
 test "a tap at the foot of a card chooses its visitor, while the line under the mat is long" {
   set_time_limit(240s)
   (width, height) = each((390, 844), (360, 800))
-  tab = open_phone("shower-1", width, height)
+  tab = open_touch_screen("shower-1", width, height)
   place(tab, "Goose", "G2", turns: 1)
   for button in ["Pencil", "Postie", "Fill in", "Horse", "Fill in", "Can’t"] { tab.tap(button) }
   for title in ["Aunt", "Yeti", "Wizard"] {
     tab.tap(title)
-    touch(tab, "F2")
+    tap_square(tab, "F2")
   }
 
-  expect mark_count(tab) == 24 and readout(tab).ends_with("Can’t: Aunt, Yeti, Wizard.")
+  expect saved_marks(tab).size == 24 and readout(tab).ends_with("Can’t: Aunt, Yeti, Wizard.")
   box = tab.bounding_box(card("Horse"))
   tab.finger_down(card("Horse"), box.width / 2.0, box.height - each(3.0, 10.0))
   tab.finger_up()
-  expect mark_count(tab) == 24
+  expect saved_marks(tab).size == 24
   expect in_hand(tab) == "Horse, Pencil"
 }
 
@@ -79,7 +73,7 @@ test "on any screen, nothing moves while a finger is down, wherever it begins an
 
   // Each shows the mat and the cards whole at the page's end, where a shorter page would scroll.
   (width, height) = each((280, 980), (320, 860), (390, 800), (920, 600))
-  tab = open_phone("drizzle-1", width, height)
+  tab = open_touch_screen("drizzle-1", width, height)
   store_sheet(tab, crowded_sheet())
   for (tool, start) in [("Stamp", "C2"), ("Stamp", "Aunt"), ("Pencil", "G5"), ("Pencil", "Goose")] {
     for button in ["Goose", tool] { tab.tap(button) }
@@ -99,7 +93,7 @@ test "on any screen, nothing moves while a finger is down, wherever it begins an
 
 test "a button stays under the finger while the replay changes the mat's words" {
   set_time_limit(240s)
-  tab = open_phone("drizzle-1", 901, 640)
+  tab = open_touch_screen("drizzle-1", 901, 640)
   store_sheet(tab, right_sheet())
   answer_all(tab)
   before = tab.bounding_box("replay the arrivals")
@@ -112,24 +106,24 @@ test "a button stays under the finger while the replay changes the mat's words" 
 
 test "a button that comes under a finger isn't pressed by it" {
   set_time_limit(240s)
-  tab = open_phone("drizzle-1", 390, 844)
+  tab = open_touch_screen("drizzle-1", 390, 844)
   if each("a key", "another tab") == "a key" {
     store_sheet(tab, crowded_sheet())
     tab.finger_down("Lift", 20.0, 20.0)
     tab.press("p")
     tab.finger_up()
-    expect mark_count(tab) == 3 and tally(tab) == "3 of 6 placed"
+    expect saved_marks(tab).size == 3 and tally(tab) == "3 of 6 placed"
   } else {
     put_finger(tab, "Aunt")
     store_sheet(tab, right_sheet())
     tab.finger_up()
-    expect tally(tab) == "Question 1 of 4" and progress_of(tab).missed.size == 0
+    expect tally(tab) == "Question 1 of 4" and saved_progress(tab).missed.size == 0
   }
 }
 
 test "a slow tap on a card leaves the page, the pencil and the marks as they were" {
   set_time_limit(240s)
-  tab = open_phone("shower-1", 360, 800)
+  tab = open_touch_screen("shower-1", 360, 800)
   for button in ["Pencil", "Yeti", "Fill in"] { tab.tap(button) }
   scroll_to_end(tab)
   before = layout(tab)
@@ -139,10 +133,10 @@ test "a slow tap on a card leaves the page, the pencil and the marks as they wer
     tab.finger_up()
     wait(1s)
     expect in_hand(tab) == "Yeti, Pencil" and layout(tab) == before
-    expect mark_count(tab) == 7 and tally(tab) == "0 of 6 placed"
+    expect saved_marks(tab).size == 7 and tally(tab) == "0 of 6 placed"
   }
 
-  expect marks_of(tab, :yeti).words().list().count(word => word[1].is_digit()) == 7
+  expect marks_of(tab, :yeti) == "Maybe E3 F3 D5 E5, Must D3 D4 E4"
 }
 
 test "a mouse that slips on a card chooses its visitor, and the next sweep still marks" {
@@ -159,7 +153,7 @@ test "a mouse that slips on a card chooses its visitor, and the next sweep still
 
 test "a sole that's dragged from its card lands where the mat was when the finger went down" {
   set_time_limit(240s)
-  tab = open_phone("shower-1", 360, 800)
+  tab = open_touch_screen("shower-1", 360, 800)
   tab.tap("Pencil")
   scroll_to_end(tab)
   before = tab.bounding_box(mat())
@@ -171,13 +165,12 @@ test "a sole that's dragged from its card lands where the mat was when the finge
   expect tab.bounding_box(mat()) == before
   tab.finger_up()
   expect in_hand(tab) == "Wizard, Stamp"
-  expect progress_of(tab).sheet.placed().map(print => names(print.squares().sorted()))
-    == ["B1 C1 B2 B3"]
+  expect saved_sheet(tab).placed().map(print => names(print.squares().sorted())) == ["B1 C1 B2 B3"]
 }
 
 test "a quick swipe from a card scrolls, and does nothing else" {
   set_time_limit(240s)
-  tab = open_phone("shower-1", 360, 800)
+  tab = open_touch_screen("shower-1", 360, 800)
   tab.tap("Pencil")
   scroll_to_end(tab)
   before = tab.bounding_box(mat())
@@ -190,7 +183,7 @@ test "a quick swipe from a card scrolls, and does nothing else" {
 test "any press that stays on a card chooses its visitor, and changes nothing else" {
   set_time_limit(480s)
   is_finger = each(true, false)
-  tab = open_phone("drizzle-1", 390, 844)
+  tab = open_touch_screen("drizzle-1", 390, 844)
   store_sheet(tab, crowded_sheet())
   var rng = random.new(1)
   for round in 0..18 {
@@ -219,6 +212,6 @@ test "any press that stays on a card chooses its visitor, and changes nothing el
       tab.pointer_up()
     }
 
-    expect in_hand(tab) == "{title}, {tool}" and progress_of(tab).sheet == crowded_sheet()
+    expect in_hand(tab) == "{title}, {tool}" and saved_sheet(tab) == crowded_sheet()
   }
 }

@@ -1,29 +1,25 @@
 // What becomes of a visitor's marks when they're stamped.
-import test_tabs { BrowserTab, css, open_blank_tab }
+import test_tabs { BrowserTab }
 import ./rules/visitors { Visitor }
-import ./testing/opening { open_game, open_with_pencil }
-import ./testing/pixels { all_marks, bare_mat, dashed, mud_colors, red_frames, rings }
+import ./testing/opening { open_game, open_on_save, open_with_pencil }
+import ./testing/pixels {
+  all_marks, bare_mat, dashed, drawn_mark_count, mud_colors, red_frames, rings,
+}
 import ./testing/places { mat }
-import ./testing/playing { pencil, place, place_all, point, tap }
-import ./testing/saves { progress_of }
-import ./testing/texts { readout, tally }
+import ./testing/playing { click_square, fill_in, pencil, place, place_all, point, point_off_mat }
+import ./testing/saves { saved_progress, saved_sheet }
+import ./testing/texts { instructions, notices, readout, tally }
 
 with test_tabs
 
 const horse_ways = "Horse: Maybe F1 G1 E2 G2 E3 F3, Must F2 G3"
 const wizard_ways = "Wizard: Maybe B1 D1 E1 B2 E2 B3, Must C1"
 
-fn fill_in(tab: BrowserTab, title: Str) {
-  for button in [title, "Fill in"] { tab.click(button) }
-}
-
 test "stamping four visitors leaves just the other two's marks, even after a reload" {
   set_time_limit(120s)
   tab = open_with_pencil("shower-1")
   for visitor in Visitor.all { fill_in(tab, visitor.title) }
-
-  // Each square's name has one digit.
-  expect all_marks(tab).bytes.count(byte => byte.is_digit()) == 47
+  expect drawn_mark_count(tab) == 47
   tab.click("Stamp")
   for (title, square, turns) in [
     ("Postie", "E3", 2), ("Aunt", "F5", 1), ("Yeti", "D4", 2), ("Goose", "G2", 1),
@@ -112,11 +108,11 @@ test "Enter clears the marks in every tab, and lifting the print brings them bac
 test "marks stay away while a print is dragged, until it's let go off the mat" {
   set_time_limit(120s)
   tab = open_with_goose_marks("drizzle-1")
-  tap(tab, "D3")
+  click_square(tab, "D3")
   tab.pointer_down()
   point(tab, "F2")
   expect all_marks(tab) == ""
-  tab.point_at(mat(), 20.0, 200.0)
+  point_off_mat(tab)
   expect all_marks(tab) == ""
   tab.pointer_up()
   expect all_marks(tab) == goose_marks
@@ -131,7 +127,7 @@ test "Show me clears the marks, and leaves none to erase" {
   tab.click("Show me")
   expect mud_colors(tab) == ".WW.... .W..... .W..... ....... ......."
   expect all_marks(tab) == "" and tab.is_disabled("Erase marks")
-  expect progress_of(tab).hints_taken == 2
+  expect saved_progress(tab).hints_taken == 2
 }
 
 test "a hint about a cleared mark comes back with it, at no cost, when the print is lifted" {
@@ -143,7 +139,7 @@ test "a hint about a cleared mark comes back with it, at no cost, when the print
   tab.reload()
   expect all_marks(tab) == "" and rings(tab) == bare_mat
   for button in ["Goose", "Lift"] { tab.click(button) }
-  expect all_marks(tab) == "Goose: Must D1" and progress_of(tab).hints_taken == 1
+  expect all_marks(tab) == "Goose: Must D1" and saved_progress(tab).hints_taken == 1
   expect rings(tab) == "...*... ....... ....... ....... ......."
 }
 
@@ -159,14 +155,12 @@ test "no mark is drawn or named while the mat asks who came first" {
 test "Erase marks takes those that are out of sight too" {
   set_time_limit(120s)
   tab = open_with_goose_marks("drizzle-1")
-  tap(tab, "D3")
+  click_square(tab, "D3")
   tab.click("Pencil")
   pencil(tab, "Yeti", "Maybe", "A1")
   for button in ["Erase marks", "Goose", "Stamp", "Lift"] { tab.click(button) }
   expect all_marks(tab) == "" and tally(tab) == "0 of 6 placed"
 }
-
-fn instructions(tab: BrowserTab) -> Text { tab.texts(css(".instructions")).join("") }
 
 test "the pencil does nothing for a stamped visitor, and the panel says why" {
   set_time_limit(120s)
@@ -186,7 +180,7 @@ test "the pencil does nothing for a stamped visitor, and the panel says why" {
 test "the pencil neither rubs out nor writes over marks that are out of sight" {
   set_time_limit(120s)
   tab = open_with_goose_marks("drizzle-1")
-  tap(tab, "D3")
+  click_square(tab, "D3")
   tab.click("Pencil")
   for kind in ["Maybe", "Must"] {
     pencil(tab, "Goose", kind, "C3 E3")
@@ -206,7 +200,7 @@ test "a stroke comes to nothing if another tab stamps its visitor meanwhile" {
   place(other, "Postie", "B2")
   point(tab, "C4")
   tab.pointer_up()
-  expect not progress_of(tab).sheet.has_marks() and tally(tab) == "1 of 6 placed"
+  expect not saved_sheet(tab).has_marks() and tally(tab) == "1 of 6 placed"
   expect tab.is_disabled("Undo")
 }
 
@@ -232,11 +226,8 @@ const untidy_save = `
 
 test "an older save opens with its stamped visitors' marks cleared, and no message" {
   set_time_limit(120s)
-  tab = open_blank_tab()
-  tab.store(:local, "doormat", untidy_save)
-  tab.set_frame_rate(10)
-  tab.visit("/")
+  tab = open_on_save(untidy_save)
   expect mud_colors(tab) == ".WW.... .W..... .W..... ....... ......."
   expect all_marks(tab) == "Horse: Must F2"
-  expect tab.count(css("[data-kind=warning]")) == 0 and tab.stored(:local, "doormat.unread") is none
+  expect notices(tab) == [] and tab.stored(:local, "doormat.unread") is none
 }

@@ -76,7 +76,6 @@ test "R, X and a right click leave a print alone while the pencil is in hand" {
 test "a right click turns the chosen print, Ctrl+Z turns it back and Ctrl+Shift+Z turns it again" {
   set_time_limit(120s)
   tab = open_game()
-  tab.resize(1280, 800)
   (stamped, turned) =
     ("....... ....... ..GGG.. ...G... .......", "....... ...G... ..GG... ...G... .......")
   place(tab, "Goose", "D3")
@@ -93,7 +92,6 @@ test "a right click turns the chosen print, Ctrl+Z turns it back and Ctrl+Shift+
 test "F calls a stroke off, and fills in as if it had never begun" {
   set_time_limit(120s)
   tab = open_with_pencil("shower-1")
-  tab.resize(1280, 800)
   for button in ["Wizard", "Can’t"] { tab.click(button) }
   point(tab, "A1")
   tab.pointer_down()

@@ -1,10 +1,11 @@
 import json
-import test_tabs { css, open_blank_tab }
+import test_tabs { css }
 import ../rules/notebook { Notebook }
-import ../testing/opening { open_game }
+import ../testing/opening { open_game, open_on_save, open_with_pencil }
 import ../testing/pixels { clue_colors, marks_of, rings }
-import ../testing/playing { answer_all, place, place_all, point, tap }
-import ../testing/texts { readout, speech, tally, ways }
+import ../testing/playing { answer_all, click_square, place, place_all, point }
+import ../testing/saves { saved_text }
+import ../testing/texts { notices, readout, speech, tally, ways }
 
 with test_tabs
 
@@ -84,9 +85,7 @@ const old_save = `
 
 test "an old save resumes at its own question, with its misses, hints and marks" {
   set_time_limit(120s)
-  tab = open_blank_tab()
-  tab.store(:local, "doormat", old_save)
-  tab.visit("/")
+  tab = open_on_save(old_save)
   expect tally(tab) == "Question 5 of 6" and tab.is_disabled("Yeti")
   expect speech(tab)
     .contains("D3 puts the Aunt under the Horse and F4 puts the Horse under the Yeti.")
@@ -114,13 +113,11 @@ const kindless_save = `
 test "marks from before there were kinds open as Maybes, with their hint and no message" {
   set_time_limit(120s)
   marks = [1, 8, 15].map(square => json.fill(`{"square": ?, "visitor": "wizard"}`, square))
-  tab = open_blank_tab()
-  tab.store(:local, "doormat", kindless_save.replace("MARKS", "[{marks.join(",")}]"))
-  tab.visit("/")
+  tab = open_on_save(kindless_save.replace("MARKS", "[{marks.join(",")}]"))
   tab.click("Pencil")
   expect marks_of(tab, :wizard) == "Maybe B1 B2 B3" and ways(tab).ends_with(", 2 ways")
   expect rings(tab) == "..*.... ..**... .*..... ....... ......."
-  expect tab.count(css("[data-kind=warning]")) == 0 and tab.stored(:local, "doormat.unread") is none
+  expect notices(tab) == [] and tab.stored(:local, "doormat.unread") is none
 }
 
 test "two tabs share a case, and one can't undo the other's work" {
@@ -133,9 +130,8 @@ test "two tabs share a case, and one can't undo the other's work" {
 }
 
 test "erased marks can be brought back after a friend's link is opened in another tab" {
-  tab = open_game()
-  tab.click("Pencil")
-  tap(tab, "D4")
+  tab = open_with_pencil("drizzle-1")
+  click_square(tab, "D4")
   tab.click("Erase marks")
   _ = open_game(address: "/?case=shower-1")
   tab.press("ctrl+z")
@@ -150,11 +146,11 @@ test "another tab ends this one's Undo just when it changes this case's prints o
   other = open_game(address: if is_same_case { "/?case=drizzle-1" } else { "/?case=shower-1" })
   place(tab, "Yeti", "C2")
   for (move, changes_sheet) in [
-    ("tap", true), ("Hint", false), ("Show me", true), ("Lift", true), ("Pencil", false),
-    ("tap", true), ("Start over", false), ("Shake it out", true),
+    ("square", true), ("Hint", false), ("Show me", true), ("Lift", true), ("Pencil", false),
+    ("square", true), ("Start over", false), ("Shake it out", true),
   ] {
     tab.click("Turn")
-    if move == "tap" { tap(other, "F3") } else { other.click(move) }
+    if move == "square" { click_square(other, "F3") } else { other.click(move) }
     expect tab.is_disabled("Undo") == (is_same_case and changes_sheet)
   }
 }
@@ -172,21 +168,18 @@ test "whatever a tab that slept does first, it only catches up, and has nothing 
   tab = open_game()
   place(tab, "Yeti", "C2")
   for button in ["Turn", "Undo"] { tab.click(button) }
-  move = each("tap", "Turn", "Lift", "Undo", "Redo", "Hint", "Show me", "Shake it out")
+  move = each("square", "Turn", "Lift", "Undo", "Redo", "Hint", "Show me", "Shake it out")
   if move == "Show me" { tab.click("Hint") }
   if move == "Shake it out" { tab.click("Start over") }
 
   tab.store(:local, "doormat", old_save, is_heard: false)
-  if move == "tap" { tap(tab, "C2") } else { tab.click(move) }
-  expect json.decode<Notebook>(tab.stored(:local, "doormat") else "")
-    == json.decode<Notebook>(old_save)
+  if move == "square" { click_square(tab, "C2") } else { tab.click(move) }
+  expect json.decode<Notebook>(saved_text(tab)) == json.decode<Notebook>(old_save)
   expect tally(tab) == "0 of 6 placed" and tab.is_disabled("Undo") and tab.is_disabled("Redo")
 }
 
 test "the game can be played if its save is damaged, or there's no room for one" {
-  tab = open_blank_tab()
-  if each(true, false) { tab.store(:local, "doormat", "[mud") } else { tab.set_storage_full(true) }
-  tab.visit("/")
+  tab = if each(true, false) { open_on_save("[mud") } else { open_on_save(none, is_full: true) }
   place(tab, "Yeti", "C2")
   place(tab, "Goose", "F2")
   expect tally(tab) == "2 of 6 placed"

@@ -1,36 +1,31 @@
-import test_tabs { BrowserTab, css }
-import ../rules/mat as grid { Square, column_of, name_of, row_of, square_count, squares_where }
-import ../rules/sheet { Sheet }
+import test_tabs { css }
+import ../rules/mat as grid { Square, column_of, name_of, row_of, square_count }
 import ../testing/opening { open_game, open_with_pencil }
-import ../testing/pixels { bare_mat, colors, dashed, marks_of, mud_colors }
+import ../testing/pixels { dashed, marks_of, mud_colors }
 import ../testing/places { mat }
-import ../testing/playing { drag, pencil, place, point, tap }
-import ../testing/saves { progress_of }
-import ../testing/texts { readout, tally }
+import ../testing/playing { click_square, drag, pencil, place, point, point_off_mat }
+import ../testing/saves { saved_marks, saved_sheet }
+import ../testing/texts { kind_in_hand, readout, tally }
 
 with test_tabs
 
-fn goose_marks(tab: BrowserTab) -> Text { colors(tab, -40.5, 36.0) }
-
 test "a sweep of the pencil marks each square, and one that starts on a mark rubs out" {
-  tab = open_game()
-  tab.click("Pencil")
+  tab = open_with_pencil("drizzle-1")
   tab.click("Goose")
   drag(tab, "D2 D3 E3 D3 D4")
-  expect goose_marks(tab) == "....... ...G... ...GG.. ...G... ......."
+  expect marks_of(tab, :goose) == "Maybe D2 D3 E3 D4"
   drag(tab, "D3 E3 F3")
-  expect goose_marks(tab) == "....... ...G... ....... ...G... ......."
+  expect marks_of(tab, :goose) == "Maybe D2 D4"
   expect tally(tab) == "0 of 6 placed"
   tab.click("Erase marks")
-  expect goose_marks(tab) == bare_mat and tab.is_disabled("Erase marks")
+  expect marks_of(tab, :goose) == "" and tab.is_disabled("Erase marks")
 }
 
 test "a quick sweep marks the squares between one pointer event and the next" {
-  tab = open_game()
-  tab.click("Pencil")
+  tab = open_with_pencil("drizzle-1")
   tab.click("Goose")
   drag(tab, "A3 D3 G3")
-  expect goose_marks(tab) == "....... ....... GGGGGGG ....... ......."
+  expect marks_of(tab, :goose) == "Maybe A3 B3 C3 D3 E3 F3 G3"
 }
 
 test "a stroke writes over other kinds, and one that begins on its own kind rubs out that alone" {
@@ -44,8 +39,6 @@ test "a stroke writes over other kinds, and one that begins on its own kind rubs
   pencil(tab, "Goose", "Must", "D1")
   expect dashed(tab) == "D1"
 }
-
-fn kind_in_hand(tab: BrowserTab) -> Text { tab.texts(css(".kinds [aria-pressed=true]")).join("") }
 
 test "M takes the kinds in turn, but not with the stamp in hand, and each case opens on Maybe" {
   set_time_limit(120s)
@@ -100,13 +93,6 @@ test "Erase marks, Undo, Redo, another tab and Start over treat all three kinds 
   expect marks_of(tab, :goose) == "" and tab.is_disabled("Undo")
 }
 
-fn saved_sheet(tab: BrowserTab) -> Sheet { progress_of(tab).sheet }
-
-fn saved_marks(tab: BrowserTab) -> List<Square> {
-  sheet = saved_sheet(tab)
-  squares_where(square => not sheet.marks_on(square).is_empty())
-}
-
 fn offset(from: Square, to: Square) -> (Int, Int) {
   (column_of(to) - column_of(from), row_of(to) - row_of(from))
 }
@@ -118,12 +104,11 @@ fn king_moves(from: Square, to: Square) -> Int {
 
 test "a sweep that jumps any way marks an unbroken, straight line from end to end" {
   set_time_limit(120s)
-  tab = open_game()
-  tab.click("Pencil")
+  tab = open_with_pencil("drizzle-1")
   for from in each(0..3)..square_count by 3 {
     to = square_count - 1 - from
     drag(tab, "{name_of(from)} {name_of(to)}")
-    line = saved_marks(tab).sorted_by(square => king_moves(from, square))
+    line = saved_marks(tab).map(mark => mark.square).sorted_by(square => king_moves(from, square))
     expect line.first() == from and line.last() == to and line.size == king_moves(from, to) + 1
     expect every i in 1..line.size { king_moves(line[i - 1], line[i]) == 1 }
 
@@ -138,14 +123,13 @@ test "a sweep that jumps any way marks an unbroken, straight line from end to en
 }
 
 test "a sweep that goes round the outside of the mat marks nothing in between" {
-  tab = open_game()
-  tab.click("Pencil")
+  tab = open_with_pencil("drizzle-1")
   point(tab, "A1")
   tab.pointer_down()
-  tab.point_at(mat(), 20.0, 200.0)
+  point_off_mat(tab)
   point(tab, "A5")
   tab.pointer_up()
-  expect saved_marks(tab).map(name_of) == ["A1", "A5"]
+  expect saved_marks(tab).map(mark => name_of(mark.square)) == ["A1", "A5"]
 }
 
 test "a square holds several visitors' marks, and marking doesn't move a print" {
@@ -154,7 +138,7 @@ test "a square holds several visitors' marks, and marking doesn't move a print" 
   tab.click("Pencil")
   for title in ["Wizard", "Aunt"] {
     tab.click(title)
-    tap(tab, "D4")
+    click_square(tab, "D4")
   }
 
   expect readout(tab).ends_with("You have the Goose here. Maybe: Aunt, Wizard.")
@@ -162,21 +146,20 @@ test "a square holds several visitors' marks, and marking doesn't move a print" 
 
 test "no way of placing, moving or lifting a print rubs out a mark" {
   set_time_limit(120s)
-  tab = open_game()
-  tab.click("Pencil")
+  tab = open_with_pencil("drizzle-1")
   tab.click("Goose")
   drag(tab, "D2 D3 E3 F3")
   tab.click("Stamp")
-  tap(tab, "E3")
+  click_square(tab, "E3")
   drag(tab, "E3 F3")
   for button in ["Turn", "Hint", "Lift", "Undo", "Show me"] { tab.click(button) }
   expect mud_colors(tab) == "....... ...G... ..GG... ...G... ......."
   point(tab, "D3")
   tab.pointer_down()
-  tab.point_at(mat(), 20.0, 200.0)
+  point_off_mat(tab)
   tab.pointer_up()
   expect tally(tab) == "0 of 6 placed"
-  expect goose_marks(tab) == "....... ...G... ...GGG. ....... ......."
+  expect marks_of(tab, :goose) == "Maybe D2 D3 E3 F3"
 }
 
 test "sweeping, rubbing out and erasing marks on a print leave it where it is" {
@@ -186,7 +169,7 @@ test "sweeping, rubbing out and erasing marks on a print leave it where it is" {
   for title in ["Goose", "Yeti"] {
     tab.click(title)
     drag(tab, "D3 E3 F3")
-    tap(tab, "D3")
+    click_square(tab, "D3")
   }
 
   tab.click("Erase marks")
@@ -218,6 +201,6 @@ test "whatever is done on the mat with the pencil, no sole moves or turns, and n
     tab.pointer_up()
   }
 
-  expect saved_marks(tab).map(name_of).join(" ") == marked
+  expect saved_marks(tab).map(mark => name_of(mark.square)).join(" ") == marked
   expect saved_sheet(tab).placed() == before
 }

@@ -2,8 +2,8 @@ import test_tabs { BrowserTab, css }
 import ../rules/visitors { Visitor }
 import ../testing/opening { open_game, open_with_pencil }
 import ../testing/pixels { bare_mat, dashed, marks_of, mud_colors, red_frames, rings }
-import ../testing/playing { answer_all, pencil, place, place_all, tap }
-import ../testing/saves { progress_of }
+import ../testing/playing { answer_all, click_square, pencil, place, place_all }
+import ../testing/saves { saved_progress }
 import ../testing/texts { speech, tally }
 
 with test_tabs
@@ -12,7 +12,7 @@ test "a hint rings its squares, lasts through a wrong try, and can then show the
   tab = open_game()
   tab.click("Hint")
   expect speech(tab).ends_with("leave the Horse only one way to stand.")
-  tap(tab, "E3")
+  click_square(tab, "E3")
   expect rings(tab) == "*...... *...... *...... ....... ......."
   tab.click("Show me")
   expect mud_colors(tab) == "HH..... .H..... HH..... ....... ......." and rings(tab) == bare_mat
@@ -22,7 +22,7 @@ test "a wrong try at a hint gets a complaint, and red frames on its gold squares
   set_time_limit(120s)
   tab = open_game()
   tab.click("Hint")
-  tap(tab, "B1")
+  click_square(tab, "B1")
   expect speech(tab).starts_with("Get off A2!")
   expect red_frames(tab) == "....... !...... !...... ....... ......."
   expect rings(tab) == "*...... *...... *...... ....... ......."
@@ -100,9 +100,9 @@ test "a hint that has been paid for outlasts a reload" {
 test "however a player comes back to a case, its hint is as they left it" {
   set_time_limit(120s)
   tab = open_game(address: "/?case=drizzle-1")
-  moves = each("Hint", "Hint,tap", "tap,Hint", "tap,Hint,Lift", "Hint,tap,Show me,Lift")
+  moves = each("Hint", "Hint,E3", "E3,Hint", "E3,Hint,Lift", "Hint,E3,Show me,Lift")
   for move in moves.split(',') {
-    if move == "tap" { tap(tab, "E3") } else { tab.click(move) }
+    if move == "E3" { click_square(tab, "E3") } else { tab.click(move) }
   }
 
   left = (speech(tab), rings(tab), tab.is_visible("Show me"))
@@ -153,7 +153,7 @@ test "false marks are hinted first, and Show me rubs out one at a time" {
   for button in ["Show me", "Hint"] { tab.click(button) }
   expect speech(tab).ends_with("leave the Wizard only one way to stand.")
   expect rings(tab) == "..*.... ..**... .*..... ....... ......."
-  expect progress_of(tab).hints_taken == 5
+  expect saved_progress(tab).hints_taken == 5
 }
 
 test "a hint about a mark is heard over complaints until the mark changes or its visitor is placed" {
@@ -174,7 +174,7 @@ test "a hint about a mark is heard over complaints until the mark changes or its
     and rings(tab) == bare_mat
     and tab.is_visible("Hint")
   tab.click("Undo")
-  expect speech(tab).starts_with("Since you ask") and progress_of(tab).hints_taken == 1
+  expect speech(tab).starts_with("Since you ask") and saved_progress(tab).hints_taken == 1
 }
 
 test "a lead that's showing keeps its gold squares through a false mark, and gives way in words" {

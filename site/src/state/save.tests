@@ -1,27 +1,12 @@
 import json
-import test_tabs { BrowserTab, css, open_blank_tab, wait }
-import ../testing/opening { open_game }
+import test_tabs { BrowserTab, css, wait }
+import ../testing/opening { open_game, open_on_save, reopen }
 import ../testing/pixels { clue_colors }
 import ../testing/playing { answer_all, place, place_all }
-import ../testing/texts { tally }
+import ../testing/saves { saved_text }
+import ../testing/texts { notices, tally }
 
 with test_tabs
-
-fn saved_text(tab: BrowserTab) -> Text { tab.stored(:local, "doormat") else "" }
-
-fn notices(tab: BrowserTab) -> List<Text> {
-  tab.texts(css("[data-kind=warning]")).map(text => text.replace(" OK ×", ""))
-}
-
-// Closes the game, changes its save by hand, and opens it again.
-fn reopen(tab: BrowserTab, save: Str, address: Str = "/") -> BrowserTab {
-  tab.close()
-  reopened = open_blank_tab()
-  reopened.store(:local, "doormat", save)
-  reopened.set_frame_rate(10)
-  reopened.visit(address)
-  reopened
-}
 
 fn solve_first_case() -> BrowserTab {
   tab = open_game()
@@ -192,10 +177,7 @@ test "Undo doesn't bring back part of a case that has started afresh" {
 test "with no room to save, rescued cases can still be played, and are saved once there is" {
   set_time_limit(120s)
   damaged = save_of([entry("shower-1"), `"drizzle-2":0`])
-  tab = open_blank_tab()
-  tab.store(:local, "doormat", damaged)
-  tab.set_storage_full(true)
-  tab.visit("/")
+  tab = open_on_save(damaged, is_full: true)
   expect notices(tab) == ["Your progress in Drizzle 2 couldn’t be read, so it starts afresh."]
   tab.click("OK")
   place(tab, "Goose", "F2")

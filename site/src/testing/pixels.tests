@@ -116,6 +116,10 @@ pub fn marks_of(tab: BrowserTab, visitor: Visitor) -> Text {
   found.join(", ")
 }
 
+pub fn drawn_mark_count(tab: BrowserTab) -> Int {
+  Visitor.all.sum(visitor => square_names().count(square => mark_on(tab, visitor, square) != ""))
+}
+
 // Every mark that's drawn, as in "Yeti: Can’t A4; Goose: Maybe A4, Must D1".
 pub fn all_marks(tab: BrowserTab) -> Text {
   Visitor.all

@@ -25,7 +25,10 @@ pub fn point(tab: BrowserTab, square: Str) {
   tab.point_at(mat(), x, y)
 }
 
-// Presses the first of these squares, moves through the rest, and lets go.
+// Moves the mouse onto the mat's border, where there's no square.
+pub fn point_off_mat(tab: BrowserTab) { tab.point_at(mat(), 20.0, 200.0) }
+
+// Presses the first of these squares with the mouse, moves through the rest, and lets go.
 pub fn drag(tab: BrowserTab, squares: Str) {
   for step, square in squares.split(' ').list() {
     point(tab, square)
@@ -35,9 +38,10 @@ pub fn drag(tab: BrowserTab, squares: Str) {
   tab.pointer_up()
 }
 
-pub fn tap(tab: BrowserTab, square: Str) { drag(tab, square) }
+pub fn click_square(tab: BrowserTab, square: Str) { drag(tab, square) }
 
-pub fn touch(tab: BrowserTab, square: Str) {
+// As in test_tabs, a click is the mouse's and a tap is a finger's.
+pub fn tap_square(tab: BrowserTab, square: Str) {
   (x, y) = place_of(tab, square)
   tab.finger_down(mat(), x, y)
   tab.finger_up()
@@ -46,7 +50,7 @@ pub fn touch(tab: BrowserTab, square: Str) {
 pub fn place(tab: BrowserTab, title: Str, square: Str, turns: Int = 0) {
   tab.click(title)
   for _ in 0..turns { tab.click("Turn") }
-  tap(tab, square)
+  click_square(tab, square)
 }
 
 // Sweeps one kind of mark over these squares, with the pencil that's already in hand.
@@ -70,4 +74,8 @@ pub fn place_all_but_aunt(tab: BrowserTab) {
 
 pub fn answer_all(tab: BrowserTab) {
   for first in ["Horse", "Postie", "Goose", "Horse"] { tab.click(first) }
+}
+
+pub fn fill_in(tab: BrowserTab, title: Str) {
+  for button in [title, "Fill in"] { tab.click(button) }
 }

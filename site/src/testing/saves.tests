@@ -4,9 +4,10 @@ import test_tabs { BrowserTab }
 import ../rules/cases { Case }
 import ../rules/generator
 import ../rules/helpers { sheet_of }
+import ../rules/mat { squares_where }
 import ../rules/notebook { Notebook }
 import ../rules/progress { Progress }
-import ../rules/sheet { Sheet }
+import ../rules/sheet { Mark, Sheet }
 
 // Saves a case's progress, as another tab would.
 fn store_progress(tab: BrowserTab, case: Case, progress: Progress) {
@@ -34,8 +35,18 @@ pub fn store_solved(tab: BrowserTab, name: Str) {
 
 pub fn right_sheet() -> Sheet { sheet_of(generator.generate(Case {}).truth.prints) }
 
+pub fn saved_text(tab: BrowserTab) -> Text { tab.stored(:local, "doormat") else "" }
+
 // What's saved of the case that was opened last.
-pub fn progress_of(tab: BrowserTab) -> Progress {
-  saved = json.decode<Notebook>(tab.stored(:local, "doormat") else "")
+pub fn saved_progress(tab: BrowserTab) -> Progress {
+  saved = json.decode<Notebook>(saved_text(tab))
   saved.progress_in(saved.latest())
+}
+
+pub fn saved_sheet(tab: BrowserTab) -> Sheet { saved_progress(tab).sheet }
+
+// These include the marks that are out of sight, and are in the order of their squares.
+pub fn saved_marks(tab: BrowserTab) -> List<Mark> {
+  sheet = saved_sheet(tab)
+  squares_where(_ => true).flat_map(square => sheet.marks_on(square))
 }

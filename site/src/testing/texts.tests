@@ -15,3 +15,13 @@ pub fn in_hand(tab: BrowserTab) -> Text {
   tab.texts(css(".guest[aria-pressed=true] strong, [aria-label=Tool] [aria-pressed=true]"))
     .join(", ")
 }
+
+pub fn kind_in_hand(tab: BrowserTab) -> Text {
+  tab.texts(css(".kinds [aria-pressed=true]")).join("")
+}
+
+pub fn instructions(tab: BrowserTab) -> Text { tab.texts(css(".instructions")).join("") }
+
+pub fn notices(tab: BrowserTab) -> List<Text> {
+  tab.texts(css("[data-kind=warning]")).map(text => text.replace(" OK ×", ""))
+}

@@ -1,19 +1,12 @@
-import test_tabs { BrowserTab, open_blank_tab, wait }
+import test_tabs { wait }
 import ../rules/visitors { Visitor }
-import ../testing/opening { open_game, open_with_pencil }
+import ../testing/opening { open_game, open_touch_screen, open_with_pencil }
 import ../testing/pixels { bare_mat, color_on, colors, mark_on, mud_colors }
 import ../testing/places { mat, place_of }
-import ../testing/playing { drag, pencil, place, point, tap, touch }
+import ../testing/playing { click_square, drag, pencil, place, point, point_off_mat, tap_square }
 import ../testing/texts { readout, tally }
 
 with test_tabs
-
-fn open_touch_screen() -> BrowserTab {
-  tab = open_blank_tab()
-  tab.add_touch_screen()
-  tab.visit("/")
-  tab
-}
 
 test "a sole is stamped, dragged by any of its squares, and dragged off the mat" {
   tab = open_game()
@@ -24,7 +17,7 @@ test "a sole is stamped, dragged by any of its squares, and dragged off the mat"
   expect mud_colors(tab) == "....... ....... ....YY. ....YY. .....Y."
   point(tab, "F5")
   tab.pointer_down()
-  tab.point_at(mat(), 20.0, 200.0)
+  point_off_mat(tab)
   tab.pointer_up()
   expect mud_colors(tab) == bare_mat and tally(tab) == "0 of 6 placed"
 }
@@ -39,10 +32,10 @@ test "a tap chooses a print, another turns it, and Lift takes it off" {
   tab = open_game()
   place(tab, "Aunt", "D2")
   place(tab, "Yeti", "G4")
-  tap(tab, "D1")
+  click_square(tab, "D1")
   expect mud_colors(tab) == "...A... ...A... .....YY ...A.YY ......Y"
-  tap(tab, "D2")
-  tap(tab, "D2")
+  click_square(tab, "D2")
+  click_square(tab, "D2")
   expect mud_colors(tab) == "....... ...A... .....YY ...A.YY ...A..Y"
   tab.click("Lift")
   expect mud_colors(tab) == "....... ....... .....YY .....YY ......Y"
@@ -63,7 +56,7 @@ test "an overlap is striped with both muds until its order is known" {
 }
 
 test "a second finger is ignored, and a canceled touch puts the print back" {
-  tab = open_touch_screen()
+  tab = open_touch_screen("drizzle-1", 1280, 800)
   place(tab, "Yeti", "C2")
   (start, end, stray) = (place_of(tab, "C2"), place_of(tab, "F2"), place_of(tab, "A5"))
   tab.finger_down(mat(), start.0, start.1)
@@ -81,32 +74,32 @@ test "a print that's dragged off the mat keeps its facing" {
   tab.click("Turn")
   point(tab, "C2")
   tab.pointer_down()
-  tab.point_at(mat(), 20.0, 200.0)
+  point_off_mat(tab)
   tab.pointer_up()
-  tap(tab, "F4")
+  click_square(tab, "F4")
   expect mud_colors(tab) == "....... ....... .....YY ....YYY ......."
 }
 
 test "choosing a sole by touch shows nothing where the finger last was" {
-  tab = open_touch_screen()
+  tab = open_touch_screen("drizzle-1", 1280, 800)
   tab.tap("Yeti")
-  touch(tab, "C2")
+  tap_square(tab, "C2")
   tab.tap("Postie")
   expect mud_colors(tab) == ".YY.... .YY.... ..Y.... ....... ......."
 }
 
 test "a hint doesn't show its visitor where the finger last was" {
   set_time_limit(120s)
-  tab = open_touch_screen()
+  tab = open_touch_screen("drizzle-1", 1280, 800)
   tab.tap("Pencil")
-  touch(tab, "F3")
+  tap_square(tab, "F3")
   for button in ["Stamp", "Hint"] { tab.tap(button) }
   expect mud_colors(tab) == bare_mat
 }
 
 test "once a finger has gone, a print that's taken off the mat leaves nothing behind" {
   set_time_limit(120s)
-  tab = open_touch_screen()
+  tab = open_touch_screen("drizzle-1", 1280, 800)
   (x, y) = place_of(tab, "C2")
   if each("from the card", "on the mat") == "from the card" {
     tab.finger_down("Yeti", 20.0, 20.0)
@@ -130,8 +123,8 @@ test "once a finger has gone, a print that's taken off the mat leaves nothing be
 
 test "a mouse or the arrows show faintly where the sole would land, even after a touch" {
   set_time_limit(120s)
-  tab = open_touch_screen()
-  touch(tab, "C2")
+  tab = open_touch_screen("drizzle-1", 1280, 800)
+  tap_square(tab, "C2")
   tab.tap("Undo")
   if each("mouse", "arrows") == "mouse" { point(tab, "D2") } else { tab.press_in(mat(), "right") }
   expect mud_colors(tab) != bare_mat and tally(tab) == "0 of 6 placed"
