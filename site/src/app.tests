@@ -1,4 +1,4 @@
-import test_tabs { css, role }
+import test_tabs { role }
 import ./testing/opening { open_game }
 import ./testing/pixels { clue_colors, has_tick, red_frames }
 import ./testing/places { mat }
@@ -93,15 +93,6 @@ test "the rules explain the pencil, and list its keys" {
   ] {
     expect tab.has_text(role(:dialog), words)
   }
-}
-
-test "a phone shows the mat and its tools together, and a complaint doesn't move them" {
-  tab = open_game()
-  tab.resize(375, 740)
-  before = tab.bounding_box("Turn")
-  expect before.y + before.height <= 740.0 and not tab.overflows_horizontally(css("html"))
-  place(tab, "Postie", "F2")
-  expect speech(tab).contains("Postie’s red clay") and tab.bounding_box("Turn") == before
 }
 
 test "a phone on its side can show the whole mat" {

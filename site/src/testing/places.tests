@@ -1,5 +1,5 @@
 // Finds the mat, the cards and the squares on the screen.
-import test_tabs { BrowserTab, css }
+import test_tabs { BoundingBox, BrowserTab, css }
 
 pub fn mat() -> Text { css("#mat") }
 
@@ -11,4 +11,21 @@ pub fn place_of(tab: BrowserTab, square: Str, right: F64 = 0.0, down: F64 = 0.0)
   x = 100.0 + 100.0 * F64(square[0] - 'A') + right
   y = 146.0 + 100.0 * F64(square[1] - '1') + down
   (x * scale, y * scale)
+}
+
+// A spot is a square, the mat's border, or the middle of a visitor's card.
+pub fn locate(tab: BrowserTab, spot: Str) -> (Text, F64, F64) {
+  if spot == "border" { return (mat(), 100.0, 10.0) }
+  if spot.size > 2 {
+    box = tab.bounding_box(card(spot))
+    return (card(spot), box.width / 2.0, box.height / 2.0)
+  }
+
+  (x, y) = place_of(tab, spot)
+  (mat(), x, y)
+}
+
+// Where the mat, the cards and the panel's last row of buttons are.
+pub fn layout(tab: BrowserTab) -> List<BoundingBox> {
+  tab.bounding_boxes(css("#mat, .guest, .panel > :last-child button"))
 }

@@ -16,7 +16,7 @@
 //    4  . 0 0 . Y . 0
 //    5  0 0 . A 1 1 1
 import test_tabs { BrowserTab, css }
-import ./places { mat, place_of }
+import ./places { locate, mat, place_of }
 
 pub fn scroll_to_end(tab: BrowserTab) { tab.scroll_by(css(".panel"), 0.0, 5000.0) }
 
@@ -78,4 +78,14 @@ pub fn answer_all(tab: BrowserTab) {
 
 pub fn fill_in(tab: BrowserTab, title: Str) {
   for button in [title, "Fill in"] { tab.click(button) }
+}
+
+pub fn put_finger(tab: BrowserTab, spot: Str) {
+  (target, x, y) = locate(tab, spot)
+  tab.finger_down(target, x, y)
+}
+
+pub fn slide_finger(tab: BrowserTab, spot: Str) {
+  (target, x, y) = locate(tab, spot)
+  tab.finger_move(target, x, y)
 }

@@ -3,11 +3,12 @@ import json
 import test_tabs { BrowserTab }
 import ../rules/cases { Case }
 import ../rules/generator
-import ../rules/helpers { sheet_of }
+import ../rules/helpers { mark, print_at, sheet_of }
 import ../rules/mat { squares_where }
 import ../rules/notebook { Notebook }
 import ../rules/progress { Progress }
 import ../rules/sheet { Mark, Sheet }
+import ../rules/visitors { Visitor }
 
 // Saves a case's progress, as another tab would.
 fn store_progress(tab: BrowserTab, case: Case, progress: Progress) {
@@ -49,4 +50,13 @@ pub fn saved_sheet(tab: BrowserTab) -> Sheet { saved_progress(tab).sheet }
 pub fn saved_marks(tab: BrowserTab) -> List<Mark> {
   sheet = saved_sheet(tab)
   squares_where(_ => true).flat_map(square => sheet.marks_on(square))
+}
+
+// Everyone is on C2, whose words are then about the longest that there are.
+pub fn crowded_sheet() -> Sheet {
+  var sheet = sheet_of([Visitor.postie, :aunt, :yeti].map(it => print_at(it, "C2", :door)))
+  mark(edit sheet, :goose, :maybe, "C2")
+  mark(edit sheet, :horse, :must, "C2")
+  mark(edit sheet, :wizard, :cant, "C2")
+  sheet
 }

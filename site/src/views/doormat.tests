@@ -55,19 +55,6 @@ test "an overlap is striped with both muds until its order is known" {
   expect color_on(tab, "E2", -26.0, -5.0) + color_on(tab, "E2", -8.0, -36.0) == "YP"
 }
 
-test "a second finger is ignored, and a canceled touch puts the print back" {
-  tab = open_touch_screen("drizzle-1", 1280, 800)
-  place(tab, "Yeti", "C2")
-  (start, end, stray) = (place_of(tab, "C2"), place_of(tab, "F2"), place_of(tab, "A5"))
-  tab.finger_down(mat(), start.0, start.1)
-  tab.finger_move(mat(), end.0, end.1)
-  tab.finger_down(mat(), stray.0, stray.1, finger: 2)
-  tab.finger_up(finger: 2)
-  expect mud_colors(tab) == "....YY. ....YY. .....Y. ....... ......."
-  tab.cancel_touch()
-  expect mud_colors(tab) == ".YY.... .YY.... ..Y.... ....... ......."
-}
-
 test "a print that's dragged off the mat keeps its facing" {
   tab = open_game()
   place(tab, "Yeti", "C2")

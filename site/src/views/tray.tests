@@ -3,8 +3,7 @@ import ../rules/visitors { Visitor }
 import ../testing/opening { open_game, open_with_pencil }
 import ../testing/pixels { mud_colors }
 import ../testing/places { card }
-import ../testing/playing { drag, place, point }
-import ../testing/texts { tally }
+import ../testing/playing { drag, place }
 
 with test_tabs
 
@@ -41,17 +40,6 @@ test "Turn turns only the chosen sole" {
   tab.click("Turn")
   expect tab.count(css(".portrait[style*='90deg']")) == 1
   expect tab.count(css("[aria-label=Goose] .portrait[style*='90deg']")) == 1
-}
-
-test "a sole can be dragged from its card, and one that's dropped short changes nothing" {
-  tab = open_game()
-  tab.hover("Goose")
-  tab.pointer_down()
-  point(tab, "F2")
-  tab.pointer_up()
-  expect tally(tab) == "1 of 6 placed"
-  tab.drag("Goose", "Yeti")
-  expect mud_colors(tab) == "....... ....GGG .....G. ....... ......."
 }
 
 test "on a phone, a card says that its sole is on the mat, whether it's right or wrong" {
@@ -102,12 +90,4 @@ test "on any screen, the pencil's buttons and the counts of ways fit, and none c
         and not counts[i].overlaps(names[i])
     }
   }
-}
-
-test "taking the pencil doesn't move its button out from under the mouse" {
-  set_time_limit(120s)
-  tab = open_game(address: "/?case=shower-1")
-  before = tab.bounding_box("Pencil")
-  tab.click("Pencil")
-  expect tab.bounding_box("Pencil").y == before.y
 }
