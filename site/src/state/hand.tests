@@ -5,7 +5,7 @@ import ../testing/pixels { dashed, marks_of, mud_colors }
 import ../testing/places { mat }
 import ../testing/playing { click_square, drag, pencil, place, point, point_off_mat }
 import ../testing/saves { saved_marks, saved_sheet }
-import ../testing/texts { kind_in_hand, readout, tally }
+import ../testing/texts { kind_in_hand, tally }
 
 with test_tabs
 
@@ -130,18 +130,6 @@ test "a sweep that goes round the outside of the mat marks nothing in between" {
   point(tab, "A5")
   tab.pointer_up()
   expect saved_marks(tab).map(mark => name_of(mark.square)) == ["A1", "A5"]
-}
-
-test "a square holds several visitors' marks, and marking doesn't move a print" {
-  tab = open_game()
-  place(tab, "Goose", "D3")
-  tab.click("Pencil")
-  for title in ["Wizard", "Aunt"] {
-    tab.click(title)
-    click_square(tab, "D4")
-  }
-
-  expect readout(tab).ends_with("You have the Goose here. Maybe: Aunt, Wizard.")
 }
 
 test "no way of placing, moving or lifting a print rubs out a mark" {

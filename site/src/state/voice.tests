@@ -1,12 +1,31 @@
-// What a star has paid for is on the screen.
 import test_tabs { BrowserTab, css, wait }
-import ./testing/opening { open_touch_screen }
-import ./testing/places { mat }
-import ./testing/playing { place, place_all, scroll_to_end }
-import ./testing/saves { right_sheet, saved_progress, store_sheet }
-import ./testing/texts { speech }
+import ../testing/opening { open_game, open_touch_screen }
+import ../testing/pixels { red_frames }
+import ../testing/places { mat }
+import ../testing/playing { place, place_all, place_all_but_aunt, scroll_to_end }
+import ../testing/saves { right_sheet, saved_progress, store_sheet }
+import ../testing/texts { speech, tally }
 
 with test_tabs
+
+test "the mat complains of a bad print until it's lifted" {
+  tab = open_game()
+  place(tab, "Goose", "F1")
+  expect speech(tab).starts_with("Get off F1!")
+  tab.click("Lift")
+  expect speech(tab).starts_with("Six visitors")
+}
+
+test "with six prints down and one wrong, the mat speaks of a square that it frames in red" {
+  set_time_limit(120s)
+  tab = open_game()
+  place(tab, "Aunt", "E5", turns: 3)
+  place_all_but_aunt(tab)
+  expect tally(tab) == "6 of 6 placed" and speech(tab).starts_with("C5 was trodden on once, and")
+  expect red_frames(tab) == "....... ....... ....... ....... ..!.!!!"
+}
+
+// The rest of this file checks that what a star has paid for is on the screen.
 
 // Whether the mat's words are wholly on a screen of this size, and clear of the mat.
 fn is_heard(tab: BrowserTab, width: Int, height: Int) -> Bool {
