@@ -1,14 +1,12 @@
 // What becomes of a visitor's marks when they're stamped.
 import test_tabs { BrowserTab }
 import ./rules/visitors { Visitor }
-import ./testing/opening { open_game, open_on_save, open_with_pencil }
-import ./testing/pixels {
-  all_marks, bare_mat, dashed, drawn_mark_count, mud_colors, red_frames, rings,
-}
+import ./testing/opening { open_game, open_with_pencil }
+import ./testing/pixels { all_marks, bare_mat, dashed, drawn_mark_count, mud_colors, red_frames, rings }
 import ./testing/places { mat }
 import ./testing/playing { click_square, fill_in, pencil, place, place_all, point, point_off_mat }
 import ./testing/saves { saved_progress, saved_sheet }
-import ./testing/texts { instructions, notices, readout, tally }
+import ./testing/texts { instructions, readout, tally }
 
 with test_tabs
 
@@ -202,32 +200,4 @@ test "a stroke comes to nothing if another tab stamps its visitor meanwhile" {
   tab.pointer_up()
   expect not saved_sheet(tab).has_marks() and tally(tab) == "1 of 6 placed"
   expect tab.is_disabled("Undo")
-}
-
-// This was saved while a stamped visitor's marks stayed on the mat.
-const untidy_save = `
-  {
-    "progress": {
-      "shower-1": {
-        "sheet": {
-          "prints": [["wizard", {"visitor": "wizard", "pivot": 8, "facing": "door"}]],
-          "marks": [
-            {"square": 1, "visitor": "wizard", "kind": "maybe"},
-            {"square": 3, "visitor": "wizard", "kind": "maybe"},
-            {"square": 12, "visitor": "horse", "kind": "must"}
-          ]
-        },
-        "answered": 0, "missed": [], "hints_taken": 0
-      }
-    },
-    "bookmarks": [{"weather": "shower", "number": 1}]
-  }
-  `
-
-test "an older save opens with its stamped visitors' marks cleared, and no message" {
-  set_time_limit(120s)
-  tab = open_on_save(untidy_save)
-  expect mud_colors(tab) == ".WW.... .W..... .W..... ....... ......."
-  expect all_marks(tab) == "Horse: Must F2"
-  expect notices(tab) == [] and tab.stored(:local, "doormat.unread") is none
 }

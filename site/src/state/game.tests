@@ -1,11 +1,12 @@
 import json
 import test_tabs { css }
+import ../rules/cases { Case }
 import ../rules/notebook { Notebook }
-import ../testing/opening { open_game, open_on_save, open_with_pencil }
-import ../testing/pixels { clue_colors, marks_of, rings }
+import ../testing/opening { open_game, open_with_pencil }
+import ../testing/pixels { clue_colors }
 import ../testing/playing { answer_all, click_square, place, place_all, point }
-import ../testing/saves { saved_text }
-import ../testing/texts { notices, readout, speech, tally, ways }
+import ../testing/saves { old_save, saved_text }
+import ../testing/texts { readout, tally }
 
 with test_tabs
 
@@ -54,70 +55,6 @@ test "a solved case outlasts a reload, until it's shaken out" {
   tab.click("Start over")
   tab.click("Shake it out")
   expect tally(tab) == "0 of 6 placed"
-}
-
-// This is in the form that the first published version saved.
-const old_save = `
-  {
-    "progress": {
-      "drizzle-1": {
-        "sheet": {"prints": [], "marks": [{"square": 24, "visitor": "goose"}]},
-        "answered": 0, "missed": [], "hints_taken": 0
-      },
-      "drizzle-2": {
-        "sheet": {
-          "prints": [
-            ["postie", {"visitor": "postie", "pivot": 14, "facing": "door"}],
-            ["aunt", {"visitor": "aunt", "pivot": 19, "facing": "right"}],
-            ["yeti", {"visitor": "yeti", "pivot": 26, "facing": "street"}],
-            ["goose", {"visitor": "goose", "pivot": 23, "facing": "left"}],
-            ["horse", {"visitor": "horse", "pivot": 25, "facing": "street"}],
-            ["wizard", {"visitor": "wizard", "pivot": 8, "facing": "door"}]
-          ],
-          "marks": []
-        },
-        "answered": 4, "missed": [1, 4], "hints_taken": 1
-      }
-    },
-    "bookmarks": [{"weather": "drizzle", "number": 2}]
-  }
-  `
-
-test "an old save resumes at its own question, with its misses, hints and marks" {
-  set_time_limit(120s)
-  tab = open_on_save(old_save)
-  expect tally(tab) == "Question 5 of 6" and tab.is_disabled("Yeti")
-  expect speech(tab)
-    .contains("D3 puts the Aunt under the Horse and F4 puts the Horse under the Yeti.")
-  for _ in 0..2 { tab.click("Aunt") }
-  expect tab.texts(css(".yours .facts")) == ["Took 1 hint, and missed 2 questions."]
-  tab.click("Previous case")
-  point(tab, "D4")
-  expect readout(tab).ends_with("Maybe: Goose.")
-}
-
-// This is in the form that was saved just before marks had kinds.
-const kindless_save = `
-  {
-    "progress": {
-      "shower-1": {
-        "sheet": {"prints": [], "marks": MARKS},
-        "answered": 0, "missed": [], "hints_taken": 1,
-        "hinted_sheet": {"prints": [], "marks": MARKS}
-      }
-    },
-    "bookmarks": [{"weather": "shower", "number": 1}]
-  }
-  `
-
-test "marks from before there were kinds open as Maybes, with their hint and no message" {
-  set_time_limit(120s)
-  marks = [1, 8, 15].map(square => json.fill(`{"square": ?, "visitor": "wizard"}`, square))
-  tab = open_on_save(kindless_save.replace("MARKS", "[{marks.join(",")}]"))
-  tab.click("Pencil")
-  expect marks_of(tab, :wizard) == "Maybe B1 B2 B3" and ways(tab).ends_with(", 2 ways")
-  expect rings(tab) == "..*.... ..**... .*..... ....... ......."
-  expect notices(tab) == [] and tab.stored(:local, "doormat.unread") is none
 }
 
 test "two tabs share a case, and one can't undo the other's work" {
@@ -176,27 +113,6 @@ test "whatever a tab that slept does first, it only catches up, and has nothing 
   if move == "square" { click_square(tab, "C2") } else { tab.click(move) }
   expect json.decode<Notebook>(saved_text(tab)) == json.decode<Notebook>(old_save)
   expect tally(tab) == "0 of 6 placed" and tab.is_disabled("Undo") and tab.is_disabled("Redo")
-}
-
-test "the game can be played if its save is damaged, or there's no room for one" {
-  tab = if each(true, false) { open_on_save("[mud") } else { open_on_save(none, is_full: true) }
-  place(tab, "Yeti", "C2")
-  place(tab, "Goose", "F2")
-  expect tally(tab) == "2 of 6 placed"
-}
-
-test "a save that's left behind when the room runs out isn't taken for another tab's" {
-  set_time_limit(120s)
-  tab = open_game()
-  place(tab, "Yeti", "C2")
-  tab.set_storage_full(true)
-  place(tab, "Goose", "F2")
-  place(tab, "Horse", "F4")
-  expect tally(tab) == "3 of 6 placed" and tab.is_enabled("Undo")
-  tab.set_storage_full(false)
-  place(tab, "Aunt", "A2")
-  tab.reload()
-  expect tally(tab) == "4 of 6 placed"
 }
 
 test "a reload stays on its case, whatever another tab has opened" {

@@ -1,10 +1,10 @@
 import json
 import test_tabs { BrowserTab, css, wait }
 import ../testing/opening { open_game, open_on_save, reopen }
-import ../testing/pixels { clue_colors }
-import ../testing/playing { answer_all, place, place_all }
-import ../testing/saves { saved_text }
-import ../testing/texts { notices, tally }
+import ../testing/pixels { all_marks, clue_colors, marks_of, mud_colors, rings }
+import ../testing/playing { answer_all, place, place_all, point }
+import ../testing/saves { old_save, saved_text }
+import ../testing/texts { notices, readout, speech, tally, ways }
 
 with test_tabs
 
@@ -214,4 +214,92 @@ test "a second unreadable save brings the message again, and is kept beside the 
 
   expect tab.stored(:local, "doormat.unread") == "[mud"
   expect tab.stored(:local, "doormat.unread.2") == "[more mud"
+}
+
+test "the game can be played if its save is damaged, or there's no room for one" {
+  tab = if each(true, false) { open_on_save("[mud") } else { open_on_save(none, is_full: true) }
+  place(tab, "Yeti", "C2")
+  place(tab, "Goose", "F2")
+  expect tally(tab) == "2 of 6 placed"
+}
+
+test "a save that's left behind when the room runs out isn't taken for another tab's" {
+  set_time_limit(120s)
+  tab = open_game()
+  place(tab, "Yeti", "C2")
+  tab.set_storage_full(true)
+  place(tab, "Goose", "F2")
+  place(tab, "Horse", "F4")
+  expect tally(tab) == "3 of 6 placed" and tab.is_enabled("Undo")
+  tab.set_storage_full(false)
+  place(tab, "Aunt", "A2")
+  tab.reload()
+  expect tally(tab) == "4 of 6 placed"
+}
+
+// The rest of this file opens saves that older versions wrote.
+
+test "an old save resumes at its own question, with its misses, hints and marks" {
+  set_time_limit(120s)
+  tab = open_on_save(old_save)
+  expect tally(tab) == "Question 5 of 6" and tab.is_disabled("Yeti")
+  expect speech(tab)
+    .contains("D3 puts the Aunt under the Horse and F4 puts the Horse under the Yeti.")
+  for _ in 0..2 { tab.click("Aunt") }
+  expect tab.texts(css(".yours .facts")) == ["Took 1 hint, and missed 2 questions."]
+  tab.click("Previous case")
+  point(tab, "D4")
+  expect readout(tab).ends_with("Maybe: Goose.")
+}
+
+// This is in the form that was saved just before marks had kinds.
+const kindless_save = `
+  {
+    "progress": {
+      "shower-1": {
+        "sheet": {"prints": [], "marks": MARKS},
+        "answered": 0, "missed": [], "hints_taken": 1,
+        "hinted_sheet": {"prints": [], "marks": MARKS}
+      }
+    },
+    "bookmarks": [{"weather": "shower", "number": 1}]
+  }
+  `
+
+test "marks from before there were kinds open as Maybes, with their hint and no message" {
+  set_time_limit(120s)
+  marks = [1, 8, 15].map(square => json.fill(`{"square": ?, "visitor": "wizard"}`, square))
+  tab = open_on_save(kindless_save.replace("MARKS", "[{marks.join(",")}]"))
+  tab.click("Pencil")
+  expect marks_of(tab, :wizard) == "Maybe B1 B2 B3" and ways(tab).ends_with(", 2 ways")
+  expect rings(tab) == "..*.... ..**... .*..... ....... ......."
+  expect notices(tab) == [] and tab.stored(:local, "doormat.unread") is none
+}
+
+// This was saved while a stamped visitor's marks stayed on the mat.
+const save_with_stamped_marks = `
+  {
+    "progress": {
+      "shower-1": {
+        "sheet": {
+          "prints": [["wizard", {"visitor": "wizard", "pivot": 8, "facing": "door"}]],
+          "marks": [
+            {"square": 1, "visitor": "wizard", "kind": "maybe"},
+            {"square": 3, "visitor": "wizard", "kind": "maybe"},
+            {"square": 12, "visitor": "horse", "kind": "must"}
+          ]
+        },
+        "answered": 0, "missed": [], "hints_taken": 0
+      }
+    },
+    "bookmarks": [{"weather": "shower", "number": 1}]
+  }
+  `
+
+test "an older save opens with its stamped visitors' marks cleared, and no message" {
+  set_time_limit(120s)
+  tab = open_on_save(save_with_stamped_marks)
+  expect mud_colors(tab) == ".WW.... .W..... .W..... ....... ......."
+  expect all_marks(tab) == "Horse: Must F2"
+  expect notices(tab) == [] and tab.stored(:local, "doormat.unread") is none
 }

@@ -60,3 +60,30 @@ pub fn crowded_sheet() -> Sheet {
   mark(edit sheet, :wizard, :cant, "C2")
   sheet
 }
+
+// This is in the form that the first published version saved.
+pub const old_save = `
+  {
+    "progress": {
+      "drizzle-1": {
+        "sheet": {"prints": [], "marks": [{"square": 24, "visitor": "goose"}]},
+        "answered": 0, "missed": [], "hints_taken": 0
+      },
+      "drizzle-2": {
+        "sheet": {
+          "prints": [
+            ["postie", {"visitor": "postie", "pivot": 14, "facing": "door"}],
+            ["aunt", {"visitor": "aunt", "pivot": 19, "facing": "right"}],
+            ["yeti", {"visitor": "yeti", "pivot": 26, "facing": "street"}],
+            ["goose", {"visitor": "goose", "pivot": 23, "facing": "left"}],
+            ["horse", {"visitor": "horse", "pivot": 25, "facing": "street"}],
+            ["wizard", {"visitor": "wizard", "pivot": 8, "facing": "door"}]
+          ],
+          "marks": []
+        },
+        "answered": 4, "missed": [1, 4], "hints_taken": 1
+      }
+    },
+    "bookmarks": [{"weather": "drizzle", "number": 2}]
+  }
+  `
