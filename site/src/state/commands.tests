@@ -1,9 +1,10 @@
 import test_tabs
 import ../testing/opening { open_game, open_with_pencil }
-import ../testing/pixels { all_marks, mud_colors }
+import ../testing/pixels { all_marks, marks_of, mud_colors }
 import ../testing/places { mat }
-import ../testing/playing { drag, place, point }
-import ../testing/texts { readout, tally }
+import ../testing/playing { drag, pencil, place, point }
+import ../testing/saves { saved_progress }
+import ../testing/texts { readout, tally, ways }
 
 with test_tabs
 
@@ -103,4 +104,35 @@ test "F calls a stroke off, and fills in as if it had never begun" {
   expect all_marks(tab) == "Wizard: Maybe B1 D1 E1 B2 E2 B3, Must C1"
   tab.click("Undo")
   expect all_marks(tab) == "" and tab.is_disabled("Undo")
+}
+
+test "Fill in writes Musts and Maybes, and is one step of Undo unless it changes nothing" {
+  set_time_limit(120s)
+  tab = open_with_pencil("shower-1")
+  pencil(tab, "Wizard", "Maybe", "G5")
+  tab.click("Fill in")
+  expect marks_of(tab, :wizard) == "Maybe B1 D1 E1 B2 E2 B3, Must C1"
+  pencil(tab, "Wizard", "Must", "B3")
+  expect ways(tab).ends_with(", 1 way")
+  tab.press("f")
+  tab.click("Fill in")
+  expect marks_of(tab, :wizard) == "Must B1 C1 B2 B3" and tally(tab) == "0 of 6 placed"
+  tab.click("Undo")
+  expect marks_of(tab, :wizard) == "Maybe B1 D1 E1 B2 E2, Must C1 B3"
+  expect saved_progress(tab).hints_taken == 0
+}
+
+test "F does nothing in a Drizzle or with the stamp in hand, even to a gesture" {
+  set_time_limit(120s)
+  (case, tool) = each(("drizzle-1", "Pencil"), ("shower-1", "Stamp"))
+  tab = open_game(address: "/?case={case}")
+  tab.click(tool)
+  tab.press("f")
+  expect not tab.is_visible("Fill in") and tab.is_disabled("Undo")
+  point(tab, "B2")
+  tab.pointer_down()
+  tab.press("f")
+  tab.pointer_up()
+  tab.click("Undo")
+  expect tab.is_disabled("Undo")
 }

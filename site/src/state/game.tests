@@ -1,6 +1,5 @@
 import json
 import test_tabs { css }
-import ../rules/cases { Case }
 import ../rules/notebook { Notebook }
 import ../testing/opening { open_game, open_with_pencil }
 import ../testing/pixels { clue_colors }

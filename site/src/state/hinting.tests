@@ -1,7 +1,7 @@
 import test_tabs { BrowserTab, css }
 import ../rules/visitors { Visitor }
 import ../testing/opening { open_game, open_with_pencil }
-import ../testing/pixels { bare_mat, dashed, marks_of, mud_colors, red_frames, rings }
+import ../testing/pixels { all_marks, bare_mat, dashed, marks_of, mud_colors, red_frames, rings }
 import ../testing/playing { answer_all, click_square, pencil, place, place_all }
 import ../testing/saves { saved_progress }
 import ../testing/texts { speech, tally }
@@ -186,4 +186,17 @@ test "a lead that's showing keeps its gold squares through a false mark, and giv
   expect rings(tab) == "*...... *...... *...... ....... ......."
   tab.click("Show me")
   expect tally(tab) == "1 of 6 placed" and marks_of(tab, :goose) == "Must D1"
+}
+
+test "a hint about a cleared mark comes back with it, at no cost, when the print is lifted" {
+  set_time_limit(120s)
+  tab = open_with_pencil("drizzle-1")
+  pencil(tab, "Goose", "Must", "D1")
+  for button in ["Hint", "Stamp"] { tab.click(button) }
+  place(tab, "Goose", "D3")
+  tab.reload()
+  expect all_marks(tab) == "" and rings(tab) == bare_mat
+  for button in ["Goose", "Lift"] { tab.click(button) }
+  expect all_marks(tab) == "Goose: Must D1" and saved_progress(tab).hints_taken == 1
+  expect rings(tab) == "...*... ....... ....... ....... ......."
 }

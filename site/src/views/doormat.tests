@@ -1,7 +1,7 @@
 import test_tabs { wait }
 import ../rules/visitors { Visitor }
 import ../testing/opening { open_game, open_touch_screen, open_with_pencil }
-import ../testing/pixels { bare_mat, color_on, colors, mark_on, mud_colors }
+import ../testing/pixels { bare_mat, color_on, mark_on, mud_colors }
 import ../testing/places { mat, place_of }
 import ../testing/playing { click_square, drag, pencil, place, point, point_off_mat, tap_square }
 import ../testing/texts { readout, tally }
@@ -39,12 +39,6 @@ test "a tap chooses a print, another turns it, and Lift takes it off" {
   expect mud_colors(tab) == "....... ...A... .....YY ...A.YY ...A..Y"
   tab.click("Lift")
   expect mud_colors(tab) == "....... ....... .....YY .....YY ......Y"
-}
-
-test "upset squares are framed in red" {
-  tab = open_game()
-  place(tab, "Goose", "F1")
-  expect colors(tab, 0.0, -45.5).replace("?", ".") == ".....!! ...!.!. ....... ....... ......."
 }
 
 test "an overlap is striped with both muds until its order is known" {

@@ -8,7 +8,9 @@ import ../testing/opening { open_game, open_touch_screen, open_with_pencil }
 import ../testing/pixels { marks_of, mud_colors }
 import ../testing/places { card, layout, locate, mat, place_of }
 import ../testing/playing { click_square, drag, place, point, put_finger, scroll_to_end }
-import ../testing/saves { crowded_sheet, right_sheet, saved_marks, saved_progress, saved_sheet, store_sheet, store_solved }
+import ../testing/saves {
+  crowded_sheet, right_sheet, saved_marks, saved_progress, saved_sheet, store_sheet, store_solved,
+}
 import ../testing/texts { in_hand, readout, tally }
 
 with test_tabs

@@ -1,14 +1,41 @@
-// What becomes of a visitor's marks when they're stamped.
+// What follows a gesture, what waits for its end, and which marks are in sight.
 import test_tabs { BrowserTab }
-import ./rules/visitors { Visitor }
-import ./testing/opening { open_game, open_with_pencil }
-import ./testing/pixels { all_marks, bare_mat, dashed, drawn_mark_count, mud_colors, red_frames, rings }
-import ./testing/places { mat }
-import ./testing/playing { click_square, fill_in, pencil, place, place_all, point, point_off_mat }
-import ./testing/saves { saved_progress, saved_sheet }
-import ./testing/texts { instructions, readout, tally }
+import ../rules/visitors { Visitor }
+import ../testing/opening { open_game, open_with_pencil }
+import ../testing/pixels {
+  all_marks, bare_mat, dashed, drawn_mark_count, mud_colors, red_frames, rings,
+}
+import ../testing/places { mat }
+import ../testing/playing { click_square, fill_in, pencil, place, place_all, point, point_off_mat }
+import ../testing/saves { saved_progress, saved_sheet }
+import ../testing/texts { instructions, readout, speech, tally }
 
 with test_tabs
+
+test "during a drag the red squares follow the print, and the words wait for the drop" {
+  set_time_limit(120s)
+  tab = open_game()
+  place(tab, "Goose", "D3", turns: 1)
+  tab.pointer_down()
+  point(tab, "F2")
+  expect red_frames(tab) == ".....!. ...!!!. ....... ....... ......."
+  expect speech(tab).ends_with("No objections so far.")
+  tab.pointer_up()
+  expect speech(tab).starts_with("Get off F1!")
+}
+
+test "a Drizzle reads the marks too, during a stroke, and the words wait for its end" {
+  set_time_limit(120s)
+  tab = open_with_pencil("drizzle-1")
+  for button in ["Goose", "Must"] { tab.click(button) }
+  point(tab, "D1")
+  tab.pointer_down()
+  expect dashed(tab) == "D1" and speech(tab).starts_with("Six visitors")
+  tab.pointer_up()
+  expect dashed(tab) == "D1" and speech(tab).starts_with("Get your pencil off D1!")
+}
+
+// The rest of this file is about the marks of a visitor who is stamped, which go out of sight.
 
 const horse_ways = "Horse: Maybe F1 G1 E2 G2 E3 F3, Must F2 G3"
 const wizard_ways = "Wizard: Maybe B1 D1 E1 B2 E2 B3, Must C1"
@@ -126,19 +153,6 @@ test "Show me clears the marks, and leaves none to erase" {
   expect mud_colors(tab) == ".WW.... .W..... .W..... ....... ......."
   expect all_marks(tab) == "" and tab.is_disabled("Erase marks")
   expect saved_progress(tab).hints_taken == 2
-}
-
-test "a hint about a cleared mark comes back with it, at no cost, when the print is lifted" {
-  set_time_limit(120s)
-  tab = open_with_pencil("drizzle-1")
-  pencil(tab, "Goose", "Must", "D1")
-  for button in ["Hint", "Stamp"] { tab.click(button) }
-  place(tab, "Goose", "D3")
-  tab.reload()
-  expect all_marks(tab) == "" and rings(tab) == bare_mat
-  for button in ["Goose", "Lift"] { tab.click(button) }
-  expect all_marks(tab) == "Goose: Must D1" and saved_progress(tab).hints_taken == 1
-  expect rings(tab) == "...*... ....... ....... ....... ......."
 }
 
 test "no mark is drawn or named while the mat asks who came first" {
