@@ -1,4 +1,5 @@
-// These play the second case, where the Aunt, the Horse and the Yeti all trod on F3, in that order.
+// Most of these play the second case, where the Aunt, the Horse and the Yeti all trod on F3, in
+// that order.
 //
 //       A B C D E F G        A   B   C   D   E   F    G
 //    1  0 1 . 0 0 0 0     1      W   W
@@ -13,6 +14,14 @@ import ../testing/playing { place }
 import ../testing/texts { speech }
 
 with test_tabs
+
+test "an overlap is striped with both muds until its order is known" {
+  tab = open_game()
+  place(tab, "Postie", "E2")
+  place(tab, "Yeti", "F2")
+  _ = mud_colors(tab)
+  expect color_on(tab, "E2", -26.0, -5.0) + color_on(tab, "E2", -8.0, -36.0) == "YP"
+}
 
 fn open_second_inquiry() -> BrowserTab {
   tab = open_game(address: "/?case=drizzle-2")

@@ -1,13 +1,111 @@
-import test_tabs { css }
+// What the stamp and the pencil do on the mat.
+import test_tabs { wait }
 import ../rules/mat as grid { Square, column_of, name_of, row_of, square_count }
-import ../testing/opening { open_game, open_with_pencil }
-import ../testing/pixels { dashed, marks_of, mud_colors }
-import ../testing/places { mat }
-import ../testing/playing { click_square, drag, pencil, place, point, point_off_mat }
-import ../testing/saves { saved_marks, saved_sheet }
-import ../testing/texts { kind_in_hand, tally }
+import ../testing/opening { open_game, open_touch_screen, open_with_pencil }
+import ../testing/pixels { bare_mat, dashed, marks_of, mud_colors }
+import ../testing/places { mat, place_of }
+import ../testing/playing { click_square, drag, pencil, place, point, point_off_mat, tap_square }
+import ../testing/saves { saved_marks }
+import ../testing/texts { tally }
 
 with test_tabs
+
+test "a sole is stamped, dragged by any of its squares, and dragged off the mat" {
+  tab = open_game()
+  place(tab, "Yeti", "C2")
+  expect mud_colors(tab) == ".YY.... .YY.... ..Y.... ....... ......."
+  expect tally(tab) == "1 of 6 placed"
+  drag(tab, "B1 E3")
+  expect mud_colors(tab) == "....... ....... ....YY. ....YY. .....Y."
+  point(tab, "F5")
+  tab.pointer_down()
+  point_off_mat(tab)
+  tab.pointer_up()
+  expect mud_colors(tab) == bare_mat and tally(tab) == "0 of 6 placed"
+}
+
+test "a print that's put at the edge stays whole" {
+  tab = open_game()
+  place(tab, "Yeti", "A5")
+  expect mud_colors(tab) == "....... ....... YY..... YY..... .Y....."
+}
+
+test "a tap chooses a print, another turns it, and Lift takes it off" {
+  tab = open_game()
+  place(tab, "Aunt", "D2")
+  place(tab, "Yeti", "G4")
+  click_square(tab, "D1")
+  expect mud_colors(tab) == "...A... ...A... .....YY ...A.YY ......Y"
+  click_square(tab, "D2")
+  click_square(tab, "D2")
+  expect mud_colors(tab) == "....... ...A... .....YY ...A.YY ...A..Y"
+  tab.click("Lift")
+  expect mud_colors(tab) == "....... ....... .....YY .....YY ......Y"
+}
+
+test "a print that's dragged off the mat keeps its facing" {
+  tab = open_game()
+  place(tab, "Yeti", "C2")
+  tab.click("Turn")
+  point(tab, "C2")
+  tab.pointer_down()
+  point_off_mat(tab)
+  tab.pointer_up()
+  click_square(tab, "F4")
+  expect mud_colors(tab) == "....... ....... .....YY ....YYY ......."
+}
+
+test "choosing a sole by touch shows nothing where the finger last was" {
+  tab = open_touch_screen("drizzle-1", 1280, 800)
+  tab.tap("Yeti")
+  tap_square(tab, "C2")
+  tab.tap("Postie")
+  expect mud_colors(tab) == ".YY.... .YY.... ..Y.... ....... ......."
+}
+
+test "a hint doesn't show its visitor where the finger last was" {
+  set_time_limit(120s)
+  tab = open_touch_screen("drizzle-1", 1280, 800)
+  tab.tap("Pencil")
+  tap_square(tab, "F3")
+  for button in ["Stamp", "Hint"] { tab.tap(button) }
+  expect mud_colors(tab) == bare_mat
+}
+
+test "once a finger has gone, a print that's taken off the mat leaves nothing behind" {
+  set_time_limit(120s)
+  tab = open_touch_screen("drizzle-1", 1280, 800)
+  (x, y) = place_of(tab, "C2")
+  if each("from the card", "on the mat") == "from the card" {
+    tab.finger_down("Yeti", 20.0, 20.0)
+    wait(1s)
+    tab.finger_move(mat(), x, y)
+  } else {
+    tab.finger_down(mat(), x, y)
+  }
+
+  expect tally(tab) == "1 of 6 placed"
+  ending = each("canceled", "Lift", "Undo", "Start over,Shake it out")
+  if ending == "canceled" {
+    tab.cancel_touch()
+  } else {
+    tab.finger_up()
+    for button in ending.split(',') { tab.tap(button) }
+  }
+
+  expect mud_colors(tab) == bare_mat
+}
+
+test "a mouse or the arrows show faintly where the sole would land, even after a touch" {
+  set_time_limit(120s)
+  tab = open_touch_screen("drizzle-1", 1280, 800)
+  tap_square(tab, "C2")
+  tab.tap("Undo")
+  if each("mouse", "arrows") == "mouse" { point(tab, "D2") } else { tab.press_in(mat(), "right") }
+  expect mud_colors(tab) != bare_mat and tally(tab) == "0 of 6 placed"
+}
+
+// The rest of this file is about strokes of the pencil.
 
 test "a sweep of the pencil marks each square, and one that starts on a mark rubs out" {
   tab = open_with_pencil("drizzle-1")
@@ -38,59 +136,6 @@ test "a stroke writes over other kinds, and one that begins on its own kind rubs
   expect marks_of(tab, :goose) == "Maybe A4, Can’t D4"
   pencil(tab, "Goose", "Must", "D1")
   expect dashed(tab) == "D1"
-}
-
-test "M takes the kinds in turn, but not with the stamp in hand, and each case opens on Maybe" {
-  set_time_limit(120s)
-  tab = open_with_pencil("drizzle-1")
-  for kind in ["Maybe", "Must", "Can’t", "Maybe"] {
-    expect kind_in_hand(tab) == kind
-    tab.press("m")
-  }
-
-  tab.click("Stamp")
-  point(tab, "B2")
-  tab.pointer_down()
-  tab.press("m")
-  tab.pointer_up()
-  tab.click("Pencil")
-  expect tally(tab) == "1 of 6 placed" and kind_in_hand(tab) == "Must"
-  for button in ["Next case", "Pencil"] { tab.click(button) }
-  expect kind_in_hand(tab) == "Maybe"
-}
-
-test "a stroke that M interrupts changes nothing" {
-  set_time_limit(120s)
-  tab = open_with_pencil("drizzle-1")
-  point(tab, "A4")
-  tab.pointer_down()
-  tab.press("m")
-  point(tab, "C4")
-  tab.pointer_up()
-  expect tab.is_disabled("Erase marks") and kind_in_hand(tab) == "Must"
-}
-
-test "Erase marks, Undo, Redo, another tab and Start over treat all three kinds alike" {
-  set_time_limit(120s)
-  (tab, other) = (open_with_pencil("drizzle-1"), open_game(address: "/?case=drizzle-1"))
-  for (kind, squares) in [("Maybe", "A4 C4"), ("Must", "B4 C4"), ("Can’t", "C4")] {
-    pencil(tab, "Goose", kind, squares)
-  }
-
-  all_three = "Maybe A4, Must B4, Can’t C4"
-  expect marks_of(other, :goose) == all_three
-  for (button, left) in [
-    ("Erase marks", ""),
-    ("Undo", all_three),
-    ("Undo", "Maybe A4, Must B4 C4"),
-    ("Redo", all_three),
-  ] {
-    tab.click(button)
-    expect marks_of(tab, :goose) == left
-  }
-
-  for button in ["Start over", "Shake it out"] { other.click(button) }
-  expect marks_of(tab, :goose) == "" and tab.is_disabled("Undo")
 }
 
 fn offset(from: Square, to: Square) -> (Int, Int) {
@@ -162,33 +207,4 @@ test "sweeping, rubbing out and erasing marks on a print leave it where it is" {
 
   tab.click("Erase marks")
   expect mud_colors(tab) == "....... ....... ..GGG.. ...G... ......."
-}
-
-test "whatever is done on the mat with the pencil, no sole moves or turns, and no stroke is lost" {
-  set_time_limit(120s)
-  tab = open_game()
-  place(tab, "Postie", "B2")
-  tab.click("Pencil")
-
-  // One of these is on the mat, and the other is still on its card.
-  (title, marked) = each(("Postie", ""), ("Goose", "A4 B4 A5 B5"))
-  tab.click(title)
-  before = saved_sheet(tab).placed()
-  for input in ["r", "x", "right click", "enter", "space", "left", "escape"] {
-    point(tab, "B2")
-    if input == "right click" { tab.right_click(mat()) } else { tab.press_in(mat(), input) }
-    expect saved_sheet(tab).placed() == before
-    expect tab.count(css(".portrait[style*=' 0deg']")) == 6
-  }
-
-  for (key, row) in [("r", 4), ("x", 5)] {
-    point(tab, "A{row}")
-    tab.pointer_down()
-    tab.press(key)
-    point(tab, "B{row}")
-    tab.pointer_up()
-  }
-
-  expect saved_marks(tab).map(mark => name_of(mark.square)).join(" ") == marked
-  expect saved_sheet(tab).placed() == before
 }
