@@ -1,5 +1,5 @@
-// The moves that a player makes while placing prints, and which tool allows each. Every key and
-// button that makes one goes through `run`.
+// The moves that a player makes while placing prints, apart from gestures, and which tool allows
+// each. Every key and button that makes one goes through `run`.
 import widgets/shortcuts { Command }
 import ../rules/pencil
 import ../rules/sheet { Kind }
