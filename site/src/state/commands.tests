@@ -175,6 +175,7 @@ test "F calls a stroke off, and fills in as if it had never begun" {
 }
 
 test "a whole drag is one step to undo, and one that ends where it began is none" {
+  set_time_limit(120s)
   tab = open_game()
   place(tab, "Yeti", "C2")
   drag(tab, "C2 D2 E2 F2")
